@@ -1,0 +1,10 @@
+// Carries out a command, and words its reply. The State is a draft, which is discarded if the
+// command is refused.
+import ./protocol { Command }
+import ./state { State }
+
+pub fn run(edit state: State, command: Command) -> Text {
+  match command {
+    :arrive(body) => "OK lane={state.arrive(body) + 1}"
+  }
+}

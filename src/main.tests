@@ -1,0 +1,63 @@
+// These tests run the real main on a simulated network, disk and clock.
+import tasks
+import server/scenarios { checkpoint, power_loss, send_sigterm, start, write_bytes }
+
+with scenarios
+
+fn with_server(scenario: fn()) {
+  scenarios.run(main, settings: ["--listen", "127.0.0.1:8090"], scenario)
+}
+
+// Sends a request on the named connection, which stays open. Returns the reply, which is empty if
+// there wasn't one.
+fn send(connection: Str, request: Str) -> Text {
+  write_bytes(connection, "{request}\n", 10s).bytes().utf8_lossy().trim_end()
+}
+
+test "clients share one bank, which survives a power failure" {
+  with_server(() => {
+    expect send("paint", "ARRIVE A options=sunroof\r\n\nARRIVE B") == "OK lane=1\nOK lane=2"
+    lanes = send("viewer", "LANES")
+    expect lanes.starts_with("OK 6\nlane=1 bodies=A\nlane=2 bodies=B\nlane=3 bodies=\n")
+
+    power_loss()
+    start([])
+    expect send("after", "LANES") == lanes
+  })
+}
+
+test "a line that isn't a command closes the connection, and the lines after it aren't run" {
+  with_server(() => {
+    expect send("client", "ARRIVE").starts_with("ERR syntax")
+    reply = write_bytes("client", "HELLO\nARRIVE A\n", 1s)
+    expect reply.bytes() == "ERR unknown there is no such command\n"
+    expect reply.is_closed()
+    expect send("other", "ARRIVE A") == "OK lane=1"
+  })
+}
+
+test "a line that's too long closes the connection" {
+  with_server(() => {
+    reply = write_bytes("client", "ARRIVE A{" ".repeat(2_000)}\n", 1s)
+    expect reply.bytes() == "ERR long a line may have 1024 bytes\n"
+    expect reply.is_closed()
+  })
+}
+
+test "when clients announce the same body at once, it enters once" {
+  with_server(() => {
+    replies = simulate(only: [], () => tasks.map_index(3, i => send("client-{i}", "ARRIVE A")))
+    expect replies.count(reply => reply == "OK lane=1") == 1
+    expect replies.count(reply => reply.starts_with("ERR duplicate")) == 2
+  })
+}
+
+test "a shutdown doesn't wait for an idle client" {
+  with_server(() => {
+    expect send("client", "ARRIVE A") == "OK lane=1"
+    since = checkpoint()
+    send_sigterm()
+    expect since.exit_codes() == [0]
+    expect checkpoint().at - since.at < 1000
+  })
+}

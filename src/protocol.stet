@@ -1,0 +1,45 @@
+// Parses a line into a request. README.md describes the protocol.
+import ./body { Body, Name, OptionList }
+import ./rejection { Rejection }
+
+pub type Request = command(Command) | poll(Poll)
+
+pub type Command = arrive(body: Body)
+
+pub type Poll = lanes
+
+const verbs: List<Text> = ["ARRIVE", "LANES"]
+
+pub fn parse(line: [u8]) -> Request {
+  text = line.utf8() else fail Rejection.unknown
+  words = text.words().list()
+  match words[..] {
+    ["ARRIVE", id, ..] => :command(parse_arrival(id, words[2..]))
+    ["LANES"] => :poll(:lanes)
+    [verb, ..] if verbs.has(verb) => fail Rejection.syntax
+    else => fail Rejection.unknown
+  }
+}
+
+// The details may come in any order, but each only once.
+fn parse_arrival(id: Str, details: [Str]) -> Command {
+  var options: OptionList? = none
+  for detail in details {
+    match detail.cut('=') {
+      ("options", some(names)) if options is none => options = parse_options(names)
+      else => fail Rejection.syntax
+    }
+  }
+
+  :arrive(Body { id: parse_name(id), options: options else [] })
+}
+
+// An option that's named twice counts once.
+fn parse_options(names: Str) -> OptionList {
+  if names.is_empty() { return [] }
+  var options = names.split(',').list().map(name => parse_name(name)).sorted()
+  options.dedup()
+  OptionList.of(options) else fail Rejection.syntax
+}
+
+fn parse_name(word: Str) -> Name { Name.of(word) else fail Rejection.syntax }

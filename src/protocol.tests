@@ -1,0 +1,26 @@
+expect parse("ARRIVE A options=tow,sunroof,tow")
+  == :command(:arrive(Body { id: "A", options: ["sunroof", "tow"] }))
+
+expect parse(" ARRIVE\tA  options= ") == :command(:arrive(Body { id: "A" }))
+expect parse("arrive A") fails :unknown
+
+test "malformed arguments are refused" {
+  line = each(
+    "ARRIVE",
+    "ARRIVE a,b",
+    "ARRIVE {"x".repeat(33)}",
+    "ARRIVE A sunroof",
+    "ARRIVE A options=a,,b",
+    "ARRIVE A options=a options=b",
+    "ARRIVE A options={List.filled_by(17, n => "o{n}").join(",")}",
+    "LANES 1",
+  )
+  expect parse(line) fails :syntax
+}
+
+test "no line makes the parser panic" (line: List<u8>, words: List<Text>) {
+  _ = parse(line) catch _ {}
+  for verb in verbs {
+    _ = parse("{verb} {words.join(" ")}") catch _ {}
+  }
+}

@@ -1,0 +1,8 @@
+// Why a request was refused. The client gets "ERR", the case's name and its explanation.
+
+pub table Rejection | explanation: Str {
+  unknown           | "there is no such command"
+  syntax            | "an argument is missing, malformed or out of range"
+  duplicate         | "a body with that id has already entered"
+  full              | "there is no room for another body"
+}
