@@ -10,7 +10,11 @@ pub type Places = Int where 1 <= it <= 32
 
 pub data Layout { lanes: LaneCount = 6, depth: Places = 8 }
 
+// The record of a body that went to assembly.
+pub data Departure { body: Body, cycle: Int }
+
 pub type Bank {
+  pub readonly cycle: Int = 0,  // The time, in cycles of the assembly line.
   pub readonly layout: Layout,
   pub readonly lanes: List<List<Body>>,  // The front of a lane is its first item.
 }
@@ -21,7 +25,22 @@ pub fn Bank.new(layout: Layout = Layout {}) -> Bank {
   Bank { layout, lanes: List.filled(layout.lanes, List<Body>()) }
 }
 
-pub fn Bank.has(self, id: BodyId) -> Bool { @lanes.any(lane => lane.any(body => body.id == id)) }
+pub fn Bank.size(self) -> Int { @lanes.sum(lane => lane.size) }
+
+// A position counts from the front, which is 0.
+pub type Place = in_lane(lane: Size, position: Size)
+
+pub fn Bank.place_of(self, id: BodyId) -> Place? {
+  for lane, bodies in @lanes {
+    if bodies.find_where(body => body.id == id) is some(position) {
+      return :in_lane(lane, position)
+    }
+  }
+
+  none
+}
+
+pub fn Bank.has(self, id: BodyId) -> Bool { @place_of(id) is not none }
 
 pub fn Bank.has_room_in(self, lane: Size) -> Bool { @lanes[lane].size < @layout.depth }
 
@@ -32,4 +51,13 @@ pub fn Bank.admit(edit self, take body: Body, lane: Size) {
   if @has(body.id) { fail Rejection.duplicate }
   if not @has_room_in(lane) { fail Rejection.full }
   @lanes[lane].push(body)
+}
+
+pub fn Bank.pass_time(edit self, cycles: Size) { @cycle += cycles }
+
+// Sends the front body of a lane to assembly.
+pub fn Bank.send(edit self, lane: Size) -> Departure {
+  require lane < @lanes.size and not @lanes[lane].is_empty()
+
+  Departure { body: @lanes[lane].remove(0), cycle: @cycle }
 }

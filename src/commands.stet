@@ -1,10 +1,21 @@
 // Carries out a command, and words its reply. The State is a draft, which is discarded if the
 // command is refused.
 import ./protocol { Command }
-import ./state { State }
+import ./state { Outcome, State }
 
 pub fn run(edit state: State, command: Command) -> Text {
   match command {
     :arrive(body) => "OK lane={state.arrive(body) + 1}"
+    :depart => {
+      outcome = state.depart()
+      "OK cycle={state.bank.cycle} {describe(outcome)}"
+    }
+  }
+}
+
+fn describe(outcome: Outcome) -> Text {
+  match outcome {
+    :sent(id) => "sent={id}"
+    :stalled(stall) => "stall={stall.name}"
   }
 }

@@ -9,3 +9,27 @@ test "the bank takes bodies until every place is taken" {
   expect ask(edit state, "ARRIVE extra") == "ERR full"
   expect ask(edit state, "ARRIVE B7") == "ERR duplicate"
 }
+
+test "a body is in a lane until it's sent, and then it can't enter again" {
+  var state = State()
+  expect ask(edit state, "WHERE A") == "ERR missing"
+  expect ask(edit state, "DEPART") == "OK cycle=1 stall=empty"
+  expect ask(edit state, "ARRIVE A options=tow") == "OK lane=1"
+  expect ask(edit state, "WHERE A") == "OK place=lane lane=1 position=1 body=A options=tow"
+  expect ask(edit state, "DEPART") == "OK cycle=2 sent=A"
+  expect ask(edit state, "WHERE A") == "OK place=assembly car=1 cycle=2 body=A options=tow"
+  expect ask(edit state, "SENT") == "OK 1\ncar=1 cycle=2 body=A options=tow"
+  expect ask(edit state, "ARRIVE A") == "ERR duplicate"
+}
+
+test "the assembly sequence comes in pages" {
+  var state = State()
+  for n in 1..=501 {
+    _ = ask(edit state, "ARRIVE B{n}")
+    _ = ask(edit state, "DEPART")
+  }
+
+  expect ask(edit state, "SENT").starts_with("OK 500\ncar=1 ")
+  expect ask(edit state, "SENT 500").starts_with("OK 1\ncar=501 cycle=501 body=B501 ")
+  expect ask(edit state, "SENT {Int.max_value()}") == "OK 0"
+}

@@ -1,6 +1,6 @@
 // These tests run the real main on a simulated network, disk and clock.
 import tasks
-import server/scenarios { checkpoint, power_loss, send_sigterm, start, write_bytes }
+import server/scenarios { checkpoint, power_loss, send_sigterm, set_disk_fault, start, write_bytes }
 
 with scenarios
 
@@ -49,6 +49,40 @@ test "when clients announce the same body at once, it enters once" {
     replies = simulate(only: [], () => tasks.map_index(3, i => send("client-{i}", "ARRIVE A")))
     expect replies.count(reply => reply == "OK lane=1") == 1
     expect replies.count(reply => reply.starts_with("ERR duplicate")) == 2
+  })
+}
+
+test "when clients ask for a body at once, each body goes to one of them" {
+  with_server(() => {
+    for id in ["A", "B"] { _ = send("paint", "ARRIVE {id}") }
+    replies = simulate(only: [], () => tasks.map_index(3, i => send("client-{i}", "DEPART")))
+    expect replies.sorted() == ["OK cycle=1 sent=A", "OK cycle=2 sent=B", "OK cycle=3 stall=empty"]
+  })
+}
+
+// This runs many times, with a crash, a power loss or a bad disk at each write and sync in turn.
+test "whatever fails, a body is either in the bank or sent, and a confirmed departure is kept" {
+  with_server(() => {
+    expect send("paint", "ARRIVE A") == "OK lane=1"
+    reply = simulate(() => send("assembly", "DEPART"))
+
+    is_in_lane = send("viewer", "LANES").contains("bodies=A")
+    is_sent = send("viewer", "SENT").contains("body=A")
+    expect is_in_lane != is_sent
+    expect is_sent or not reply.starts_with("OK")
+  })
+}
+
+test "a command that can't be saved has no effect, and nor have those sent behind it" {
+  with_server(() => {
+    expect send("paint", "ARRIVE A") == "OK lane=1"
+    set_disk_fault(:full)
+    expect send("paint", "ARRIVE B\nDEPART")
+      == "ERR down the command may or may not have been saved"
+    expect send("viewer", "WHERE B").starts_with("ERR missing")
+
+    set_disk_fault(:ok)
+    expect send("assembly", "DEPART") == "OK cycle=1 sent=A"
   })
 }
 

@@ -1,11 +1,20 @@
 // Answers the requests that change nothing. Clients number the lanes from 1.
-import ./bank { Bank }
+import ./bank { Bank, Departure }
+import ./body { Body, BodyId }
+import ./rejection { Rejection }
 import ./protocol { Poll }
 import ./state { State }
+
+const page_size = 500
 
 pub fn answer(state: State, poll: Poll) -> Text {
   match poll {
     :lanes => listing(lane_lines(state.bank))
+    :locate(id) => "OK {locate(state, id)}"
+    :sent(after) => {
+      page = state.departures.all().after(after).limit(page_size).to_list()
+      listing(page.map(((car, departure)) => departure_line(car, departure)))
+    }
   }
 }
 
@@ -24,3 +33,22 @@ fn lane_lines(bank: Bank) -> List<Text> {
 
   lines
 }
+
+fn locate(state: State, id: BodyId) -> Text {
+  if state.departure_of(id) is some((car, departure)) {
+    return "place=assembly {departure_line(car, departure)}"
+  }
+
+  match (state.bank.place_of(id) else fail Rejection.missing) {
+    :in_lane(lane, position) => {
+      body = state.bank.lanes[lane][position]
+      "place=lane lane={lane + 1} position={position + 1} {body_fields(body)}"
+    }
+  }
+}
+
+fn departure_line(car: Int, departure: Departure) -> Text {
+  "car={car} cycle={departure.cycle} {body_fields(departure.body)}"
+}
+
+fn body_fields(body: Body) -> Text { "body={body.id} options={body.options.join(",")}" }

@@ -1,21 +1,25 @@
 // Parses a line into a request. README.md describes the protocol.
-import ./body { Body, Name, OptionList }
+import ./body { Body, BodyId, Name, OptionList }
 import ./rejection { Rejection }
 
 pub type Request = command(Command) | poll(Poll)
 
-pub type Command = arrive(body: Body)
+pub type Command = arrive(body: Body) | depart
 
-pub type Poll = lanes
+pub type Poll = lanes | locate(id: BodyId) | sent(after: Int)
 
-const verbs: List<Text> = ["ARRIVE", "LANES"]
+const verbs: List<Text> = ["ARRIVE", "DEPART", "LANES", "WHERE", "SENT"]
 
 pub fn parse(line: [u8]) -> Request {
   text = line.utf8() else fail Rejection.unknown
   words = text.words().list()
   match words[..] {
     ["ARRIVE", id, ..] => :command(parse_arrival(id, words[2..]))
+    ["DEPART"] => :command(:depart)
     ["LANES"] => :poll(:lanes)
+    ["WHERE", id] => :poll(:locate(parse_name(id)))
+    ["SENT"] => :poll(:sent(0))
+    ["SENT", after] => :poll(:sent(parse_number(after)))
     [verb, ..] if verbs.has(verb) => fail Rejection.syntax
     else => fail Rejection.unknown
   }
@@ -43,3 +47,5 @@ fn parse_options(names: Str) -> OptionList {
 }
 
 fn parse_name(word: Str) -> Name { Name.of(word) else fail Rejection.syntax }
+
+fn parse_number(word: Str) -> Int { word.parse_digits(10) else fail Rejection.syntax }

@@ -5,4 +5,6 @@ pub table Rejection | explanation: Str {
   syntax            | "an argument is missing, malformed or out of range"
   duplicate         | "a body with that id has already entered"
   full              | "there is no room for another body"
+  missing           | "no body with that id has entered"
+  spent             | "the records have no room for another body, so start with a new data folder"
 }

@@ -1,0 +1,32 @@
+// Returns whether the store's rules allow this edit, starting with A sent and B in the bank. The
+// commands never break a rule, so these tests do it on purpose.
+fn is_allowed(make_edit: fn(edit State) fails Rejection) -> Bool {
+  var before = State()
+  _ = before.arrive(Body { id: "A", options: ["sunroof"] })
+  _ = before.depart()
+  _ = before.arrive(Body { id: "B", options: ["sunroof"] })
+
+  var after = copy before, tx = saved_state.fake_tx("", Moment.epoch())
+  make_edit(edit after)
+  saved_state.run_rules(before, after, edit tx)
+  tx.broken_rule is none
+}
+
+test "a body can't vanish" {
+  expect is_allowed(state => { _ = state.depart() })
+  expect not is_allowed(state => { state.bank = Bank() })
+}
+
+test "a record can't be changed" {
+  expect not is_allowed(state => {
+    _ = state.departures.update(1, row => { row.cycle = 9 })
+  })
+}
+
+test "once the quota is used up, the bodies that are in can still leave" {
+  var state = State { departures: store.Table(max_rows: 1) }
+  _ = state.arrive(Body { id: "A" })
+  expect state.arrive(Body { id: "B" }) fails :spent
+  _ = state.depart()
+  expect state.departure_of("A") is not none
+}
