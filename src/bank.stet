@@ -16,7 +16,8 @@ pub data Departure { body: Body, cycle: Int }
 pub type Bank {
   pub readonly cycle: Int = 0,  // The time, in cycles of the assembly line.
   pub readonly layout: Layout,
-  pub readonly lanes: List<List<Body>>,  // The front of a lane is its first item.
+  pub readonly lanes: List<List<Body>>,     // The front of a lane is its first item.
+  pub readonly holds: Set<BodyId> = Set(),  // The bodies that are on quality hold.
 }
 
 pub Bank is Json, Bytes
@@ -26,6 +27,8 @@ pub fn Bank.new(layout: Layout = Layout {}) -> Bank {
 }
 
 pub fn Bank.size(self) -> Int { @lanes.sum(lane => lane.size) }
+
+pub fn Bank.bodies(self) -> List<Body> { @lanes.flat_map(lane => lane) }
 
 // A position counts from the front, which is 0.
 pub type Place = in_lane(lane: Size, position: Size)
@@ -55,9 +58,17 @@ pub fn Bank.admit(edit self, take body: Body, lane: Size) {
 
 pub fn Bank.pass_time(edit self, cycles: Size) { @cycle += cycles }
 
+pub fn Bank.is_held(self, body: Body) -> Bool { @holds.has(body.id) }
+
+pub fn Bank.set_hold(edit self, id: BodyId, is_held: Bool) {
+  if not @has(id) { fail Rejection.missing }
+  if is_held { @holds.add(id) } else { @holds.swap_remove(id) }
+}
+
 // Sends the front body of a lane to assembly.
 pub fn Bank.send(edit self, lane: Size) -> Departure {
   require lane < @lanes.size and not @lanes[lane].is_empty()
 
+  if @is_held(@lanes[lane][0]) { fail Rejection.held }
   Departure { body: @lanes[lane].remove(0), cycle: @cycle }
 }

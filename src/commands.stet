@@ -5,10 +5,18 @@ import ./state { Outcome, State }
 
 pub fn run(edit state: State, command: Command) -> Text {
   match command {
-    :arrive(body) => "OK lane={state.arrive(body) + 1}"
+    :arrive(body, is_held) => "OK lane={state.arrive(body, is_held) + 1}"
     :depart => {
       outcome = state.depart()
       "OK cycle={state.bank.cycle} {describe(outcome)}"
+    }
+    :hold(id) => {
+      state.set_hold(id, true)
+      "OK"
+    }
+    :release(id) => {
+      state.set_hold(id, false)
+      "OK"
     }
   }
 }

@@ -15,7 +15,7 @@ test "a body is in a lane until it's sent, and then it can't enter again" {
   expect ask(edit state, "WHERE A") == "ERR missing"
   expect ask(edit state, "DEPART") == "OK cycle=1 stall=empty"
   expect ask(edit state, "ARRIVE A options=tow") == "OK lane=1"
-  expect ask(edit state, "WHERE A") == "OK place=lane lane=1 position=1 body=A options=tow"
+  expect ask(edit state, "WHERE A") == "OK place=lane lane=1 position=1 body=A options=tow held=no"
   expect ask(edit state, "DEPART") == "OK cycle=2 sent=A"
   expect ask(edit state, "WHERE A") == "OK place=assembly car=1 cycle=2 body=A options=tow"
   expect ask(edit state, "SENT") == "OK 1\ncar=1 cycle=2 body=A options=tow"
@@ -32,4 +32,20 @@ test "the assembly sequence comes in pages" {
   expect ask(edit state, "SENT").starts_with("OK 500\ncar=1 ")
   expect ask(edit state, "SENT 500").starts_with("OK 1\ncar=501 cycle=501 body=B501 ")
   expect ask(edit state, "SENT {Int.max_value()}") == "OK 0"
+}
+
+test "a body on hold stays until it's released" {
+  var state = State()
+  expect ask(edit state, "HOLD A") == "ERR missing"
+  expect ask(edit state, "ARRIVE A held") == "OK lane=1"
+  expect ask(edit state, "ARRIVE B") == "OK lane=2"
+  for _ in 0..2 { expect ask(edit state, "HOLD B") == "OK" }
+  expect ask(edit state, "DEPART") == "OK cycle=1 stall=held"
+  expect ask(edit state, "LANES").contains("lane=1 bodies=A held=A\n")
+  expect ask(edit state, "WHERE B").ends_with("held=yes")
+
+  expect ask(edit state, "RELEASE B") == "OK"
+  expect ask(edit state, "DEPART") == "OK cycle=2 sent=B"
+  expect ask(edit state, "DEPART") == "OK cycle=3 stall=held"
+  expect ask(edit state, "HOLD B") == "ERR left"
 }

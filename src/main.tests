@@ -18,7 +18,7 @@ test "clients share one bank, which survives a power failure" {
   with_server(() => {
     expect send("paint", "ARRIVE A options=sunroof\r\n\nARRIVE B") == "OK lane=1\nOK lane=2"
     lanes = send("viewer", "LANES")
-    expect lanes.starts_with("OK 6\nlane=1 bodies=A\nlane=2 bodies=B\nlane=3 bodies=\n")
+    expect lanes.starts_with("OK 6\nlane=1 bodies=A held=\nlane=2 bodies=B held=\n")
 
     power_loss()
     start([])
@@ -83,6 +83,21 @@ test "a command that can't be saved has no effect, and nor have those sent behin
 
     set_disk_fault(:ok)
     expect send("assembly", "DEPART") == "OK cycle=1 sent=A"
+  })
+}
+
+test "when a hold races a departure, it's confirmed only if the body stays" {
+  with_server(() => {
+    _ = send("paint", "ARRIVE A")
+    (hold, departure) = simulate(only: [], () => {
+      tasks.all(() => send("quality", "HOLD A"), () => send("assembly", "DEPART"))
+    })
+
+    if hold == "OK" {
+      expect departure == "OK cycle=1 stall=held"
+    } else {
+      expect hold.starts_with("ERR left") and departure == "OK cycle=1 sent=A"
+    }
   })
 }
 

@@ -1,5 +1,12 @@
 // The machine's choices. The planner only proposes moves, and the Bank checks each one.
 import ./bank { Bank }
+import ./body { Body }
+
+// Why no body went to assembly in a cycle.
+pub type Stall =
+  | empty    // There's no body in the bank.
+  | held     // Every body is on hold.
+  | blocked  // A body may go, but it isn't at the front of a lane.
 
 // Picks the lane for a body that's coming in, or none if they're all full.
 pub fn lane_for(bank: Bank) -> Size? {
@@ -9,8 +16,18 @@ pub fn lane_for(bank: Bank) -> Size? {
 
 // Picks the lane whose front body goes to assembly, or none if no front body may go.
 pub fn lane_to_send(bank: Bank) -> Size? {
-  ready = lane_numbers(bank).filter(lane => not bank.lanes[lane].is_empty())
+  ready = lane_numbers(bank)
+    .filter(lane => bank.lanes[lane].first() is some(front) and may_go(bank, front))
   try ready.max_by(lane => bank.lanes[lane].size)
 }
+
+// Says why no front body may go.
+pub fn stall(bank: Bank) -> Stall {
+  bodies = bank.bodies()
+  if bodies.is_empty() { return :empty }
+  if bodies.all(body => bank.is_held(body)) { :held } else { :blocked }
+}
+
+fn may_go(bank: Bank, body: Body) -> Bool { not bank.is_held(body) }
 
 fn lane_numbers(bank: Bank) -> List<Size> { List.filled_by(bank.lanes.size, lane => Size(lane)) }

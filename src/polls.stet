@@ -27,12 +27,16 @@ fn listing(lines: [Text]) -> Text {
 
 fn lane_lines(bank: Bank) -> List<Text> {
   var lines = List<Text>()
-  for lane, bodies in bank.lanes {
-    lines.push("lane={lane + 1} bodies={bodies.map(body => body.id).join(",")}")
-  }
+  for lane, bodies in bank.lanes { lines.push("lane={lane + 1} {contents(bank, bodies)}") }
 
   lines
 }
+
+fn contents(bank: Bank, bodies: [Body]) -> Text {
+  "bodies={ids(bodies)} held={ids(bodies.filter(body => bank.is_held(body)))}"
+}
+
+fn ids(bodies: [Body]) -> Text { bodies.map(body => body.id).join(",") }
 
 fn locate(state: State, id: BodyId) -> Text {
   if state.departure_of(id) is some((car, departure)) {
@@ -42,13 +46,17 @@ fn locate(state: State, id: BodyId) -> Text {
   match (state.bank.place_of(id) else fail Rejection.missing) {
     :in_lane(lane, position) => {
       body = state.bank.lanes[lane][position]
-      "place=lane lane={lane + 1} position={position + 1} {body_fields(body)}"
+      "place=lane lane={lane + 1} position={position + 1} {waiting_fields(state.bank, body)}"
     }
   }
 }
 
 fn departure_line(car: Int, departure: Departure) -> Text {
   "car={car} cycle={departure.cycle} {body_fields(departure.body)}"
+}
+
+fn waiting_fields(bank: Bank, body: Body) -> Text {
+  "{body_fields(body)} held={if bank.is_held(body) { "yes" } else { "no" }}"
 }
 
 fn body_fields(body: Body) -> Text { "body={body.id} options={body.options.join(",")}" }

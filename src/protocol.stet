@@ -4,11 +4,15 @@ import ./rejection { Rejection }
 
 pub type Request = command(Command) | poll(Poll)
 
-pub type Command = arrive(body: Body) | depart
+pub type Command =
+  | arrive(body: Body, is_held: Bool)
+  | depart
+  | hold(id: BodyId)
+  | release(id: BodyId)
 
 pub type Poll = lanes | locate(id: BodyId) | sent(after: Int)
 
-const verbs: List<Text> = ["ARRIVE", "DEPART", "LANES", "WHERE", "SENT"]
+const verbs: List<Text> = ["ARRIVE", "DEPART", "HOLD", "RELEASE", "LANES", "WHERE", "SENT"]
 
 pub fn parse(line: [u8]) -> Request {
   text = line.utf8() else fail Rejection.unknown
@@ -16,6 +20,8 @@ pub fn parse(line: [u8]) -> Request {
   match words[..] {
     ["ARRIVE", id, ..] => :command(parse_arrival(id, words[2..]))
     ["DEPART"] => :command(:depart)
+    ["HOLD", id] => :command(:hold(parse_name(id)))
+    ["RELEASE", id] => :command(:release(parse_name(id)))
     ["LANES"] => :poll(:lanes)
     ["WHERE", id] => :poll(:locate(parse_name(id)))
     ["SENT"] => :poll(:sent(0))
@@ -27,15 +33,16 @@ pub fn parse(line: [u8]) -> Request {
 
 // The details may come in any order, but each only once.
 fn parse_arrival(id: Str, details: [Str]) -> Command {
-  var options: OptionList? = none
+  var options: OptionList? = none, is_held = false
   for detail in details {
     match detail.cut('=') {
       ("options", some(names)) if options is none => options = parse_options(names)
+      ("held", none) if not is_held => is_held = true
       else => fail Rejection.syntax
     }
   }
 
-  :arrive(Body { id: parse_name(id), options: options else [] })
+  :arrive(Body { id: parse_name(id), options: options else [] }, is_held)
 }
 
 // An option that's named twice counts once.

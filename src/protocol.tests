@@ -1,7 +1,7 @@
 expect parse("ARRIVE A options=tow,sunroof,tow")
-  == :command(:arrive(Body { id: "A", options: ["sunroof", "tow"] }))
+  == :command(:arrive(Body { id: "A", options: ["sunroof", "tow"] }, false))
 
-expect parse(" ARRIVE\tA  options= ") == :command(:arrive(Body { id: "A" }))
+expect parse(" ARRIVE\tA  held options= ") == :command(:arrive(Body { id: "A" }, true))
 expect parse("arrive A") fails :unknown
 
 test "malformed arguments are refused" {

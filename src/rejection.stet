@@ -6,5 +6,7 @@ pub table Rejection | explanation: Str {
   duplicate         | "a body with that id has already entered"
   full              | "there is no room for another body"
   missing           | "no body with that id has entered"
+  left              | "that body has already gone to assembly"
+  held              | "that body is on quality hold"
   spent             | "the records have no room for another body, so start with a new data folder"
 }

@@ -3,7 +3,7 @@ import server/saved_state
 import server/store
 import ./bank { Bank, Departure }
 import ./body { Body, BodyId }
-import ./planner
+import ./planner { Stall }
 import ./rejection { Rejection }
 
 // A quota on the records, which are kept in memory. A real plant would reach it in about three
@@ -39,6 +39,13 @@ pub State is saved_state.Stored {
 
     is_fixed = after.departures.all_old_rows(before.departures, _ => false)
     tx.guard_rule("a departure's record is never changed or removed", is_fixed)
+
+    none_was_held = after.departures.all_new_values(
+      before.departures,
+      departure => departure.body.id,
+      id => not before.bank.holds.has(id),
+    )
+    tx.guard_rule("a body on hold never goes to assembly", none_was_held)
   }
 }
 
@@ -48,25 +55,29 @@ pub fn State.departure_of(self, id: BodyId) -> (Int, Departure)? {
 }
 
 // Returns the lane that the body went into.
-pub fn State.arrive(edit self, take body: Body) -> Size {
+pub fn State.arrive(edit self, take body: Body, is_held: Bool = false) -> Size {
   if @bank.has(body.id) or @departure_of(body.id) is not none { fail Rejection.duplicate }
 
   // The quota applies here and not at a departure, so that a body that's in can always leave.
   if @entered >= @departures.max_rows { fail Rejection.spent }
   lane = planner.lane_for(@bank) else fail Rejection.full
   @bank.admit(body, lane)
+  if is_held { @bank.set_hold(body.id, true) }
   @entered += 1
   lane
 }
 
-// Why no body went to assembly in a cycle.
-pub type Stall = empty
+pub fn State.set_hold(edit self, id: BodyId, is_held: Bool) {
+  if @departure_of(id) is not none { fail Rejection.left }
+  @bank.set_hold(id, is_held)
+}
+
 pub type Outcome = sent(BodyId) | stalled(Stall)
 
 // Runs one cycle in which the assembly line asks for a body.
 pub fn State.depart(edit self) -> Outcome {
   @bank.pass_time(1)
-  lane = planner.lane_to_send(@bank) else return :stalled(:empty)
+  lane = planner.lane_to_send(@bank) else return :stalled(planner.stall(@bank))
   :sent(@send(lane))
 }
 

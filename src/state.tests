@@ -1,10 +1,11 @@
-// Returns whether the store's rules allow this edit, starting with A sent and B in the bank. The
-// commands never break a rule, so these tests do it on purpose.
+// Returns whether the store's rules allow this edit, starting with A sent and B and C in the bank,
+// C on hold. The commands never break a rule, so these tests do it on purpose.
 fn is_allowed(make_edit: fn(edit State) fails Rejection) -> Bool {
   var before = State()
   _ = before.arrive(Body { id: "A", options: ["sunroof"] })
   _ = before.depart()
   _ = before.arrive(Body { id: "B", options: ["sunroof"] })
+  _ = before.arrive(Body { id: "C" }, is_held: true)
 
   var after = copy before, tx = saved_state.fake_tx("", Moment.epoch())
   make_edit(edit after)
@@ -20,6 +21,14 @@ test "a body can't vanish" {
 test "a record can't be changed" {
   expect not is_allowed(state => {
     _ = state.departures.update(1, row => { row.cycle = 9 })
+  })
+}
+
+test "a body that was on hold can't be sent" {
+  expect not is_allowed(state => {
+    state.set_hold("B", true)
+    state.set_hold("C", false)
+    _ = state.depart()
   })
 }
 
