@@ -2,8 +2,11 @@
 // and each move makes its own checks, so the rules hold whichever moves the planner picks.
 import bytes { Bytes }
 import json { Json }
-import ./body { Body, BodyId }
+import ./body { Body, BodyId, OptionName }
 import ./rejection { Rejection }
+import ./spacing { Limit }
+
+const max_limits = 64
 
 pub type LaneCount = Int where 1 <= it <= 32
 pub type Places = Int where 1 <= it <= 32
@@ -18,6 +21,8 @@ pub type Bank {
   pub readonly layout: Layout,
   pub readonly lanes: List<List<Body>>,     // The front of a lane is its first item.
   pub readonly holds: Set<BodyId> = Set(),  // The bodies that are on quality hold.
+  pub readonly limits: List<Limit> = [],    // An option has at most one.
+  pub readonly recent: List<Body> = [],     // The last cars sent, as many as a limit can span.
 }
 
 pub Bank is Json, Bytes
@@ -65,10 +70,32 @@ pub fn Bank.set_hold(edit self, id: BodyId, is_held: Bool) {
   if is_held { @holds.add(id) } else { @holds.swap_remove(id) }
 }
 
+// Replaces the limit on the same option, if there is one.
+pub fn Bank.set_limit(edit self, take limit: Limit) {
+  if @limits.find_where(other => other.option == limit.option) is some(at) {
+    @limits[at] = limit
+    return
+  }
+
+  if @limits.size >= max_limits { fail Rejection.many }
+  @limits.push(limit)
+}
+
+pub fn Bank.remove_limit(edit self, option: OptionName) {
+  at = @limits.find_where(limit => limit.option == option) else fail Rejection.unlimited
+  _ = @limits.remove(at)
+}
+
 // Sends the front body of a lane to assembly.
 pub fn Bank.send(edit self, lane: Size) -> Departure {
   require lane < @lanes.size and not @lanes[lane].is_empty()
 
-  if @is_held(@lanes[lane][0]) { fail Rejection.held }
-  Departure { body: @lanes[lane].remove(0), cycle: @cycle }
+  body = @lanes[lane][0]
+  if @is_held(body) { fail Rejection.held }
+  broken = @limits.filter(limit => limit.is_broken_by(body, @recent))
+  if not broken.is_empty() { fail Rejection.spacing }
+
+  _ = @lanes[lane].remove(0)
+  @recent = @recent.last_items(spacing.max_window - 1) + [body]
+  Departure { body, cycle: @cycle }
 }

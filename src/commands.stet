@@ -18,6 +18,14 @@ pub fn run(edit state: State, command: Command) -> Text {
       state.set_hold(id, false)
       "OK"
     }
+    :set_limit(limit) => {
+      state.bank.set_limit(limit)
+      "OK"
+    }
+    :remove_limit(option) => {
+      state.bank.remove_limit(option)
+      "OK"
+    }
   }
 }
 

@@ -1,4 +1,4 @@
-import ./session { ask }
+import ./session { after, ask }
 
 test "the bank takes bodies until every place is taken" {
   var state = State()
@@ -48,4 +48,43 @@ test "a body on hold stays until it's released" {
   expect ask(edit state, "DEPART") == "OK cycle=2 sent=B"
   expect ask(edit state, "DEPART") == "OK cycle=3 stall=held"
   expect ask(edit state, "HOLD B") == "ERR left"
+}
+
+test "only other cars make room for a limited option, and waiting doesn't" {
+  var state = after(["LIMIT sunroof 1/3", "ARRIVE A options=sunroof", "DEPART"])
+  _ = ask(edit state, "ARRIVE B options=sunroof")
+  for cycle in 2..=5 {
+    expect ask(edit state, "DEPART") == "OK cycle={cycle} stall=spacing"
+  }
+
+  for id in ["C", "D"] {
+    _ = ask(edit state, "ARRIVE {id}")
+    expect ask(edit state, "DEPART").ends_with("sent={id}")
+  }
+
+  expect ask(edit state, "DEPART") == "OK cycle=8 sent=B"
+}
+
+test "a new limit counts the cars that have already left, across the longest window" {
+  var state = after(["ARRIVE A options=tow", "DEPART"])
+  for n in 0..98 {
+    _ = ask(edit state, "ARRIVE P{n}")
+    _ = ask(edit state, "DEPART")
+  }
+
+  _ = ask(edit state, "ARRIVE B options=tow")
+  expect ask(edit state, "LIMIT tow 1/100") == "OK"
+  expect ask(edit state, "DEPART").ends_with("stall=spacing")
+  expect ask(edit state, "LIMIT tow 1/99") == "OK"
+  expect ask(edit state, "DEPART").ends_with("sent=B")
+}
+
+test "limits are listed, replaced and removed" {
+  var state = after(["LIMIT sunroof 1/3", "LIMIT tow 1/4", "LIMIT sunroof 2/5", "UNLIMIT tow"])
+  expect ask(edit state, "LIMITS") == "OK 1\noption=sunroof limit=2/5"
+  expect ask(edit state, "UNLIMIT tow") == "ERR unlimited"
+
+  for n in 2..=64 { expect ask(edit state, "LIMIT o{n} 1/2") == "OK" }
+  expect ask(edit state, "LIMIT tow 1/2") == "ERR many"
+  expect ask(edit state, "LIMIT sunroof 1/2") == "OK"
 }

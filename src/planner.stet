@@ -1,11 +1,12 @@
 // The machine's choices. The planner only proposes moves, and the Bank checks each one.
 import ./bank { Bank }
-import ./body { Body }
+import ./body { Body, OptionName }
 
 // Why no body went to assembly in a cycle.
 pub type Stall =
   | empty    // There's no body in the bank.
   | held     // Every body is on hold.
+  | spacing  // Every body that isn't on hold would break a limit.
   | blocked  // A body may go, but it isn't at the front of a lane.
 
 // Picks the lane for a body that's coming in, or none if they're all full.
@@ -16,8 +17,11 @@ pub fn lane_for(bank: Bank) -> Size? {
 
 // Picks the lane whose front body goes to assembly, or none if no front body may go.
 pub fn lane_to_send(bank: Bank) -> Size? {
-  ready = lane_numbers(bank)
-    .filter(lane => bank.lanes[lane].first() is some(front) and may_go(bank, front))
+  barred = barred_options(bank)
+  ready = lane_numbers(bank).filter(lane => {
+    bank.lanes[lane].first() is some(front) and may_go(bank, barred, front)
+  })
+
   try ready.max_by(lane => bank.lanes[lane].size)
 }
 
@@ -25,9 +29,18 @@ pub fn lane_to_send(bank: Bank) -> Size? {
 pub fn stall(bank: Bank) -> Stall {
   bodies = bank.bodies()
   if bodies.is_empty() { return :empty }
-  if bodies.all(body => bank.is_held(body)) { :held } else { :blocked }
+  if bodies.all(body => bank.is_held(body)) { return :held }
+  barred = barred_options(bank)
+  if bodies.any(body => may_go(bank, barred, body)) { :blocked } else { :spacing }
 }
 
-fn may_go(bank: Bank, body: Body) -> Bool { not bank.is_held(body) }
+// The options that the next car can't have.
+fn barred_options(bank: Bank) -> Set<OptionName> {
+  Set.of(bank.limits.filter(limit => limit.is_used_up(bank.recent)).map(limit => limit.option))
+}
+
+fn may_go(bank: Bank, barred: Set<OptionName>, body: Body) -> Bool {
+  not bank.is_held(body) and not body.options.any(option => barred.has(option))
+}
 
 fn lane_numbers(bank: Bank) -> List<Size> { List.filled_by(bank.lanes.size, lane => Size(lane)) }

@@ -3,6 +3,7 @@ import ./bank { Bank, Departure }
 import ./body { Body, BodyId }
 import ./rejection { Rejection }
 import ./protocol { Poll }
+import ./spacing { Limit }
 import ./state { State }
 
 const page_size = 500
@@ -10,6 +11,7 @@ const page_size = 500
 pub fn answer(state: State, poll: Poll) -> Text {
   match poll {
     :lanes => listing(lane_lines(state.bank))
+    :limits => listing(state.bank.limits.map(limit => "option={limit.option} limit={ratio(limit)}"))
     :locate(id) => "OK {locate(state, id)}"
     :sent(after) => {
       page = state.departures.all().after(after).limit(page_size).to_list()
@@ -60,3 +62,5 @@ fn waiting_fields(bank: Bank, body: Body) -> Text {
 }
 
 fn body_fields(body: Body) -> Text { "body={body.id} options={body.options.join(",")}" }
+
+fn ratio(limit: Limit) -> Text { "{limit.most}/{limit.window}" }

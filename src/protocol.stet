@@ -1,6 +1,7 @@
 // Parses a line into a request. README.md describes the protocol.
-import ./body { Body, BodyId, Name, OptionList }
+import ./body { Body, BodyId, Name, OptionList, OptionName }
 import ./rejection { Rejection }
+import ./spacing { CarCount, Limit }
 
 pub type Request = command(Command) | poll(Poll)
 
@@ -9,10 +10,14 @@ pub type Command =
   | depart
   | hold(id: BodyId)
   | release(id: BodyId)
+  | set_limit(limit: Limit)
+  | remove_limit(option: OptionName)
 
-pub type Poll = lanes | locate(id: BodyId) | sent(after: Int)
+pub type Poll = lanes | limits | locate(id: BodyId) | sent(after: Int)
 
-const verbs: List<Text> = ["ARRIVE", "DEPART", "HOLD", "RELEASE", "LANES", "WHERE", "SENT"]
+const verbs: List<Text> = [
+  "ARRIVE", "DEPART", "HOLD", "RELEASE", "LIMIT", "UNLIMIT", "LANES", "LIMITS", "WHERE", "SENT",
+]
 
 pub fn parse(line: [u8]) -> Request {
   text = line.utf8() else fail Rejection.unknown
@@ -22,7 +27,10 @@ pub fn parse(line: [u8]) -> Request {
     ["DEPART"] => :command(:depart)
     ["HOLD", id] => :command(:hold(parse_name(id)))
     ["RELEASE", id] => :command(:release(parse_name(id)))
+    ["LIMIT", option, ratio] => :command(:set_limit(parse_limit(option, ratio)))
+    ["UNLIMIT", option] => :command(:remove_limit(parse_name(option)))
     ["LANES"] => :poll(:lanes)
+    ["LIMITS"] => :poll(:limits)
     ["WHERE", id] => :poll(:locate(parse_name(id)))
     ["SENT"] => :poll(:sent(0))
     ["SENT", after] => :poll(:sent(parse_number(after)))
@@ -51,6 +59,17 @@ fn parse_options(names: Str) -> OptionList {
   var options = names.split(',').list().map(name => parse_name(name)).sorted()
   options.dedup()
   OptionList.of(options) else fail Rejection.syntax
+}
+
+// A ratio such as "1/3" means one in any three cars.
+fn parse_limit(option: Str, ratio: Str) -> Limit {
+  (left, some(right)) = ratio.cut('/') else fail Rejection.syntax
+  most = CarCount.of(parse_number(left)) else fail Rejection.syntax
+  window = CarCount.of(parse_number(right)) else fail Rejection.syntax
+
+  // "3/1" would limit nothing, and is surely "1/3" the wrong way round.
+  if most > window { fail Rejection.syntax }
+  Limit { option: parse_name(option), most, window }
 }
 
 fn parse_name(word: Str) -> Name { Name.of(word) else fail Rejection.syntax }

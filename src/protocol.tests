@@ -14,6 +14,12 @@ test "malformed arguments are refused" {
     "ARRIVE A options=a options=b",
     "ARRIVE A options={List.filled_by(17, n => "o{n}").join(",")}",
     "LANES 1",
+    "LIMIT sunroof 3",
+    "LIMIT sunroof 0/3",
+    "LIMIT sunroof 3/1",
+    "LIMIT sunroof 1/101",
+    "SENT -1",
+    "SENT 99999999999999999999",
   )
   expect parse(line) fails :syntax
 }

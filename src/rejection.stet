@@ -8,5 +8,8 @@ pub table Rejection | explanation: Str {
   missing           | "no body with that id has entered"
   left              | "that body has already gone to assembly"
   held              | "that body is on quality hold"
+  spacing           | "that body would break a spacing limit"
+  unlimited         | "that option has no limit"
+  many              | "there is no room for another limit"
   spent             | "the records have no room for another body, so start with a new data folder"
 }

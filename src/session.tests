@@ -10,6 +10,17 @@ pub fn ask(edit state: State, line: Str) -> Text {
   respond(edit state, line) catch reason { "ERR {reason.name}" }
 }
 
+// Returns the State that these commands leave, all of which have to be accepted.
+pub fn after(lines: [Str]) -> State {
+  var state = State()
+  for line in lines {
+    reply = ask(edit state, line)
+    if not reply.starts_with("OK") { panic("{line} gave {reply}") }
+  }
+
+  state
+}
+
 fn respond(edit state: State, line: Str) -> Text {
   match protocol.parse(line) {
     :poll(poll) => polls.answer(state, poll)

@@ -20,7 +20,7 @@ DepartureIndexes is store.Indexes<Int, Departure> {
 type Departures = store.Table<Int, Departure, store.InMemory, DepartureIndexes>
 
 pub type State {
-  pub readonly bank: Bank = Bank(),
+  pub bank: Bank = Bank(),
   pub readonly entered: Int = 0,  // How many bodies have ever entered.
   pub readonly departures: Departures = store.Table(max_rows: max_bodies),
 }
