@@ -10,8 +10,19 @@ const max_limits = 64
 
 pub type LaneCount = Int where 1 <= it <= 32
 pub type Places = Int where 1 <= it <= 32
+pub type Cycles = Int where 1 <= it <= 1_000_000
 
-pub data Layout { lanes: LaneCount = 6, depth: Places = 8 }
+pub data Layout {
+  lanes: LaneCount = 6,
+  depth: Places = 8,
+  return_places: Places = 3,
+  return_cycles: Cycles = 5,  // How long a body takes to travel the return lane.
+}
+
+pub fn Layout.capacity(self) -> Int { @lanes * @depth }
+
+// A body on the return lane, and the cycle in which it reaches the end.
+pub data Trip { body: Body, ends_at: Int }
 
 // The record of a body that went to assembly.
 pub data Departure { body: Body, cycle: Int }
@@ -19,7 +30,8 @@ pub data Departure { body: Body, cycle: Int }
 pub type Bank {
   pub readonly cycle: Int = 0,  // The time, in cycles of the assembly line.
   pub readonly layout: Layout,
-  pub readonly lanes: List<List<Body>>,     // The front of a lane is its first item.
+  pub readonly lanes: List<List<Body>>,  // The front of a lane is its first item.
+  pub readonly return_lane: List<Trip> = [],
   pub readonly holds: Set<BodyId> = Set(),  // The bodies that are on quality hold.
   pub readonly limits: List<Limit> = [],    // An option has at most one.
   pub readonly recent: List<Body> = [],     // The last cars sent, as many as a limit can span.
@@ -31,12 +43,14 @@ pub fn Bank.new(layout: Layout = Layout {}) -> Bank {
   Bank { layout, lanes: List.filled(layout.lanes, List<Body>()) }
 }
 
-pub fn Bank.size(self) -> Int { @lanes.sum(lane => lane.size) }
+pub fn Bank.size(self) -> Int { @lanes.sum(lane => lane.size) + @return_lane.size }
 
-pub fn Bank.bodies(self) -> List<Body> { @lanes.flat_map(lane => lane) }
+pub fn Bank.returning(self) -> List<Body> { @return_lane.map(trip => trip.body) }
+
+pub fn Bank.bodies(self) -> List<Body> { @lanes.flat_map(lane => lane) + @returning() }
 
 // A position counts from the front, which is 0.
-pub type Place = in_lane(lane: Size, position: Size)
+pub type Place = in_lane(lane: Size, position: Size) | returning(position: Size)
 
 pub fn Bank.place_of(self, id: BodyId) -> Place? {
   for lane, bodies in @lanes {
@@ -45,7 +59,7 @@ pub fn Bank.place_of(self, id: BodyId) -> Place? {
     }
   }
 
-  none
+  :returning(try @return_lane.find_where(trip => trip.body.id == id))
 }
 
 pub fn Bank.has(self, id: BodyId) -> Bool { @place_of(id) is not none }
@@ -57,11 +71,43 @@ pub fn Bank.admit(edit self, take body: Body, lane: Size) {
   require lane < @lanes.size
 
   if @has(body.id) { fail Rejection.duplicate }
-  if not @has_room_in(lane) { fail Rejection.full }
+
+  // Bodies on the return lane count, so that they always have a place to come back to.
+  if @size() >= @layout.capacity() or not @has_room_in(lane) { fail Rejection.full }
   @lanes[lane].push(body)
 }
 
-pub fn Bank.pass_time(edit self, cycles: Size) { @cycle += cycles }
+// The clock, the limits and the cars already on the line carry over.
+pub fn Bank.set_layout(edit self, layout: Layout) {
+  if @size() > 0 { fail Rejection.occupied }
+  @layout = layout
+  @lanes = List.filled(layout.lanes, List<Body>())
+}
+
+pub fn Bank.pass_time(edit self, cycles: Cycles) { @cycle += cycles }
+
+pub fn Bank.can_divert(self) -> Bool { @return_lane.size < @layout.return_places }
+
+// Moves the front body of a lane to the back of the return lane.
+pub fn Bank.divert(edit self, lane: Size) -> BodyId {
+  require lane < @lanes.size and not @lanes[lane].is_empty() and @can_divert()
+
+  body = @lanes[lane].remove(0)
+  @return_lane.push(Trip { body, ends_at: @cycle + @layout.return_cycles })
+  body.id
+}
+
+pub fn Bank.has_body_back(self) -> Bool {
+  @return_lane.first() is some(trip) and trip.ends_at <= @cycle
+}
+
+// Moves the front body of the return lane to the back of a lane.
+pub fn Bank.readmit(edit self, lane: Size) {
+  require lane < @lanes.size and @has_room_in(lane) and @has_body_back()
+
+  trip = @return_lane.remove(0)
+  @lanes[lane].push(trip.body)
+}
 
 pub fn Bank.is_held(self, body: Body) -> Bool { @holds.has(body.id) }
 

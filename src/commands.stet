@@ -1,14 +1,18 @@
 // Carries out a command, and words its reply. The State is a draft, which is discarded if the
 // command is refused.
 import ./protocol { Command }
-import ./state { Outcome, State }
+import ./state { Report, State }
 
 pub fn run(edit state: State, command: Command) -> Text {
   match command {
     :arrive(body, is_held) => "OK lane={state.arrive(body, is_held) + 1}"
     :depart => {
-      outcome = state.depart()
-      "OK cycle={state.bank.cycle} {describe(outcome)}"
+      report = state.depart()
+      "OK cycle={state.bank.cycle} {describe(report)}"
+    }
+    :tick(cycles) => {
+      state.tick(cycles)
+      "OK cycle={state.bank.cycle}"
     }
     :hold(id) => {
       state.set_hold(id, true)
@@ -26,12 +30,18 @@ pub fn run(edit state: State, command: Command) -> Text {
       state.bank.remove_limit(option)
       "OK"
     }
+    :set_layout(layout) => {
+      state.bank.set_layout(layout)
+      "OK"
+    }
   }
 }
 
-fn describe(outcome: Outcome) -> Text {
-  match outcome {
+fn describe(report: Report) -> Text {
+  outcome = match report.outcome {
     :sent(id) => "sent={id}"
     :stalled(stall) => "stall={stall.name}"
   }
+
+  if report.dug is some(id) { "{outcome} dug={id}" } else { outcome }
 }

@@ -88,3 +88,44 @@ test "limits are listed, replaced and removed" {
   expect ask(edit state, "LIMIT tow 1/2") == "ERR many"
   expect ask(edit state, "LIMIT sunroof 1/2") == "OK"
 }
+
+test "the layout can change only while the bank is empty" {
+  var state = after(["ARRIVE A"])
+  expect ask(edit state, "LAYOUT 1 2 1 1") == "ERR occupied"
+  _ = ask(edit state, "DEPART")
+  expect ask(edit state, "LAYOUT 1 2 1 1") == "OK"
+  expect ask(edit state, "LANES") == "OK 2\nlane=1 bodies= held=\nlane=return bodies= held="
+}
+
+test "a blocked body is dug out, as fast as the return lane allows" {
+  var state = after(["LAYOUT 1 3 1 2", "LIMIT tow 1/2", "ARRIVE first options=tow", "DEPART"])
+  for line in ["ARRIVE A options=tow", "ARRIVE B options=tow", "ARRIVE C"] {
+    _ = ask(edit state, line)
+  }
+
+  expect ask(edit state, "DEPART") == "OK cycle=2 stall=blocked dug=A"
+  expect ask(edit state, "WHERE A")
+    == "OK place=return position=1 back=4 body=A options=tow held=no"
+  expect ask(edit state, "DEPART") == "OK cycle=3 stall=blocked"
+  expect ask(edit state, "DEPART") == "OK cycle=4 stall=blocked dug=B"
+  expect ask(edit state, "LANES") == "OK 2\nlane=1 bodies=C,A held=\nlane=return bodies=B held="
+  expect ask(edit state, "DEPART") == "OK cycle=5 sent=C"
+  expect ask(edit state, "DEPART") == "OK cycle=6 sent=A"
+}
+
+test "a body on the return lane keeps its place in the bank, and its hold" {
+  var state = after(["LAYOUT 1 2 1 9", "ARRIVE A held", "ARRIVE B"])
+  expect ask(edit state, "DEPART") == "OK cycle=1 stall=blocked dug=A"
+  expect ask(edit state, "ARRIVE C") == "ERR full"
+  expect ask(edit state, "ARRIVE A") == "ERR duplicate"
+  expect ask(edit state, "TICK 8") == "OK cycle=9"
+  expect ask(edit state, "LANES") == "OK 2\nlane=1 bodies=B held=\nlane=return bodies=A held=A"
+  expect ask(edit state, "TICK") == "OK cycle=10"
+  expect ask(edit state, "LANES") == "OK 2\nlane=1 bodies=B,A held=A\nlane=return bodies= held="
+}
+
+test "a body on hold is moved out of the way without stopping the line" {
+  var state = after(["LAYOUT 1 3 1 9", "ARRIVE A", "ARRIVE B held", "ARRIVE C"])
+  expect ask(edit state, "DEPART") == "OK cycle=1 sent=A dug=B"
+  expect ask(edit state, "DEPART") == "OK cycle=2 sent=C"
+}

@@ -25,6 +25,27 @@ pub fn lane_to_send(bank: Bank) -> Size? {
   try ready.max_by(lane => bank.lanes[lane].size)
 }
 
+// Picks the lane to dig in when no front body may go: the one where a body that may go is nearest
+// the front. Others only ever join behind that body, so each dig brings a departure closer.
+pub fn lane_to_dig(bank: Bank) -> Size? {
+  barred = barred_options(bank)
+  shallowest(bank, lane_numbers(bank), body => may_go(bank, barred, body))
+}
+
+// Picks a lane whose front body is on hold and in the way of one that isn't.
+pub fn lane_to_clear(bank: Bank) -> Size? {
+  stuck = lane_numbers(bank)
+    .filter(lane => bank.lanes[lane].first() is some(front) and bank.is_held(front))
+  shallowest(bank, stuck, body => not bank.is_held(body))
+}
+
+// Of these lanes, returns the one that has a wanted body nearest its front.
+fn shallowest(bank: Bank, lanes: [Size], is_wanted: fn(Body) -> Bool) -> Size? {
+  found =
+    lanes.filter_map(lane => bank.lanes[lane].find_where(is_wanted).map(depth => (depth, lane)))
+  (try found.min()).1
+}
+
 // Says why no front body may go.
 pub fn stall(bank: Bank) -> Stall {
   bodies = bank.bodies()

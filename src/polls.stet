@@ -31,6 +31,7 @@ fn lane_lines(bank: Bank) -> List<Text> {
   var lines = List<Text>()
   for lane, bodies in bank.lanes { lines.push("lane={lane + 1} {contents(bank, bodies)}") }
 
+  lines.push("lane=return {contents(bank, bank.returning())}")
   lines
 }
 
@@ -49,6 +50,10 @@ fn locate(state: State, id: BodyId) -> Text {
     :in_lane(lane, position) => {
       body = state.bank.lanes[lane][position]
       "place=lane lane={lane + 1} position={position + 1} {waiting_fields(state.bank, body)}"
+    }
+    :returning(position) => {
+      trip = state.bank.return_lane[position]
+      "place=return position={position + 1} back={trip.ends_at} {waiting_fields(state.bank, trip.body)}"
     }
   }
 }

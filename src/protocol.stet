@@ -1,4 +1,5 @@
 // Parses a line into a request. README.md describes the protocol.
+import ./bank { Cycles, LaneCount, Layout, Places }
 import ./body { Body, BodyId, Name, OptionList, OptionName }
 import ./rejection { Rejection }
 import ./spacing { CarCount, Limit }
@@ -8,15 +9,18 @@ pub type Request = command(Command) | poll(Poll)
 pub type Command =
   | arrive(body: Body, is_held: Bool)
   | depart
+  | tick(cycles: Cycles)
   | hold(id: BodyId)
   | release(id: BodyId)
   | set_limit(limit: Limit)
   | remove_limit(option: OptionName)
+  | set_layout(layout: Layout)
 
 pub type Poll = lanes | limits | locate(id: BodyId) | sent(after: Int)
 
 const verbs: List<Text> = [
-  "ARRIVE", "DEPART", "HOLD", "RELEASE", "LIMIT", "UNLIMIT", "LANES", "LIMITS", "WHERE", "SENT",
+  "ARRIVE", "DEPART", "TICK", "HOLD", "RELEASE", "LIMIT", "UNLIMIT", "LAYOUT", "LANES", "LIMITS",
+  "WHERE", "SENT",
 ]
 
 pub fn parse(line: [u8]) -> Request {
@@ -25,10 +29,14 @@ pub fn parse(line: [u8]) -> Request {
   match words[..] {
     ["ARRIVE", id, ..] => :command(parse_arrival(id, words[2..]))
     ["DEPART"] => :command(:depart)
+    ["TICK"] => :command(:tick(1))
+    ["TICK", cycles] => :command(:tick(parse_cycles(cycles)))
     ["HOLD", id] => :command(:hold(parse_name(id)))
     ["RELEASE", id] => :command(:release(parse_name(id)))
     ["LIMIT", option, ratio] => :command(:set_limit(parse_limit(option, ratio)))
     ["UNLIMIT", option] => :command(:remove_limit(parse_name(option)))
+    ["LAYOUT", lanes, depth, places, cycles] =>
+      :command(:set_layout(parse_layout(lanes, depth, places, cycles)))
     ["LANES"] => :poll(:lanes)
     ["LIMITS"] => :poll(:limits)
     ["WHERE", id] => :poll(:locate(parse_name(id)))
@@ -72,6 +80,17 @@ fn parse_limit(option: Str, ratio: Str) -> Limit {
   Limit { option: parse_name(option), most, window }
 }
 
+fn parse_layout(lanes: Str, depth: Str, return_places: Str, return_cycles: Str) -> Layout {
+  Layout {
+    lanes: LaneCount.of(parse_number(lanes)) else fail Rejection.syntax,
+    depth: Places.of(parse_number(depth)) else fail Rejection.syntax,
+    return_places: Places.of(parse_number(return_places)) else fail Rejection.syntax,
+    return_cycles: parse_cycles(return_cycles),
+  }
+}
+
 fn parse_name(word: Str) -> Name { Name.of(word) else fail Rejection.syntax }
 
 fn parse_number(word: Str) -> Int { word.parse_digits(10) else fail Rejection.syntax }
+
+fn parse_cycles(word: Str) -> Cycles { Cycles.of(parse_number(word)) else fail Rejection.syntax }

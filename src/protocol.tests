@@ -14,6 +14,11 @@ test "malformed arguments are refused" {
     "ARRIVE A options=a options=b",
     "ARRIVE A options={List.filled_by(17, n => "o{n}").join(",")}",
     "LANES 1",
+    "TICK 0",
+    "TICK 1000001",
+    "LAYOUT 0 8 3 5",
+    "LAYOUT 6 33 3 5",
+    "LAYOUT 6 8 0 5",
     "LIMIT sunroof 3",
     "LIMIT sunroof 0/3",
     "LIMIT sunroof 3/1",

@@ -11,5 +11,6 @@ pub table Rejection | explanation: Str {
   spacing           | "that body would break a spacing limit"
   unlimited         | "that option has no limit"
   many              | "there is no room for another limit"
+  occupied          | "the layout can change only while the bank is empty"
   spent             | "the records have no room for another body, so start with a new data folder"
 }

@@ -1,7 +1,7 @@
 // The saved data, and what each command does to it.
 import server/saved_state
 import server/store
-import ./bank { Bank, Departure }
+import ./bank { Bank, Cycles, Departure }
 import ./body { Body, BodyId }
 import ./planner { Stall }
 import ./rejection { Rejection }
@@ -74,11 +74,32 @@ pub fn State.set_hold(edit self, id: BodyId, is_held: Bool) {
 
 pub type Outcome = sent(BodyId) | stalled(Stall)
 
+// What happened in one cycle. `dug` is the body that went onto the return lane.
+pub data Report { outcome: Outcome, dug: BodyId? = none }
+
+// Lets time pass, and brings back the bodies that reach the end of the return lane.
+pub fn State.tick(edit self, cycles: Cycles) {
+  @bank.pass_time(cycles)
+  while @bank.has_body_back() {
+    lane = planner.lane_for(@bank) else panic("a place is kept for each body on the return lane")
+    @bank.readmit(lane)
+  }
+}
+
 // Runs one cycle in which the assembly line asks for a body.
-pub fn State.depart(edit self) -> Outcome {
-  @bank.pass_time(1)
-  lane = planner.lane_to_send(@bank) else return :stalled(planner.stall(@bank))
-  :sent(@send(lane))
+pub fn State.depart(edit self) -> Report {
+  @tick(1)
+  if planner.lane_to_send(@bank) is some(lane) {
+    outcome = Outcome.sent(@send(lane))
+    return Report { outcome, dug: @dig(planner.lane_to_clear(@bank)) }
+  }
+
+  outcome = Outcome.stalled(planner.stall(@bank))
+  Report { outcome, dug: @dig(planner.lane_to_dig(@bank) else planner.lane_to_clear(@bank)) }
+}
+
+fn State.dig(edit self, lane: Size?) -> BodyId? {
+  if @bank.can_divert() { @bank.divert(try lane) } else { none }
 }
 
 fn State.send(edit self, lane: Size) -> BodyId {
