@@ -2,7 +2,7 @@
 // and each move makes its own checks, so the rules hold whichever moves the planner picks.
 import bytes { Bytes }
 import json { Json }
-import ./body { Body, BodyId, OptionName }
+import ./body { Body, BodyId, Name, OptionName }
 import ./rejection { Rejection }
 import ./spacing { Limit }
 
@@ -24,8 +24,19 @@ pub fn Layout.capacity(self) -> Int { @lanes * @depth }
 // A body on the return lane, and the cycle in which it reaches the end.
 pub data Trip { body: Body, ends_at: Int }
 
+pub type Reason = Text
+  where 1 <= it.size <= 200 and not it.char_list().any(c => c.is_unsafe_to_print())
+
+// An explicit order to send a body, whatever the spacing limits say.
+pub data Order { by: Name, reason: Reason }
+
 // The record of a body that went to assembly.
-pub data Departure { body: Body, cycle: Int }
+pub data Departure {
+  body: Body,
+  cycle: Int,
+  order: Order?,
+  broken: List<Limit>,  // The limits that it broke, as they stood then.
+}
 
 pub type Bank {
   pub readonly cycle: Int = 0,  // The time, in cycles of the assembly line.
@@ -133,15 +144,15 @@ pub fn Bank.remove_limit(edit self, option: OptionName) {
 }
 
 // Sends the front body of a lane to assembly.
-pub fn Bank.send(edit self, lane: Size) -> Departure {
+pub fn Bank.send(edit self, lane: Size, take order: Order?) -> Departure {
   require lane < @lanes.size and not @lanes[lane].is_empty()
 
   body = @lanes[lane][0]
   if @is_held(body) { fail Rejection.held }
   broken = @limits.filter(limit => limit.is_broken_by(body, @recent))
-  if not broken.is_empty() { fail Rejection.spacing }
+  if not broken.is_empty() and order is none { fail Rejection.spacing }
 
   _ = @lanes[lane].remove(0)
   @recent = @recent.last_items(spacing.max_window - 1) + [body]
-  Departure { body, cycle: @cycle }
+  Departure { body, cycle: @cycle, order, broken }
 }

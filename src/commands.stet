@@ -1,6 +1,7 @@
 // Carries out a command, and words its reply. The State is a draft, which is discarded if the
 // command is refused.
 import ./protocol { Command }
+import ./spacing
 import ./state { Report, State }
 
 pub fn run(edit state: State, command: Command) -> Text {
@@ -8,6 +9,10 @@ pub fn run(edit state: State, command: Command) -> Text {
     :arrive(body, is_held) => "OK lane={state.arrive(body, is_held) + 1}"
     :depart => {
       report = state.depart()
+      "OK cycle={state.bank.cycle} {describe(report)}"
+    }
+    :force(id, order) => {
+      report = state.force(id, order)
       "OK cycle={state.bank.cycle} {describe(report)}"
     }
     :tick(cycles) => {
@@ -39,7 +44,8 @@ pub fn run(edit state: State, command: Command) -> Text {
 
 fn describe(report: Report) -> Text {
   outcome = match report.outcome {
-    :sent(id) => "sent={id}"
+    :sent(departure) if departure.broken.is_empty() => "sent={departure.body.id}"
+    :sent(departure) => "sent={departure.body.id} broke={spacing.describe(departure.broken)}"
     :stalled(stall) => "stall={stall.name}"
   }
 

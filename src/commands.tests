@@ -129,3 +129,44 @@ test "a body on hold is moved out of the way without stopping the line" {
   expect ask(edit state, "DEPART") == "OK cycle=1 sent=A dug=B"
   expect ask(edit state, "DEPART") == "OK cycle=2 sent=C"
 }
+
+test "an order breaks limits once, and is recorded with them" {
+  var state = after([
+    "LIMIT sunroof 1/3",
+    "LIMIT tow 1/2",
+    "LIMIT radar 1/2",
+    "ARRIVE A options=sunroof,tow",
+    "DEPART",
+    "ARRIVE B options=radar,sunroof,tow",
+    "ARRIVE C options=sunroof",
+  ])
+  expect ask(edit state, "FORCE B ann für den Händler")
+    == "OK cycle=2 sent=B broke=sunroof:1/3,tow:1/2"
+  expect ask(edit state, "DEPART") == "OK cycle=3 stall=spacing"
+
+  // A car without the option may still go, though the line is over the limit.
+  _ = ask(edit state, "ARRIVE D")
+  expect ask(edit state, "DEPART") == "OK cycle=4 sent=D"
+
+  _ = ask(edit state, "UNLIMIT tow")
+  record = "car=2 cycle=2 body=B options=radar,sunroof,tow broke=sunroof:1/3,tow:1/2 by=ann reason=für den Händler"
+  expect ask(edit state, "ORDERS") == "OK 1\n{record}"
+  expect ask(edit state, "ORDERS 2") == "OK 0"
+  expect ask(edit state, "FORCE B ann again") == "ERR left"
+}
+
+test "an order doesn't override a hold, and a refused one takes no time" {
+  var state = after(["ARRIVE A held"])
+  expect ask(edit state, "FORCE A ann urgent") == "ERR held"
+  expect ask(edit state, "FORCE B ann urgent") == "ERR missing"
+  expect ask(edit state, "DEPART") == "OK cycle=1 stall=held"
+}
+
+test "an order for a buried body digs for it, and never lets it pass" {
+  var state = after(["LAYOUT 1 3 1 2", "ARRIVE A", "ARRIVE B"])
+  expect ask(edit state, "FORCE B ann urgent") == "OK cycle=1 stall=blocked dug=A"
+  expect ask(edit state, "FORCE A ann urgent") == "OK cycle=2 stall=blocked"
+  expect ask(edit state, "ORDERS") == "OK 0"
+  expect ask(edit state, "FORCE B ann urgent") == "OK cycle=3 sent=B"
+  expect ask(edit state, "ORDERS").ends_with("body=B options= broke= by=ann reason=urgent")
+}

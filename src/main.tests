@@ -73,6 +73,21 @@ test "whatever fails, a body is either in the bank or sent, and a confirmed depa
   })
 }
 
+test "whatever fails, a body that's sent on an order has that order on record" {
+  with_server(() => {
+    for request in ["LIMIT tow 1/2", "ARRIVE A options=tow", "DEPART", "ARRIVE B options=tow"] {
+      expect send("paint", request).starts_with("OK")
+    }
+
+    reply = simulate(() => send("assembly", "FORCE B ann urgent"))
+
+    is_in_lane = send("viewer", "LANES").contains("bodies=B")
+    is_recorded = send("viewer", "ORDERS").ends_with("broke=tow:1/2 by=ann reason=urgent")
+    expect is_in_lane != is_recorded
+    expect is_recorded or not reply.starts_with("OK")
+  })
+}
+
 test "a command that can't be saved has no effect, and nor have those sent behind it" {
   with_server(() => {
     expect send("paint", "ARRIVE A") == "OK lane=1"

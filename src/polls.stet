@@ -3,7 +3,7 @@ import ./bank { Bank, Departure }
 import ./body { Body, BodyId }
 import ./rejection { Rejection }
 import ./protocol { Poll }
-import ./spacing { Limit }
+import ./spacing
 import ./state { State }
 
 const page_size = 500
@@ -11,10 +11,15 @@ const page_size = 500
 pub fn answer(state: State, poll: Poll) -> Text {
   match poll {
     :lanes => listing(lane_lines(state.bank))
-    :limits => listing(state.bank.limits.map(limit => "option={limit.option} limit={ratio(limit)}"))
+    :limits =>
+      listing(state.bank.limits.map(limit => "option={limit.option} limit={limit.ratio()}"))
     :locate(id) => "OK {locate(state, id)}"
     :sent(after) => {
       page = state.departures.all().after(after).limit(page_size).to_list()
+      listing(page.map(((car, departure)) => departure_line(car, departure)))
+    }
+    :orders(after) => {
+      page = state.orders_after(after, page_size)
       listing(page.map(((car, departure)) => departure_line(car, departure)))
     }
   }
@@ -59,7 +64,11 @@ fn locate(state: State, id: BodyId) -> Text {
 }
 
 fn departure_line(car: Int, departure: Departure) -> Text {
-  "car={car} cycle={departure.cycle} {body_fields(departure.body)}"
+  line = "car={car} cycle={departure.cycle} {body_fields(departure.body)}"
+  order = departure.order else return line
+
+  // The reason may have spaces, so it has to come last.
+  "{line} broke={spacing.describe(departure.broken)} by={order.by} reason={order.reason}"
 }
 
 fn waiting_fields(bank: Bank, body: Body) -> Text {
@@ -67,5 +76,3 @@ fn waiting_fields(bank: Bank, body: Body) -> Text {
 }
 
 fn body_fields(body: Body) -> Text { "body={body.id} options={body.options.join(",")}" }
-
-fn ratio(limit: Limit) -> Text { "{limit.most}/{limit.window}" }

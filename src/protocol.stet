@@ -1,5 +1,5 @@
 // Parses a line into a request. README.md describes the protocol.
-import ./bank { Cycles, LaneCount, Layout, Places }
+import ./bank { Cycles, LaneCount, Layout, Order, Places, Reason }
 import ./body { Body, BodyId, Name, OptionList, OptionName }
 import ./rejection { Rejection }
 import ./spacing { CarCount, Limit }
@@ -9,6 +9,7 @@ pub type Request = command(Command) | poll(Poll)
 pub type Command =
   | arrive(body: Body, is_held: Bool)
   | depart
+  | force(id: BodyId, order: Order)
   | tick(cycles: Cycles)
   | hold(id: BodyId)
   | release(id: BodyId)
@@ -16,11 +17,11 @@ pub type Command =
   | remove_limit(option: OptionName)
   | set_layout(layout: Layout)
 
-pub type Poll = lanes | limits | locate(id: BodyId) | sent(after: Int)
+pub type Poll = lanes | limits | locate(id: BodyId) | sent(after: Int) | orders(after: Int)
 
 const verbs: List<Text> = [
-  "ARRIVE", "DEPART", "TICK", "HOLD", "RELEASE", "LIMIT", "UNLIMIT", "LAYOUT", "LANES", "LIMITS",
-  "WHERE", "SENT",
+  "ARRIVE", "DEPART", "FORCE", "TICK", "HOLD", "RELEASE", "LIMIT", "UNLIMIT", "LAYOUT", "LANES",
+  "LIMITS", "WHERE", "SENT", "ORDERS",
 ]
 
 pub fn parse(line: [u8]) -> Request {
@@ -29,6 +30,7 @@ pub fn parse(line: [u8]) -> Request {
   match words[..] {
     ["ARRIVE", id, ..] => :command(parse_arrival(id, words[2..]))
     ["DEPART"] => :command(:depart)
+    ["FORCE", id, by, ..] => :command(:force(parse_name(id), parse_order(by, words[3..])))
     ["TICK"] => :command(:tick(1))
     ["TICK", cycles] => :command(:tick(parse_cycles(cycles)))
     ["HOLD", id] => :command(:hold(parse_name(id)))
@@ -42,6 +44,8 @@ pub fn parse(line: [u8]) -> Request {
     ["WHERE", id] => :poll(:locate(parse_name(id)))
     ["SENT"] => :poll(:sent(0))
     ["SENT", after] => :poll(:sent(parse_number(after)))
+    ["ORDERS"] => :poll(:orders(0))
+    ["ORDERS", after] => :poll(:orders(parse_number(after)))
     [verb, ..] if verbs.has(verb) => fail Rejection.syntax
     else => fail Rejection.unknown
   }
@@ -78,6 +82,10 @@ fn parse_limit(option: Str, ratio: Str) -> Limit {
   // "3/1" would limit nothing, and is surely "1/3" the wrong way round.
   if most > window { fail Rejection.syntax }
   Limit { option: parse_name(option), most, window }
+}
+
+fn parse_order(by: Str, reason: [Str]) -> Order {
+  Order { by: parse_name(by), reason: Reason.of(reason.join(" ")) else fail Rejection.syntax }
 }
 
 fn parse_layout(lanes: Str, depth: Str, return_places: Str, return_cycles: Str) -> Layout {

@@ -14,6 +14,9 @@ test "malformed arguments are refused" {
     "ARRIVE A options=a options=b",
     "ARRIVE A options={List.filled_by(17, n => "o{n}").join(",")}",
     "LANES 1",
+    "FORCE A ann",
+    "FORCE A ann {"x".repeat(201)}",
+    "FORCE A ann clear {Char(27)}[2J",
     "TICK 0",
     "TICK 1000001",
     "LAYOUT 0 8 3 5",

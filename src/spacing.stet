@@ -18,3 +18,9 @@ pub fn Limit.is_broken_by(self, body: Body, recent: [Body]) -> Bool {
 pub fn Limit.is_used_up(self, recent: [Body]) -> Bool {
   recent.last_items(@window - 1).count(car => car.options.has(@option)) >= @most
 }
+
+pub fn Limit.ratio(self) -> Text { "{@most}/{@window}" }
+
+pub fn describe(limits: [Limit]) -> Text {
+  limits.map(limit => "{limit.option}:{limit.ratio()}").join(",")
+}

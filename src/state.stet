@@ -1,19 +1,23 @@
 // The saved data, and what each command does to it.
 import server/saved_state
 import server/store
-import ./bank { Bank, Cycles, Departure }
+import ./bank { Bank, Cycles, Departure, Order }
 import ./body { Body, BodyId }
 import ./planner { Stall }
 import ./rejection { Rejection }
+import ./spacing { Limit }
 
 // A quota on the records, which are kept in memory. A real plant would reach it in about three
 // years.
 const max_bodies = 1_000_000
 
-data DepartureIndexes { body: store.Index<Text> }
+data DepartureIndexes { body: store.Index<Text>, ordered_car: store.Index<Int> }
 
 DepartureIndexes is store.Indexes<Int, Departure> {
-  fn add_keys(edit self, _car: Int, departure: Departure) { @body.add_unique(departure.body.id) }
+  fn add_keys(edit self, car: Int, departure: Departure) {
+    @body.add_unique(departure.body.id)
+    if departure.order is not none { @ordered_car.add(car) }
+  }
 }
 
 // The key is the car's number in the assembly sequence, which counts from 1.
@@ -46,7 +50,25 @@ pub State is saved_state.Stored {
       id => not before.bank.holds.has(id),
     )
     tx.guard_rule("a body on hold never goes to assembly", none_was_held)
+
+    is_spaced = after.departures.all_changes(before.departures, (car, _, row) => {
+      row?.order is not none or before.bank.limits.all(limit => after.keeps_limit_at(car, limit))
+    })
+
+    tx.guard_rule("a limit is broken only by a car whose record has an order", is_spaced)
   }
+}
+
+// This counts from the records, so it doesn't depend on the Bank's own list of recent cars.
+fn State.keeps_limit_at(self, car: Int, limit: Limit) -> Bool {
+  if @departures.get(car)?.body.options.has(limit.option) != true { return true }
+  window = @departures.all().after(car - limit.window).through(car).values()
+  window.count(departure => departure.body.options.has(limit.option)) <= limit.most
+}
+
+// Returns the departures that were made on an order, with their car numbers.
+pub fn State.orders_after(self, car: Int, most: Size) -> List<(Int, Departure)> {
+  @departures.all_by(it => it.ordered_car).after(car).limit(most).to_list()
 }
 
 // Returns the body's car number and its record, if it has left.
@@ -72,7 +94,7 @@ pub fn State.set_hold(edit self, id: BodyId, is_held: Bool) {
   @bank.set_hold(id, is_held)
 }
 
-pub type Outcome = sent(BodyId) | stalled(Stall)
+pub type Outcome = sent(Departure) | stalled(Stall)
 
 // What happened in one cycle. `dug` is the body that went onto the return lane.
 pub data Report { outcome: Outcome, dug: BodyId? = none }
@@ -90,7 +112,7 @@ pub fn State.tick(edit self, cycles: Cycles) {
 pub fn State.depart(edit self) -> Report {
   @tick(1)
   if planner.lane_to_send(@bank) is some(lane) {
-    outcome = Outcome.sent(@send(lane))
+    outcome = Outcome.sent(@send(lane, none))
     return Report { outcome, dug: @dig(planner.lane_to_clear(@bank)) }
   }
 
@@ -98,12 +120,27 @@ pub fn State.depart(edit self) -> Report {
   Report { outcome, dug: @dig(planner.lane_to_dig(@bank) else planner.lane_to_clear(@bank)) }
 }
 
+// Runs one cycle in which the assembly line asks for this body, whatever the spacing limits say. If
+// it isn't at the front, the cycle goes to digging for it, and the order has to be given again.
+pub fn State.force(edit self, id: BodyId, take order: Order) -> Report {
+  if @departure_of(id) is not none { fail Rejection.left }
+  if not @bank.has(id) { fail Rejection.missing }
+  if @bank.holds.has(id) { fail Rejection.held }
+
+  @tick(1)
+  match (@bank.place_of(id) else panic("no body leaves in a tick")) {
+    :in_lane(lane, 0) => Report { outcome: :sent(@send(lane, order)) }
+    :in_lane(lane, _) => Report { outcome: :stalled(:blocked), dug: @dig(lane) }
+    :returning(_) => Report { outcome: :stalled(:blocked) }
+  }
+}
+
 fn State.dig(edit self, lane: Size?) -> BodyId? {
   if @bank.can_divert() { @bank.divert(try lane) } else { none }
 }
 
-fn State.send(edit self, lane: Size) -> BodyId {
-  departure = @bank.send(lane)
+fn State.send(edit self, lane: Size, take order: Order?) -> Departure {
+  departure = @bank.send(lane, order)
   @departures.insert(@departures.size() + 1, departure)
-  departure.body.id
+  departure
 }

@@ -2,6 +2,7 @@
 // C on hold. The commands never break a rule, so these tests do it on purpose.
 fn is_allowed(make_edit: fn(edit State) fails Rejection) -> Bool {
   var before = State()
+  before.bank.set_limit(Limit { option: "sunroof", most: 1, window: 2 })
   _ = before.arrive(Body { id: "A", options: ["sunroof"] })
   _ = before.depart()
   _ = before.arrive(Body { id: "B", options: ["sunroof"] })
@@ -14,7 +15,7 @@ fn is_allowed(make_edit: fn(edit State) fails Rejection) -> Bool {
 }
 
 test "a body can't vanish" {
-  expect is_allowed(state => { _ = state.depart() })
+  expect is_allowed(state => { _ = state.arrive(Body { id: "D" }) })
   expect not is_allowed(state => { state.bank = Bank() })
 }
 
@@ -28,6 +29,14 @@ test "a body that was on hold can't be sent" {
   expect not is_allowed(state => {
     state.set_hold("B", true)
     state.set_hold("C", false)
+    _ = state.depart()
+  })
+}
+
+test "a limit can't be broken without an order" {
+  expect is_allowed(state => { _ = state.force("B", Order { by: "ann", reason: "urgent" }) })
+  expect not is_allowed(state => {
+    state.bank.remove_limit("sunroof")
     _ = state.depart()
   })
 }
