@@ -6,7 +6,7 @@ import ./state { Report, State }
 
 pub fn run(edit state: State, command: Command) -> Text {
   match command {
-    :arrive(body, is_held) => "OK lane={state.arrive(body, is_held) + 1}"
+    :arrive(arrival) => "OK lane={state.arrive(arrival) + 1}"
     :depart => {
       report = state.depart()
       "OK cycle={state.bank.cycle} {describe(report)}"

@@ -15,10 +15,11 @@ test "a body is in a lane until it's sent, and then it can't enter again" {
   expect ask(edit state, "WHERE A") == "ERR missing"
   expect ask(edit state, "DEPART") == "OK cycle=1 stall=empty"
   expect ask(edit state, "ARRIVE A options=tow") == "OK lane=1"
-  expect ask(edit state, "WHERE A") == "OK place=lane lane=1 position=1 body=A options=tow held=no"
+  expect ask(edit state, "WHERE A")
+    == "OK place=lane lane=1 position=1 body=A options=tow due=97 held=no"
   expect ask(edit state, "DEPART") == "OK cycle=2 sent=A"
-  expect ask(edit state, "WHERE A") == "OK place=assembly car=1 cycle=2 body=A options=tow"
-  expect ask(edit state, "SENT") == "OK 1\ncar=1 cycle=2 body=A options=tow"
+  expect ask(edit state, "WHERE A") == "OK place=assembly car=1 cycle=2 body=A options=tow due=97"
+  expect ask(edit state, "SENT") == "OK 1\ncar=1 cycle=2 body=A options=tow due=97"
   expect ask(edit state, "ARRIVE A") == "ERR duplicate"
 }
 
@@ -105,7 +106,7 @@ test "a blocked body is dug out, as fast as the return lane allows" {
 
   expect ask(edit state, "DEPART") == "OK cycle=2 stall=blocked dug=A"
   expect ask(edit state, "WHERE A")
-    == "OK place=return position=1 back=4 body=A options=tow held=no"
+    == "OK place=return position=1 back=4 body=A options=tow due=7 held=no"
   expect ask(edit state, "DEPART") == "OK cycle=3 stall=blocked"
   expect ask(edit state, "DEPART") == "OK cycle=4 stall=blocked dug=B"
   expect ask(edit state, "LANES") == "OK 2\nlane=1 bodies=C,A held=\nlane=return bodies=B held="
@@ -149,7 +150,7 @@ test "an order breaks limits once, and is recorded with them" {
   expect ask(edit state, "DEPART") == "OK cycle=4 sent=D"
 
   _ = ask(edit state, "UNLIMIT tow")
-  record = "car=2 cycle=2 body=B options=radar,sunroof,tow broke=sunroof:1/3,tow:1/2 by=ann reason=für den Händler"
+  record = "car=2 cycle=2 body=B options=radar,sunroof,tow due=97 broke=sunroof:1/3,tow:1/2 by=ann reason=für den Händler"
   expect ask(edit state, "ORDERS") == "OK 1\n{record}"
   expect ask(edit state, "ORDERS 2") == "OK 0"
   expect ask(edit state, "FORCE B ann again") == "ERR left"
@@ -168,5 +169,23 @@ test "an order for a buried body digs for it, and never lets it pass" {
   expect ask(edit state, "FORCE A ann urgent") == "OK cycle=2 stall=blocked"
   expect ask(edit state, "ORDERS") == "OK 0"
   expect ask(edit state, "FORCE B ann urgent") == "OK cycle=3 sent=B"
-  expect ask(edit state, "ORDERS").ends_with("body=B options= broke= by=ann reason=urgent")
+  expect ask(edit state, "ORDERS").ends_with("body=B options= due=6 broke= by=ann reason=urgent")
+}
+
+test "a body is overdue once its cycle has passed, wherever it is in the bank" {
+  var state =
+    after(["LAYOUT 1 3 1 50", "TICK 10", "ARRIVE A due=3 held", "ARRIVE B due=2", "DEPART"])
+  _ = ask(edit state, "TICK")
+  expect ask(edit state, "OVERDUE") == "OK 0"
+
+  _ = ask(edit state, "TICK 2")
+  expect ask(edit state, "OVERDUE").lines() == [
+    "OK 2",
+    "place=lane lane=1 position=1 body=B options= due=12 held=no",
+    "place=return position=1 back=61 body=A options= due=13 held=yes",
+  ]
+
+  expect ask(edit state, "DEPART") == "OK cycle=15 sent=B"
+  expect ask(edit state, "STATUS")
+    == "OK cycle=15 entered=2 waiting=1 sent=1 held=1 overdue=1 lanes=1 depth=3 return_places=1 return_cycles=50"
 }

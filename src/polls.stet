@@ -10,6 +10,8 @@ const page_size = 500
 
 pub fn answer(state: State, poll: Poll) -> Text {
   match poll {
+    :status => "OK {status(state)}"
+    :overdue => listing(overdue(state.bank).map(body => place_in_bank(state.bank, body.id)))
     :lanes => listing(lane_lines(state.bank))
     :limits =>
       listing(state.bank.limits.map(limit => "option={limit.option} limit={limit.ratio()}"))
@@ -32,6 +34,22 @@ fn listing(lines: [Text]) -> Text {
   reply
 }
 
+fn status(state: State) -> Text {
+  bank = state.bank
+  layout = bank.layout
+  [
+    "cycle={bank.cycle} entered={state.entered} waiting={bank.size()} sent={state.departures.size()}",
+    "held={bank.holds.size} overdue={overdue(bank).size}",
+    "lanes={layout.lanes} depth={layout.depth}",
+    "return_places={layout.return_places} return_cycles={layout.return_cycles}",
+  ].join(" ")
+}
+
+// The body that's furthest overdue comes first.
+fn overdue(bank: Bank) -> List<Body> {
+  bank.bodies().filter(body => body.is_overdue_at(bank.cycle)).sorted_by(body => body.due)
+}
+
 fn lane_lines(bank: Bank) -> List<Text> {
   var lines = List<Text>()
   for lane, bodies in bank.lanes { lines.push("lane={lane + 1} {contents(bank, bodies)}") }
@@ -51,14 +69,18 @@ fn locate(state: State, id: BodyId) -> Text {
     return "place=assembly {departure_line(car, departure)}"
   }
 
-  match (state.bank.place_of(id) else fail Rejection.missing) {
+  place_in_bank(state.bank, id)
+}
+
+fn place_in_bank(bank: Bank, id: BodyId) -> Text {
+  match (bank.place_of(id) else fail Rejection.missing) {
     :in_lane(lane, position) => {
-      body = state.bank.lanes[lane][position]
-      "place=lane lane={lane + 1} position={position + 1} {waiting_fields(state.bank, body)}"
+      body = bank.lanes[lane][position]
+      "place=lane lane={lane + 1} position={position + 1} {waiting_fields(bank, body)}"
     }
     :returning(position) => {
-      trip = state.bank.return_lane[position]
-      "place=return position={position + 1} back={trip.ends_at} {waiting_fields(state.bank, trip.body)}"
+      trip = bank.return_lane[position]
+      "place=return position={position + 1} back={trip.ends_at} {waiting_fields(bank, trip.body)}"
     }
   }
 }
@@ -75,4 +97,6 @@ fn waiting_fields(bank: Bank, body: Body) -> Text {
   "{body_fields(body)} held={if bank.is_held(body) { "yes" } else { "no" }}"
 }
 
-fn body_fields(body: Body) -> Text { "body={body.id} options={body.options.join(",")}" }
+fn body_fields(body: Body) -> Text {
+  "body={body.id} options={body.options.join(",")} due={body.due}"
+}

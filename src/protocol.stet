@@ -1,13 +1,14 @@
 // Parses a line into a request. README.md describes the protocol.
 import ./bank { Cycles, LaneCount, Layout, Order, Places, Reason }
-import ./body { Body, BodyId, Name, OptionList, OptionName }
+import ./body { BodyId, Name, OptionList, OptionName }
 import ./rejection { Rejection }
 import ./spacing { CarCount, Limit }
+import ./state { Arrival }
 
 pub type Request = command(Command) | poll(Poll)
 
 pub type Command =
-  | arrive(body: Body, is_held: Bool)
+  | arrive(arrival: Arrival)
   | depart
   | force(id: BodyId, order: Order)
   | tick(cycles: Cycles)
@@ -17,18 +18,25 @@ pub type Command =
   | remove_limit(option: OptionName)
   | set_layout(layout: Layout)
 
-pub type Poll = lanes | limits | locate(id: BodyId) | sent(after: Int) | orders(after: Int)
+pub type Poll =
+  | status
+  | lanes
+  | overdue
+  | limits
+  | locate(id: BodyId)
+  | sent(after: Int)
+  | orders(after: Int)
 
 const verbs: List<Text> = [
-  "ARRIVE", "DEPART", "FORCE", "TICK", "HOLD", "RELEASE", "LIMIT", "UNLIMIT", "LAYOUT", "LANES",
-  "LIMITS", "WHERE", "SENT", "ORDERS",
+  "ARRIVE", "DEPART", "FORCE", "TICK", "HOLD", "RELEASE", "LIMIT", "UNLIMIT", "LAYOUT", "STATUS",
+  "LANES", "OVERDUE", "LIMITS", "WHERE", "SENT", "ORDERS",
 ]
 
 pub fn parse(line: [u8]) -> Request {
   text = line.utf8() else fail Rejection.unknown
   words = text.words().list()
   match words[..] {
-    ["ARRIVE", id, ..] => :command(parse_arrival(id, words[2..]))
+    ["ARRIVE", id, ..] => :command(:arrive(parse_arrival(id, words[2..])))
     ["DEPART"] => :command(:depart)
     ["FORCE", id, by, ..] => :command(:force(parse_name(id), parse_order(by, words[3..])))
     ["TICK"] => :command(:tick(1))
@@ -39,7 +47,9 @@ pub fn parse(line: [u8]) -> Request {
     ["UNLIMIT", option] => :command(:remove_limit(parse_name(option)))
     ["LAYOUT", lanes, depth, places, cycles] =>
       :command(:set_layout(parse_layout(lanes, depth, places, cycles)))
+    ["STATUS"] => :poll(:status)
     ["LANES"] => :poll(:lanes)
+    ["OVERDUE"] => :poll(:overdue)
     ["LIMITS"] => :poll(:limits)
     ["WHERE", id] => :poll(:locate(parse_name(id)))
     ["SENT"] => :poll(:sent(0))
@@ -52,17 +62,18 @@ pub fn parse(line: [u8]) -> Request {
 }
 
 // The details may come in any order, but each only once.
-fn parse_arrival(id: Str, details: [Str]) -> Command {
-  var options: OptionList? = none, is_held = false
+fn parse_arrival(id: Str, details: [Str]) -> Arrival {
+  var options: OptionList? = none, due_in: Cycles? = none, is_held = false
   for detail in details {
     match detail.cut('=') {
       ("options", some(names)) if options is none => options = parse_options(names)
+      ("due", some(cycles)) if due_in is none => due_in = parse_cycles(cycles)
       ("held", none) if not is_held => is_held = true
       else => fail Rejection.syntax
     }
   }
 
-  :arrive(Body { id: parse_name(id), options: options else [] }, is_held)
+  Arrival { id: parse_name(id), options: options else [], due_in, is_held }
 }
 
 // An option that's named twice counts once.

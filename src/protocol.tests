@@ -1,7 +1,7 @@
-expect parse("ARRIVE A options=tow,sunroof,tow")
-  == :command(:arrive(Body { id: "A", options: ["sunroof", "tow"] }, false))
+expect parse("ARRIVE A options=tow,sunroof,tow due=9")
+  == :command(:arrive(Arrival { id: "A", options: ["sunroof", "tow"], due_in: 9 }))
 
-expect parse(" ARRIVE\tA  held options= ") == :command(:arrive(Body { id: "A" }, true))
+expect parse(" ARRIVE\tA  held options= ") == :command(:arrive(Arrival { id: "A", is_held: true }))
 expect parse("arrive A") fails :unknown
 
 test "malformed arguments are refused" {
@@ -10,6 +10,8 @@ test "malformed arguments are refused" {
     "ARRIVE a,b",
     "ARRIVE {"x".repeat(33)}",
     "ARRIVE A sunroof",
+    "ARRIVE A due=0",
+    "ARRIVE A held=no",
     "ARRIVE A options=a,,b",
     "ARRIVE A options=a options=b",
     "ARRIVE A options={List.filled_by(17, n => "o{n}").join(",")}",

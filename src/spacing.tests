@@ -1,6 +1,6 @@
 // Reads a row of cars, in which "s" has a sunroof and "-" has nothing.
 fn cars(row: Str) -> List<Body> {
-  row.bytes.map(c => Body { id: "car", options: if c == 's' { ["sunroof"] } else { [] } })
+  row.bytes.map(c => Body { id: "car", options: if c == 's' { ["sunroof"] } else { [] }, due: 0 })
 }
 
 // Returns whether the row's last car breaks the limit.

@@ -2,7 +2,7 @@
 import server/saved_state
 import server/store
 import ./bank { Bank, Cycles, Departure, Order }
-import ./body { Body, BodyId }
+import ./body { Body, BodyId, OptionList }
 import ./planner { Stall }
 import ./rejection { Rejection }
 import ./spacing { Limit }
@@ -76,15 +76,26 @@ pub fn State.departure_of(self, id: BodyId) -> (Int, Departure)? {
   @departures.find(it => it.body, id)
 }
 
+// A body as the paint shop announces it. `due_in` counts cycles from now.
+pub data Arrival {
+  id: BodyId,
+  options: OptionList = [],
+  due_in: Cycles? = none,
+  is_held: Bool = false,
+}
+
 // Returns the lane that the body went into.
-pub fn State.arrive(edit self, take body: Body, is_held: Bool = false) -> Size {
+pub fn State.arrive(edit self, arrival: Arrival) -> Size {
+  // By default, a body has twice the time that it would take to queue through a full bank.
+  due_in: Int = arrival.due_in else (2 * @bank.layout.capacity())
+  body = Body { id: arrival.id, options: arrival.options, due: @bank.cycle + due_in }
   if @bank.has(body.id) or @departure_of(body.id) is not none { fail Rejection.duplicate }
 
   // The quota applies here and not at a departure, so that a body that's in can always leave.
   if @entered >= @departures.max_rows { fail Rejection.spent }
   lane = planner.lane_for(@bank) else fail Rejection.full
   @bank.admit(body, lane)
-  if is_held { @bank.set_hold(body.id, true) }
+  if arrival.is_held { @bank.set_hold(body.id, true) }
   @entered += 1
   lane
 }

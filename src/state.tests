@@ -3,10 +3,10 @@
 fn is_allowed(make_edit: fn(edit State) fails Rejection) -> Bool {
   var before = State()
   before.bank.set_limit(Limit { option: "sunroof", most: 1, window: 2 })
-  _ = before.arrive(Body { id: "A", options: ["sunroof"] })
+  _ = before.arrive(Arrival { id: "A", options: ["sunroof"] })
   _ = before.depart()
-  _ = before.arrive(Body { id: "B", options: ["sunroof"] })
-  _ = before.arrive(Body { id: "C" }, is_held: true)
+  _ = before.arrive(Arrival { id: "B", options: ["sunroof"] })
+  _ = before.arrive(Arrival { id: "C", is_held: true })
 
   var after = copy before, tx = saved_state.fake_tx("", Moment.epoch())
   make_edit(edit after)
@@ -15,7 +15,7 @@ fn is_allowed(make_edit: fn(edit State) fails Rejection) -> Bool {
 }
 
 test "a body can't vanish" {
-  expect is_allowed(state => { _ = state.arrive(Body { id: "D" }) })
+  expect is_allowed(state => { _ = state.arrive(Arrival { id: "D" }) })
   expect not is_allowed(state => { state.bank = Bank() })
 }
 
@@ -43,8 +43,8 @@ test "a limit can't be broken without an order" {
 
 test "once the quota is used up, the bodies that are in can still leave" {
   var state = State { departures: store.Table(max_rows: 1) }
-  _ = state.arrive(Body { id: "A" })
-  expect state.arrive(Body { id: "B" }) fails :spent
+  _ = state.arrive(Arrival { id: "A" })
+  expect state.arrive(Arrival { id: "B" }) fails :spent
   _ = state.depart()
   expect state.departure_of("A") is not none
 }
