@@ -13,10 +13,10 @@ pub type Places = Int where 1 <= it <= 32
 pub type Cycles = Int where 1 <= it <= 1_000_000
 
 pub data Layout {
-  lanes: LaneCount = 6,
-  depth: Places = 8,
-  return_places: Places = 3,
-  return_cycles: Cycles = 5,  // How long a body takes to travel the return lane.
+  lanes: LaneCount = 12,
+  depth: Places = 10,
+  return_places: Places = 4,
+  return_cycles: Cycles = 8,  // How long a body takes to travel the return lane.
 }
 
 pub fn Layout.capacity(self) -> Int { @lanes * @depth }

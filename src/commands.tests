@@ -2,7 +2,7 @@ import ./session { after, ask }
 
 test "the bank takes bodies until every place is taken" {
   var state = State()
-  for n in 0..48 {
+  for n in 0..120 {
     expect ask(edit state, "ARRIVE B{n}").starts_with("OK lane=")
   }
 
@@ -16,10 +16,10 @@ test "a body is in a lane until it's sent, and then it can't enter again" {
   expect ask(edit state, "DEPART") == "OK cycle=1 stall=empty"
   expect ask(edit state, "ARRIVE A options=tow") == "OK lane=1"
   expect ask(edit state, "WHERE A")
-    == "OK place=lane lane=1 position=1 body=A options=tow due=97 held=no"
+    == "OK place=lane lane=1 position=1 body=A options=tow due=241 held=no"
   expect ask(edit state, "DEPART") == "OK cycle=2 sent=A"
-  expect ask(edit state, "WHERE A") == "OK place=assembly car=1 cycle=2 body=A options=tow due=97"
-  expect ask(edit state, "SENT") == "OK 1\ncar=1 cycle=2 body=A options=tow due=97"
+  expect ask(edit state, "WHERE A") == "OK place=assembly car=1 cycle=2 body=A options=tow due=241"
+  expect ask(edit state, "SENT") == "OK 1\ncar=1 cycle=2 body=A options=tow due=241"
   expect ask(edit state, "ARRIVE A") == "ERR duplicate"
 }
 
@@ -150,7 +150,7 @@ test "an order breaks limits once, and is recorded with them" {
   expect ask(edit state, "DEPART") == "OK cycle=4 sent=D"
 
   _ = ask(edit state, "UNLIMIT tow")
-  record = "car=2 cycle=2 body=B options=radar,sunroof,tow due=97 broke=sunroof:1/3,tow:1/2 by=ann reason=für den Händler"
+  record = "car=2 cycle=2 body=B options=radar,sunroof,tow due=241 broke=sunroof:1/3,tow:1/2 by=ann reason=für den Händler"
   expect ask(edit state, "ORDERS") == "OK 1\n{record}"
   expect ask(edit state, "ORDERS 2") == "OK 0"
   expect ask(edit state, "FORCE B ann again") == "ERR left"

@@ -18,7 +18,7 @@ test "clients share one bank, which survives a power failure" {
   with_server(() => {
     expect send("paint", "ARRIVE A options=sunroof\r\n\nARRIVE B") == "OK lane=1\nOK lane=2"
     lanes = send("viewer", "LANES")
-    expect lanes.starts_with("OK 7\nlane=1 bodies=A held=\nlane=2 bodies=B held=\n")
+    expect lanes.starts_with("OK 13\nlane=1 bodies=A held=\nlane=2 bodies=B held=\n")
 
     power_loss()
     start([])

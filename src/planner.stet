@@ -2,6 +2,9 @@
 import ./bank { Bank }
 import ./body { Body, OptionName }
 
+// A lane counts as running late when it has fewer than this many cycles to spare.
+const late_margin = 15
+
 // Why no body went to assembly in a cycle.
 pub type Stall =
   | empty    // There's no body in the bank.
@@ -9,20 +12,70 @@ pub type Stall =
   | spacing  // Every body that isn't on hold would break a limit.
   | blocked  // A body may go, but it isn't at the front of a lane.
 
-// Picks the lane for a body that's coming in, or none if they're all full.
-pub fn lane_for(bank: Bank) -> Size? {
+// Picks the lane for a body that's coming in, or none if they're all full. Bodies with the same
+// limited options share a lane, so that the fronts offer a choice, and bodies on hold are kept from
+// standing in front of others.
+pub fn lane_for(bank: Bank, body: Body, is_held: Bool) -> Size? {
   open = lane_numbers(bank).filter(lane => bank.has_room_in(lane))
-  try open.min_by(lane => bank.lanes[lane].size)
+  try open.min_by(lane => {
+    bodies = bank.lanes[lane]
+    last = bodies.last()
+    mixes_holds = last is some(other) and bank.is_held(other) != is_held
+    mismatch = last.map(other => difference(bank, other, body)) else 0
+
+    // An empty lane is the next best thing to a perfect match. With no limits, every lane matches,
+    // and it's best to spread out.
+    wastes_lane = last is none and not bank.limits.is_empty()
+    (mixes_holds, mismatch, wastes_lane, bodies.size)
+  })
 }
 
-// Picks the lane whose front body goes to assembly, or none if no front body may go.
+// How many limited options one of the bodies has and the other doesn't.
+fn difference(bank: Bank, a: Body, b: Body) -> Int {
+  bank.limits.count(limit => a.options.has(limit.option) != b.options.has(limit.option))
+}
+
+// Picks the lane whose front body goes to assembly, or none if no front body may go. Demanding
+// bodies go whenever they can, which saves the plain ones to space them with. But a lane that's
+// running late comes first, and while its front has to wait, bodies that would prolong that come
+// last.
 pub fn lane_to_send(bank: Bank) -> Size? {
   barred = barred_options(bank)
-  ready = lane_numbers(bank).filter(lane => {
-    bank.lanes[lane].first() is some(front) and may_go(bank, barred, front)
-  })
+  demand = demand_by_option(bank)
+  unheld =
+    lane_numbers(bank).filter(lane => front(bank, lane) is some(body) and not bank.is_held(body))
+  ready = unheld.filter(lane => may_go(bank, barred, bank.lanes[lane][0]))
 
-  try ready.max_by(lane => bank.lanes[lane].size)
+  var reserved = List<OptionName>()
+  if unheld.min_by(lane => slack(bank, lane)) is some(latest)
+      and slack(bank, latest) < late_margin {
+    if ready.has(latest) { return latest }
+    reserved = bank.lanes[latest][0].options.filter(option => demand.has(option))
+  }
+
+  try ready.min_by(lane => {
+    options = bank.lanes[lane][0].options
+    weight = options.sum(option => demand.get(option) else 0)
+    (options.count(option => reserved.has(option)), -weight, slack(bank, lane))
+  })
+}
+
+// How many cycles the lane can stand still before one of its bodies is sure to be late.
+fn slack(bank: Bank, lane: Size) -> Int {
+  var least = Int.max_value()
+  for position, body in bank.lanes[lane] {
+    if not bank.is_held(body) { least = min(least, body.due - bank.cycle - position) }
+  }
+
+  least
+}
+
+// For each limited option, how many cars it would take to send the bodies that have it.
+fn demand_by_option(bank: Bank) -> Map<OptionName, Int> {
+  bodies = bank.bodies().filter(body => not bank.is_held(body))
+  Map.of(bank.limits, limit => {
+    (limit.option, bodies.count(body => body.options.has(limit.option)) * limit.window / limit.most)
+  })
 }
 
 // Picks the lane to dig in when no front body may go: the one where a body that may go is nearest
@@ -34,8 +87,7 @@ pub fn lane_to_dig(bank: Bank) -> Size? {
 
 // Picks a lane whose front body is on hold and in the way of one that isn't.
 pub fn lane_to_clear(bank: Bank) -> Size? {
-  stuck = lane_numbers(bank)
-    .filter(lane => bank.lanes[lane].first() is some(front) and bank.is_held(front))
+  stuck = lane_numbers(bank).filter(lane => front(bank, lane) is some(body) and bank.is_held(body))
   shallowest(bank, stuck, body => not bank.is_held(body))
 }
 
@@ -65,3 +117,5 @@ fn may_go(bank: Bank, barred: Set<OptionName>, body: Body) -> Bool {
 }
 
 fn lane_numbers(bank: Bank) -> List<Size> { List.filled_by(bank.lanes.size, lane => Size(lane)) }
+
+fn front(bank: Bank, lane: Size) -> read Body? { bank.lanes[lane].first() }

@@ -93,7 +93,7 @@ pub fn State.arrive(edit self, arrival: Arrival) -> Size {
 
   // The quota applies here and not at a departure, so that a body that's in can always leave.
   if @entered >= @departures.max_rows { fail Rejection.spent }
-  lane = planner.lane_for(@bank) else fail Rejection.full
+  lane = planner.lane_for(@bank, body, arrival.is_held) else fail Rejection.full
   @bank.admit(body, lane)
   if arrival.is_held { @bank.set_hold(body.id, true) }
   @entered += 1
@@ -114,7 +114,9 @@ pub data Report { outcome: Outcome, dug: BodyId? = none }
 pub fn State.tick(edit self, cycles: Cycles) {
   @bank.pass_time(cycles)
   while @bank.has_body_back() {
-    lane = planner.lane_for(@bank) else panic("a place is kept for each body on the return lane")
+    body = @bank.return_lane[0].body
+    lane = planner.lane_for(@bank, body, @bank.is_held(body))
+      else panic("a place is kept for each body on the return lane")
     @bank.readmit(lane)
   }
 }

@@ -1,0 +1,74 @@
+import random
+import ./session { after, ask }
+
+// The five options of the usual car sequencing benchmark, and the percentage of bodies with each.
+table Feature | ratio: Str | percent: Int {
+  sunroof     | "1/2"      | 40
+  radar       | "2/3"      | 53
+  tow         | "1/3"      | 26
+  leather     | "2/5"      | 32
+  hybrid      | "1/5"      | 16
+}
+
+data Shift { orders: Int = 0, lost_cycles: Int = 0, late_bodies: Int = 0 }
+
+// Runs 2,000 cycles, in which the paint shop keeps the bank about five sixths full, one body in
+// fifty is held for a while, and the supervisor gives an order only if nothing else would help.
+fn run_shift(seed: u64) -> Shift {
+  var state = after([]), rng = random.new(seed), shift = Shift {}
+  var releases = Map<Int, List<Text>>()
+  for feature in Feature.all { _ = ask(edit state, "LIMIT {feature.name} {feature.ratio}") }
+
+  for cycle in 0..2_000 {
+    while state.bank.size() <= state.bank.layout.capacity() * 5 / 6 {
+      id = "B{state.entered}"
+      options = Feature.all.filter(feature => rng.below(100) < feature.percent)
+      _ = ask(edit state, "ARRIVE {id} options={options.map(it => it.name).join(",")}")
+      if rng.below(50) == 0 {
+        _ = ask(edit state, "HOLD {id}")
+        releases.get_or_insert(cycle + 60, []).push(id)
+      }
+    }
+
+    for id in releases.get(cycle) else [] { _ = ask(edit state, "RELEASE {id}") }
+    var command = "DEPART"
+    if stall(state.bank) is :spacing {
+      oldest =
+        state.bank.bodies().filter(body => not state.bank.is_held(body)).min_by(body => body.due)
+      command = "FORCE {oldest?.id else panic("some body isn't held")} ann stuck"
+    }
+
+    if ask(edit state, command).contains("stall=") { shift.lost_cycles += 1 }
+  }
+
+  for departure in state.departures.all().values() {
+    if departure.order is not none { shift.orders += 1 }
+    if departure.body.is_overdue_at(departure.cycle) { shift.late_bodies += 1 }
+  }
+
+  shift
+}
+
+// Just filling the shortest lane and emptying the longest loses about 450 cycles, with 200 bodies
+// late.
+test "the default bank keeps the line running on a demanding mix" {
+  shift = run_shift(each(u64(1), u64(2), u64(3)))
+  expect shift.orders == 0 and shift.late_bodies == 0
+  expect shift.lost_cycles <= 20
+}
+
+test "like bodies share a lane, and none is put behind a hold" {
+  var state = after(["LIMIT tow 1/3"])
+  expect ask(edit state, "ARRIVE A options=tow") == "OK lane=1"
+  expect ask(edit state, "ARRIVE B") == "OK lane=2"
+  expect ask(edit state, "ARRIVE C options=red,tow") == "OK lane=1"
+  expect ask(edit state, "ARRIVE D held") == "OK lane=3"
+  expect ask(edit state, "HOLD B") == "OK"
+  expect ask(edit state, "ARRIVE E") == "OK lane=4"
+}
+
+test "a demanding body goes before a plain one, unless that one is running late" {
+  (due_in, first) = each((100, "tow"), (2, "plain"))
+  var state = after(["LIMIT tow 1/3", "ARRIVE plain due={due_in}", "ARRIVE tow options=tow"])
+  expect ask(edit state, "DEPART") == "OK cycle=1 sent={first}"
+}
