@@ -47,10 +47,54 @@ pub type Bank {
   pub readonly limits: List<Limit> = [],    // An option has at most one.
   pub readonly recent: List<Body> = [],     // The last cars sent, as many as a limit can span.
 }
+  // The bank has the lanes that its layout says, and none holds more than it has places for.
+  claim @lanes.size == @layout.lanes and @return_lane.size <= @layout.return_places
+  claim every lane in @lanes { lane.size <= @layout.depth }
+
+  // No body is ever in two places.
+  claim every method {
+    if (old self).has_no_doubles() { @has_no_doubles() }
+  }
+
+  // Bodies enter only by `admit`, and leave only by `send`.
+  claim every method except [admit, send] {
+    every id: Text { @copies(id) == (old self).copies(id) }
+  }
+
+  // No body passes another. Only an empty bank can change its lanes.
+  claim every method except [set_layout] {
+    @lanes.size == (old self).lanes.size
+      and every lane in 0..@lanes.size { is_queue_step((old self).lanes[lane], @lanes[lane]) }
+  }
+  claim every method { is_queue_step((old self).return_lane, @return_lane) }
+
+  // No move lifts a hold, changes a limit or forgets a car.
+  claim every method except [set_hold] { identical(@holds, (old self).holds) }
+  claim every method except [set_limit, remove_limit] { @limits == (old self).limits }
+  claim every method except [send] { @recent == (old self).recent }
+
+// How many places hold a body with this id.
+pub spec fn Bank.copies(self, id: Text) -> Int {
+  @lanes.sum(lane => lane.count(body => body.id == id))
+    + @return_lane.count(trip => trip.body.id == id)
+}
+
+pub spec fn Bank.has_no_doubles(self) -> Bool {
+  every id: Text { @copies(id) <= 1 }
+}
+
+// The queue is as it was, or its front has left, or one has joined at its back.
+spec fn is_queue_step<T: Exact + Equal>(before: [T], after: [T]) -> Bool {
+  after == before
+    or (before.size > 0 and after == before[1..])
+    or (after.size > 0 and after[..after.size - 1] == before)
+}
 
 pub Bank is Json, Bytes
 
 pub fn Bank.new(layout: Layout = Layout {}) -> Bank {
+  claim every id: Text { result.copies(id) == 0 }
+
   Bank { layout, lanes: List.filled(layout.lanes, List<Body>()) }
 }
 
@@ -73,13 +117,22 @@ pub fn Bank.place_of(self, id: BodyId) -> Place? {
   :returning(try @return_lane.find_where(trip => trip.body.id == id))
 }
 
-pub fn Bank.has(self, id: BodyId) -> Bool { @place_of(id) is not none }
+pub fn Bank.has(self, id: BodyId) -> Bool {
+  claim result == (@copies(id) > 0)
+
+  @place_of(id) is not none
+}
 
 pub fn Bank.has_room_in(self, lane: Size) -> Bool { @lanes[lane].size < @layout.depth }
 
 // Puts a new body at the back of a lane.
 pub fn Bank.admit(edit self, take body: Body, lane: Size) {
   require lane < @lanes.size
+  claim succeeds
+    == (old @copies(body.id) == 0 and old @size() < @layout.capacity() and old @has_room_in(lane))
+  claim every id: Text {
+    @copies(id) == old @copies(id) + Int(succeeds and id == body.id)
+  }
 
   if @has(body.id) { fail Rejection.duplicate }
 
@@ -146,6 +199,15 @@ pub fn Bank.remove_limit(edit self, option: OptionName) {
 // Sends the front body of a lane to assembly.
 pub fn Bank.send(edit self, lane: Size, take order: Order?) -> Departure {
   require lane < @lanes.size and not @lanes[lane].is_empty()
+
+  spec front = old @lanes[lane][0]
+  claim every id: Text {
+    @copies(id) == old @copies(id) - Int(succeeds and id == front.id)
+  }
+
+  claim if succeeds {
+    result.body == front and @lanes[lane] == (old @lanes[lane])[1..]
+  }
 
   body = @lanes[lane][0]
   if @is_held(body) { fail Rejection.held }
