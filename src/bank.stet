@@ -176,6 +176,12 @@ pub fn Bank.readmit(edit self, lane: Size) {
 pub fn Bank.is_held(self, body: Body) -> Bool { @holds.has(body.id) }
 
 pub fn Bank.set_hold(edit self, id: BodyId, is_held: Bool) {
+  claim succeeds == (old @copies(id) > 0)
+  claim if succeeds { @holds.has(id) == is_held }
+  claim every other: Text {
+    if other != id { @holds.has(other) == old @holds.has(other) }
+  }
+
   if not @has(id) { fail Rejection.missing }
   if is_held { @holds.add(id) } else { @holds.swap_remove(id) }
 }
@@ -208,6 +214,18 @@ pub fn Bank.send(edit self, lane: Size, take order: Order?) -> Departure {
   claim if succeeds {
     result.body == front and @lanes[lane] == (old @lanes[lane])[1..]
   }
+
+  // A hold always stops a body, a limit stops it unless there's an order, and nothing else does.
+  spec breaks_one = any limit in old @limits { spacing.breaks(limit, front, old @recent) }
+  claim fails == (old @holds.has(front.id) or (breaks_one and order is none))
+
+  // The record has the order and just the limits that were broken, and the car counts from now on.
+  claim if succeeds { result.order == order and result.cycle == @cycle }
+  claim if succeeds {
+    result.broken == @limits.filter(limit => spacing.breaks(limit, front, old @recent))
+  }
+
+  claim if succeeds { @recent == spacing.remembered(old @recent + [front]) }
 
   body = @lanes[lane][0]
   if @is_held(body) { fail Rejection.held }

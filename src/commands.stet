@@ -28,15 +28,15 @@ pub fn run(edit state: State, command: Command) -> Text {
       "OK"
     }
     :set_limit(limit) => {
-      state.bank.set_limit(limit)
+      state.set_limit(limit)
       "OK"
     }
     :remove_limit(option) => {
-      state.bank.remove_limit(option)
+      state.remove_limit(option)
       "OK"
     }
     :set_layout(layout) => {
-      state.bank.set_layout(layout)
+      state.set_layout(layout)
       "OK"
     }
   }

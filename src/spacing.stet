@@ -11,6 +11,8 @@ pub data Limit { option: OptionName, most: CarCount, window: CarCount }
 // Returns whether sending `body` after the cars in `recent` would break the limit. A body without
 // the option never does, even if an order has put the line over the limit.
 pub fn Limit.is_broken_by(self, body: Body, recent: [Body]) -> Bool {
+  claim result == breaks(self, body, recent)
+
   body.options.has(@option) and @is_used_up(recent)
 }
 
@@ -23,4 +25,36 @@ pub fn Limit.ratio(self) -> Text { "{@most}/{@window}" }
 
 pub fn describe(limits: [Limit]) -> Text {
   limits.map(limit => "{limit.option}:{limit.ratio()}").join(",")
+}
+
+// ## What the limits mean, for proofs
+
+// How many of the `window` cars that end just before position `end` have the option.
+spec fn load(limit: Limit, line: [Body], end: Int) -> Int {
+  if not 0 <= end <= line.size { return 0 }
+  line[max(end - limit.window, 0)..end].count(car => car.options.has(limit.option))
+}
+
+// The body has the option, and with it the last `window` cars would have too many.
+pub spec fn breaks(limit: Limit, body: Body, line: [Body]) -> Bool {
+  body.options.has(limit.option) and load(limit, line + [body], line.size + 1) > limit.most
+}
+
+// The part of the assembly line that the Bank keeps.
+pub spec fn remembered(line: [Body]) -> [Body] { line[max(line.size - max_window, 0)..] }
+
+// No stretch of `window` cars, anywhere on the line, has too many with the option.
+spec fn is_spaced(limit: Limit, line: [Body]) -> Bool {
+  every end in 0..=line.size { load(limit, line, end) <= limit.most }
+}
+
+// Judging one car at a time, by the remembered cars alone, keeps the whole line within the limit.
+pub proof fn line_stays_spaced(limit: Limit, line: [Body], body: Body) {
+  require is_spaced(limit, line), not breaks(limit, body, remembered(line))
+  claim is_spaced(limit, line + [body])
+}
+
+// So the Bank can forget the older cars as it goes.
+pub proof fn forgetting_is_safe(line: [Body], body: Body) {
+  claim remembered(remembered(line) + [body]) == remembered(line + [body])
 }

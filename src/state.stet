@@ -1,8 +1,8 @@
 // The saved data, and what each command does to it.
 import server/saved_state
 import server/store
-import ./bank { Bank, Cycles, Departure, Order }
-import ./body { Body, BodyId, OptionList }
+import ./bank { Bank, Cycles, Departure, Layout, Order }
+import ./body { Body, BodyId, OptionList, OptionName }
 import ./planner { Stall }
 import ./rejection { Rejection }
 import ./spacing { Limit }
@@ -24,9 +24,19 @@ DepartureIndexes is store.Indexes<Int, Departure> {
 type Departures = store.Table<Int, Departure, store.InMemory, DepartureIndexes>
 
 pub type State {
-  pub bank: Bank = Bank(),
+  pub readonly bank: Bank = Bank(),
   pub readonly entered: Int = 0,  // How many bodies have ever entered.
   pub readonly departures: Departures = store.Table(max_rows: max_bodies),
+}
+
+// How many places in the bank, and records of departures, have a body with this id.
+spec fn State.whereabouts(self, id: Text) -> Int {
+  @bank.copies(id) + @departures.sum(departure => Int(departure.body.id == id))
+}
+
+// No body has been lost or doubled, and none has appeared.
+spec fn has_same_bodies(before: State, after: State) -> Bool {
+  every id: Text { after.whereabouts(id) == before.whereabouts(id) }
 }
 
 pub State is store.Tables
@@ -86,6 +96,18 @@ pub data Arrival {
 
 // Returns the lane that the body went into.
 pub fn State.arrive(edit self, arrival: Arrival) -> Size {
+  claim every id: Text {
+    @whereabouts(id) == old @whereabouts(id) + Int(succeeds and id == arrival.id)
+  }
+
+  // An id enters only once.
+  claim if succeeds { old @bank.copies(arrival.id) == 0 }
+  claim every car: Int {
+    if succeeds and old @departures.row(car) is some(departure) { departure.body.id != arrival.id }
+  }
+
+  claim if succeeds and arrival.is_held { @bank.holds.has(arrival.id) }
+
   // By default, a body has twice the time that it would take to queue through a full bank.
   due_in: Int = arrival.due_in else (2 * @bank.layout.capacity())
   body = Body { id: arrival.id, options: arrival.options, due: @bank.cycle + due_in }
@@ -105,6 +127,12 @@ pub fn State.set_hold(edit self, id: BodyId, is_held: Bool) {
   @bank.set_hold(id, is_held)
 }
 
+pub fn State.set_limit(edit self, take limit: Limit) { @bank.set_limit(limit) }
+
+pub fn State.remove_limit(edit self, option: OptionName) { @bank.remove_limit(option) }
+
+pub fn State.set_layout(edit self, layout: Layout) { @bank.set_layout(layout) }
+
 pub type Outcome = sent(Departure) | stalled(Stall)
 
 // What happened in one cycle. `dug` is the body that went onto the return lane.
@@ -112,6 +140,8 @@ pub data Report { outcome: Outcome, dug: BodyId? = none }
 
 // Lets time pass, and brings back the bodies that reach the end of the return lane.
 pub fn State.tick(edit self, cycles: Cycles) {
+  claim has_same_bodies(old self, self)
+
   @bank.pass_time(cycles)
   while @bank.has_body_back() {
     body = @bank.return_lane[0].body
@@ -123,6 +153,17 @@ pub fn State.tick(edit self, cycles: Cycles) {
 
 // Runs one cycle in which the assembly line asks for a body.
 pub fn State.depart(edit self) -> Report {
+  claim has_same_bodies(old self, self)
+
+  // A body that goes without an order is on no hold and breaks no limit, and it's recorded.
+  claim if succeeds and result.outcome is :sent(departure) {
+    not old @bank.holds.has(departure.body.id)
+      and (every limit in old @bank.limits {
+        not spacing.breaks(limit, departure.body, old @bank.recent)
+      })
+      and @departures.row(old @departures.size() + 1) == departure
+  }
+
   @tick(1)
   if planner.lane_to_send(@bank) is some(lane) {
     outcome = Outcome.sent(@send(lane, none))
@@ -136,6 +177,16 @@ pub fn State.depart(edit self) -> Report {
 // Runs one cycle in which the assembly line asks for this body, whatever the spacing limits say. If
 // it isn't at the front, the cycle goes to digging for it, and the order has to be given again.
 pub fn State.force(edit self, id: BodyId, take order: Order) -> Report {
+  claim has_same_bodies(old self, self)
+
+  // An order sends only the body that it names, never one on hold, and it's in that body's record.
+  claim if old @bank.holds.has(id) { fails }
+  claim if succeeds and result.outcome is :sent(departure) {
+    departure.body.id == id
+      and departure.order == order
+      and @departures.row(old @departures.size() + 1) == departure
+  }
+
   if @departure_of(id) is not none { fail Rejection.left }
   if not @bank.has(id) { fail Rejection.missing }
   if @bank.holds.has(id) { fail Rejection.held }
