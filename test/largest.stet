@@ -1,0 +1,84 @@
+// Runs every command on the built server at its largest sizes, and then has many clients empty the
+// bank at once. The test runner sets PROGRAM and PORT.
+import exec
+import net
+import settings
+import tasks
+import server/listener
+
+const places = 32 * 32
+const clients = 64
+
+fn long_name(prefix: Str, number: Int) -> Text { "{prefix}{number.zero_pad(31)}" }
+
+// Returns the first line of the reply, which has to be an OK.
+fn ask(edit connection: listener.Connection, request: Str) -> Text {
+  connection.send("{request}\n")
+  reply = connection.read_line(4_096).utf8_lossy()
+  if not reply.starts_with("OK") { panic("{request} gave {reply}") }
+  reply
+}
+
+fn expect_listing(edit connection: listener.Connection, request: Str, lines: Int) {
+  reply = ask(edit connection, request)
+  if reply != "OK {lines}" { panic("{request} gave {reply}") }
+  for _ in 0..lines { _ = connection.read_line(4_096) }
+}
+
+fn fill(edit connection: listener.Connection) {
+  _ = ask(edit connection, "LAYOUT 32 32 32 1000000")
+  for option in 0..64 {
+    _ = ask(edit connection, "LIMIT {long_name("o", option)} 100/100")
+  }
+
+  for body in 0..places {
+    options = List.filled_by(16, n => long_name("o", (body * 7 + n * 3) % 64)).join(",")
+    _ = ask(edit connection, "ARRIVE {long_name("b", body)} due=1 options={options}")
+  }
+
+  _ = ask(edit connection, "TICK 1000000")
+  _ = ask(edit connection, "STATUS")
+  _ = ask(edit connection, "WHERE {long_name("b", places - 1)}")
+  expect_listing(edit connection, "LANES", 33)
+  expect_listing(edit connection, "LIMITS", 64)
+  expect_listing(edit connection, "OVERDUE", places)
+}
+
+// Returns the ids of the bodies that this client was sent.
+fn take_share(port: net.Port) -> List<Text> {
+  socket = net.connect("127.0.0.1", port)
+  var connection = listener.wrap_outgoing(socket.id(), 60s), ids = List<Text>()
+  for _ in 0..places / clients {
+    reply = ask(edit connection, "DEPART")
+    (_, some(id)) = reply.cut_text("sent=") else panic("DEPART gave {reply}")
+    ids.push(id)
+  }
+
+  ids
+}
+
+fn main() {
+  program = Env.get("PROGRAM") else panic("PROGRAM isn't set")
+  port = settings.port("PORT") else panic("PORT isn't set")
+  command = exec.any_program(program, ["--listen", "127.0.0.1:{port}"])
+  :started(server) = exec.start(command, exec.Start { output: :pipe, error: :inherit })
+    else panic("the server didn't start")
+  if Exec.stream(server, :output)?.next() is none { panic("the server didn't start") }
+
+  socket = net.connect("127.0.0.1", port)
+  var connection = listener.wrap_outgoing(socket.id(), 60s)
+  fill(edit connection)
+
+  // The first body is at the front of a lane, so the order sends it at once.
+  _ = ask(edit connection, "FORCE {long_name("b", 0)} {long_name("e", 0)} {"x".repeat(200)}")
+  _ = ask(edit connection, "ARRIVE {long_name("b", places)}")
+
+  sent = tasks.map_index(clients, _ => take_share(port)).flat_map(ids => ids)
+  if sent.sorted() != List.filled_by(places, n => long_name("b", n + 1)) {
+    panic("the bodies that were sent aren't those that entered")
+  }
+
+  expect_listing(edit connection, "SENT", 500)
+  expect_listing(edit connection, "ORDERS", 1)
+  if exec.stop(server, :term, 10s) is not :exited(0) { panic("the server didn't stop cleanly") }
+}
