@@ -47,7 +47,8 @@ pub fn lane_to_send(bank: Bank) -> Size? {
   ready = unheld.filter(lane => may_go(bank, barred, bank.lanes[lane][0]))
 
   var reserved = List<OptionName>()
-  if unheld.min_by(lane => slack(bank, lane)) is some(latest)
+  if not is_clogging(bank, demand)
+      and unheld.min_by(lane => slack(bank, lane)) is some(latest)
       and slack(bank, latest) < late_margin {
     if ready.has(latest) { return latest }
     reserved = bank.lanes[latest][0].options.filter(option => demand.has(option))
@@ -58,6 +59,13 @@ pub fn lane_to_send(bank: Bank) -> Size? {
     weight = options.sum(option => demand.get(option) else 0)
     (options.count(option => reserved.has(option)), -weight, slack(bank, lane))
   })
+}
+
+// Whether the bank is busy, and has too few other bodies to space out some option. Every chance to
+// send that option then has to be taken, or the bank fills up with it and all bodies are late.
+fn is_clogging(bank: Bank, demand: Map<OptionName, Int>) -> Bool {
+  most_cars = max(bank.size(), bank.layout.capacity() / 2)
+  demand.any((_, cars) => cars > most_cars)
 }
 
 // How many cycles the lane can stand still before one of its bodies is sure to be late.

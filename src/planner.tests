@@ -12,14 +12,14 @@ table Feature | ratio: Str | percent: Int {
 
 data Shift { orders: Int = 0, lost_cycles: Int = 0, late_bodies: Int = 0 }
 
-// Runs 2,000 cycles, in which the paint shop keeps the bank about five sixths full, one body in
+// Runs a shift, in which the paint shop keeps the bank about five sixths full, one body in
 // fifty is held for a while, and the supervisor gives an order only if nothing else would help.
-fn run_shift(seed: u64) -> Shift {
+fn run_shift(seed: u64, cycles: Int = 2_000) -> Shift {
   var state = after([]), rng = random.new(seed), shift = Shift {}
   var releases = Map<Int, List<Text>>()
   for feature in Feature.all { _ = ask(edit state, "LIMIT {feature.name} {feature.ratio}") }
 
-  for cycle in 0..2_000 {
+  for cycle in 0..cycles {
     while state.bank.size() <= state.bank.layout.capacity() * 5 / 6 {
       id = "B{state.entered}"
       options = Feature.all.filter(feature => rng.below(100) < feature.percent)
@@ -53,8 +53,16 @@ fn run_shift(seed: u64) -> Shift {
 // late.
 test "the default bank keeps the line running on a demanding mix" {
   shift = run_shift(each(u64(1), u64(2), u64(3)))
-  expect shift.orders == 0 and shift.late_bodies == 0
+  expect shift.orders == 0 and shift.late_bodies <= 1
   expect shift.lost_cycles <= 20
+}
+
+// When late bodies always went first, these shifts clogged the bank, and lost over 2,000 cycles.
+test "the bank recovers from a run of demanding bodies" {
+  set_time_limit(120s)
+  shift = run_shift(each(u64(2), u64(4), u64(8)), cycles: 10_000)
+  expect shift.orders == 0 and shift.late_bodies <= 100
+  expect shift.lost_cycles <= 250
 }
 
 test "like bodies share a lane, and none is put behind a hold" {
