@@ -19,3 +19,22 @@ SPEC.md is silent on these. Each has the answer that the program gives today.
 4. A spacing limit is broken only on an explicit order, and that order is recorded for good.
 5. The bank never jams. If some body in it may go to assembly, asking again gets one out.
 6. What the machine has confirmed is still true after a crash, and a refused command changes nothing.
+
+## Other rules
+- The bank holds lanes × depth bodies. Those on the return lane count, so each has a place to come
+  back to, and an arrival can be refused while a lane has a gap.
+- In a cycle, bodies first come back from the return lane, then at most one is sent, and then at
+  most one is dug. A returning body may join any lane.
+- The machine digs when no front body may go, and also to move a hold out of other bodies' way.
+- An id is never used again, even after its body has left.
+- Without `due=`, a body is due in twice as many cycles as the bank has places. A body on hold can be
+  overdue too. Being overdue never lets a body break a limit.
+- A body on hold stays in the bank until it's released. There's no way to scrap one.
+- `HOLD` and `RELEASE` may be repeated. Once the body has left, they're refused.
+- An option has one limit, and a new one replaces it. Changes to limits aren't recorded, but an
+  order's record has the limits that it broke as they stood then.
+- A body without an option never breaks that option's limit, even if the line is already over it.
+- An order is recorded when its body is sent, even if it broke no limit. A `FORCE` that only digs
+  leaves no record and no standing order.
+- `LAYOUT` keeps the clock, the limits and the records.
+- Blank lines are ignored, and a last line without its newline isn't run.

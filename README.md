@@ -1,4 +1,101 @@
 # Car body sorting lanes
 
-A simulated bank of one-way lanes between a paint shop and an assembly line, which factory software
-drives over TCP. SPEC.md says what it's for.
+A simulated bank of one-way lanes between a paint shop and an assembly line, for testing factory
+software over TCP. You announce bodies and set spacing limits. The machine picks a lane for each
+arrival and a body for each departure, and digs out blocked bodies by one slow return lane.
+
+    stet build
+    tmp/main --listen 127.0.0.1:9000 --data data
+
+The bank and its records are saved in the `--data` folder, so use a new folder for a fresh start.
+There's no sign-in, so listen only where you trust everyone who can connect.
+
+## A session
+Connect with a tool such as `nc 127.0.0.1 9000`, and type the lines marked `>`.
+
+    > LAYOUT 1 4 1 2
+    OK
+    > LIMIT sunroof 1/3
+    OK
+    > ARRIVE A options=sunroof
+    OK lane=1
+    > ARRIVE B options=sunroof due=3
+    OK lane=1
+    > ARRIVE C
+    OK lane=1
+    > DEPART
+    OK cycle=1 sent=A
+    > DEPART
+    OK cycle=2 stall=blocked dug=B
+    > LANES
+    OK 2
+    lane=1 bodies=C held=
+    lane=return bodies=B held=
+    > DEPART
+    OK cycle=3 sent=C
+    > DEPART
+    OK cycle=4 stall=spacing
+    > OVERDUE
+    OK 1
+    place=lane lane=1 position=1 body=B options=sunroof due=3 held=no
+    > FORCE B ann the dealer is waiting
+    OK cycle=5 sent=B broke=sunroof:1/3
+    > ORDERS
+    OK 1
+    car=3 cycle=5 body=B options=sunroof due=3 broke=sunroof:1/3 by=ann reason=the dealer is waiting
+
+## The protocol
+A request is one line of up to 1,024 bytes. All connections share one bank. Time is counted in
+cycles, and only `DEPART`, `FORCE` and `TICK` move it. Ids, options and names are case-sensitive,
+and have up to 32 letters, digits, `-`, `_` or `.`.
+
+| Command | What it does |
+|-|-|
+| `ARRIVE id [options=a,b] [due=n] [held]` | Takes in a body with up to 16 options, which is due within n cycles. With `held`, it's on hold from the start. |
+| `DEPART` | Runs one cycle in which assembly asks for a body. |
+| `FORCE id name reason` | Runs one cycle in which this body is ordered out, whatever the limits say. If it isn't at a front, the machine digs for it, so repeat the order until it's sent. The reason may have 200 bytes. |
+| `TICK [n]` | Lets up to 1,000,000 cycles pass, in which only the return lane moves. |
+| `HOLD id`, `RELEASE id` | Puts a body on quality hold, or takes it off. |
+| `LIMIT option m/n`, `UNLIMIT option` | Allows the option in at most m of any n cars, where 1 ≤ m ≤ n ≤ 100, or lifts that. There can be 64 limits. |
+| `LAYOUT lanes depth return_places return_cycles` | Rebuilds an empty bank. It starts as `12 10 4 8`, and the first three go up to 32. |
+
+A cycle's reply has `sent=id` or `stall=why`, and `dug=id` if a body went onto the return lane. A
+stall is `empty`, `held` (every body is on hold), `spacing` (every other body would break a limit)
+or `blocked` (a body may go but isn't at a front yet, so ask again).
+
+| Poll | What it shows |
+|-|-|
+| `STATUS` | The cycle, the counts of bodies and the layout. |
+| `WHERE id` | A body's place: `lane`, `return` or `assembly`. |
+| `LANES` | Each lane's bodies, front first, and then the return lane's. |
+| `OVERDUE` | The bodies in the bank whose due cycle has passed, furthest overdue first. |
+| `LIMITS` | The spacing limits. |
+| `SENT [car]`, `ORDERS [car]` | The next 500 cars after that car number: all of them, or those sent on an order. |
+
+`STATUS` and `WHERE` answer in one line. The other polls answer `OK n`, followed by n lines.
+
+A refusal is `ERR word explanation`, and changes nothing. src/rejection.stet lists the words. The
+server closes the connection after an hour's silence, and after `ERR unknown`, `ERR long`, `ERR busy`
+or `ERR down`. After `ERR down` or a lost reply, the command may have been saved, so poll before you
+repeat a `DEPART` or a `TICK`. One data folder takes a million bodies, and then says `ERR spent`.
+
+## How sure it is
+**Proved:**
+- No move loses a body or puts it in two places. A body that leaves the bank is in the record of
+  departures, and an id that has entered can't enter again.
+- A body leaves a lane only by its front and joins one only at its back, so none passes another.
+  That includes the return lane. No lane holds more bodies than it has places.
+- A body on hold is never sent, even on an order, and no move lifts a hold.
+- A body that would break a limit is sent only on an order. The order sends just the body that it
+  names, and is in that body's record.
+- A line that's within a limit stays within it, over its whole length, when a body goes without an order.
+
+**Checked on every command,** which isn't saved if a check fails: the counts of bodies add up, no
+record changes, no held body was sent, and a recount from the records finds no limit broken without
+an order.
+
+**Only tested:** reading requests and wording replies, setting limits, the overdue list, that the
+bank never jams, that confirmed commands survive a crash or a power failure, and that clients can act
+at once. So is the quality of the machine's choices. They're rules of thumb, so it may stall or let a
+body be late where a perfect plan wouldn't. On a demanding mix of five options, the default bank
+stalls in up to 2% of cycles, and a much smaller one stalls far more often.
