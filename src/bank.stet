@@ -73,6 +73,10 @@ pub type Bank {
   claim every method except [set_limit, remove_limit] { @limits == (old self).limits }
   claim every method except [send] { @recent == (old self).recent }
 
+  // Nor does one move the clock or change the layout.
+  claim every method except [pass_time] { @cycle == (old self).cycle }
+  claim every method except [set_layout] { @layout == (old self).layout }
+
 // How many places hold a body with this id.
 pub spec fn Bank.copies(self, id: Text) -> Int {
   @lanes.sum(lane => lane.count(body => body.id == id))
@@ -143,12 +147,19 @@ pub fn Bank.admit(edit self, take body: Body, lane: Size) {
 
 // The clock, the limits and the cars already on the line carry over.
 pub fn Bank.set_layout(edit self, layout: Layout) {
+  claim succeeds == (old @size() == 0)
+  claim if succeeds { @layout == layout } else { identical(self, old self) }
+
   if @size() > 0 { fail Rejection.occupied }
   @layout = layout
   @lanes = List.filled(layout.lanes, List<Body>())
 }
 
-pub fn Bank.pass_time(edit self, cycles: Cycles) { @cycle += cycles }
+pub fn Bank.pass_time(edit self, cycles: Cycles) {
+  claim @cycle == old @cycle + cycles
+
+  @cycle += cycles
+}
 
 pub fn Bank.can_divert(self) -> Bool { @return_lane.size < @layout.return_places }
 

@@ -98,6 +98,21 @@ test "the layout can change only while the bank is empty" {
   expect ask(edit state, "LANES") == "OK 2\nlane=1 bodies= held=\nlane=return bodies= held="
 }
 
+test "a new layout keeps the clock, the limits, the records and the cars on the line" {
+  var state = after(["LIMIT tow 1/2", "TICK 40", "ARRIVE A options=tow", "FORCE A ann urgent"])
+  expect ask(edit state, "LAYOUT 2 3 4 5") == "OK"
+  expect ask(edit state, "STATUS")
+    == "OK cycle=41 entered=1 waiting=0 sent=1 held=0 overdue=0 lanes=2 depth=3 return_places=4 return_cycles=5"
+  expect ask(edit state, "LIMITS") == "OK 1\noption=tow limit=1/2"
+  expect ask(edit state, "ORDERS")
+    == "OK 1\ncar=1 cycle=41 body=A options=tow due=280 broke= by=ann reason=urgent"
+
+  expect ask(edit state, "ARRIVE A") == "ERR duplicate"
+  expect ask(edit state, "ARRIVE B options=tow") == "OK lane=1"
+  expect ask(edit state, "WHERE B").ends_with("due=53 held=no")
+  expect ask(edit state, "DEPART") == "OK cycle=42 stall=spacing"
+}
+
 test "a blocked body is dug out, as fast as the return lane allows" {
   var state = after(["LAYOUT 1 3 1 2", "LIMIT tow 1/2", "ARRIVE first options=tow", "DEPART"])
   for line in ["ARRIVE A options=tow", "ARRIVE B options=tow", "ARRIVE C"] {
