@@ -1,6 +1,8 @@
 // These tests run the real main on a simulated network, disk and clock.
 import tasks
-import server/scenarios { checkpoint, power_loss, send_sigterm, set_disk_fault, start, write_bytes }
+import server/scenarios {
+  checkpoint, kill, power_loss, send_sigterm, set_disk_fault, start, write_bytes,
+}
 
 with scenarios
 
@@ -23,6 +25,90 @@ test "clients share one bank, which survives a power failure" {
     power_loss()
     start([])
     expect send("after", "LANES") == lanes
+  })
+}
+
+type Outage = shutdown | crash | power_failure
+
+// Restarts the server, and drops the connection named "client", which the outage has broken.
+fn restart_after(outage: Outage) {
+  match outage {
+    :shutdown => send_sigterm()
+    :crash => kill()
+    :power_failure => power_loss()
+  }
+
+  scenarios.close("client")
+  start([])
+}
+
+fn poll_everything() -> Text {
+  send("client", "STATUS\nLANES\nOVERDUE\nLIMITS\nSENT\nORDERS")
+}
+
+test "a hold, a limit and a trip on the return lane govern each departure after a restart" {
+  outage = each(Outage.all)
+  with_server(() => {
+    for (request, reply) in [
+      ("LAYOUT 2 2 1 3", "OK"),
+      ("LIMIT tow 1/2", "OK"),
+      ("ARRIVE first options=tow", "OK lane=1"),
+      ("FORCE first ann urgent", "OK cycle=1 sent=first"),
+      ("ARRIVE dented", "OK lane=1"),
+      ("HOLD dented", "OK"),
+      ("ARRIVE plain due=1", "OK lane=2"),
+      ("ARRIVE second options=tow", "OK lane=2"),
+      ("FORCE second ann urgent", "OK cycle=2 stall=blocked dug=plain"),
+
+      // One front is on hold and the other would break the limit, so the line waits for the trip.
+      ("DEPART", "OK cycle=3 stall=blocked"),
+      ("DEPART", "OK cycle=4 stall=blocked"),
+      ("DEPART", "OK cycle=5 stall=blocked dug=second"),
+      ("DEPART", "OK cycle=6 sent=plain"),
+      ("TICK", "OK cycle=7"),
+      ("DEPART", "OK cycle=8 sent=second"),
+      ("DEPART", "OK cycle=9 stall=held"),
+
+      // What has been lifted stays lifted, and an id stays used.
+      ("ARRIVE third options=tow", "OK lane=2"),
+      ("UNLIMIT tow", "OK"),
+      ("DEPART", "OK cycle=10 sent=third"),
+      ("RELEASE dented", "OK"),
+      ("DEPART", "OK cycle=11 sent=dented"),
+      ("ARRIVE first", "ERR duplicate a body with that id has already entered"),
+    ] {
+      expect send("client", request) == reply
+      before = poll_everything()
+      restart_after(outage)
+      expect poll_everything() == before
+    }
+  })
+}
+
+test "whatever fails, a hold or a limit that was confirmed stops the next departure" {
+  (request, stall) = each(("HOLD B", "held"), ("LIMIT tow 1/2", "spacing"))
+  with_server(() => {
+    for line in ["ARRIVE A options=tow", "DEPART", "ARRIVE B options=tow"] {
+      expect send("paint", line).starts_with("OK")
+    }
+
+    is_confirmed = simulate(() => send("engineer", request)) == "OK"
+
+    reply = send("assembly", "DEPART")
+    expect reply == "OK cycle=2 stall={stall}"
+      or (not is_confirmed and reply == "OK cycle=2 sent=B")
+  })
+}
+
+test "a last line without its newline isn't run" {
+  with_server(() => {
+    expect send("client", "ARRIVE A held\nARRIVE A1 held") == "OK lane=1\nOK lane=2"
+
+    // This could be the start of "RELEASE A1".
+    expect write_bytes("client", "RELEASE A", 1s).bytes().is_empty()
+    scenarios.close("client")
+    scenarios.wait(1m)
+    expect send("assembly", "DEPART") == "OK cycle=1 stall=held"
   })
 }
 

@@ -18,13 +18,30 @@ check() {
   [[ "$reply" == "$2"* ]] || { echo "$1 gave: $reply"; exit 1; }
 }
 
+# This leaves one front on hold, the other over a limit, and C on the return lane until cycle 4.
 start
+check 'LAYOUT 2 2 1 2' 'OK'
+check 'LIMIT sunroof 1/2' 'OK'
 check 'ARRIVE A options=sunroof' 'OK lane=1'
+check 'DEPART' 'OK cycle=1 sent=A'
+check 'ARRIVE B held' 'OK lane=1'
+check 'ARRIVE C' 'OK lane=2'
+check 'ARRIVE D options=sunroof' 'OK lane=2'
+check 'FORCE D ann urgent' 'OK cycle=2 stall=blocked dug=C'
 
 kill -9 "$server"
 wait "$server" 2> /dev/null || true
 start
-check 'ARRIVE A' 'ERR duplicate'
+for id in A B C D; do check "ARRIVE $id" 'ERR duplicate'; done
+check 'DEPART' 'OK cycle=3 stall=blocked'
+check 'DEPART' 'OK cycle=4 stall=blocked dug=D'
+
+kill "$server"
+wait "$server"
+start
+check 'DEPART' 'OK cycle=5 sent=C'
+check 'DEPART' 'OK cycle=6 sent=D'
+check 'DEPART' 'OK cycle=7 stall=held'
 
 kill "$server"
 wait "$server"
