@@ -1,6 +1,6 @@
 // Checks the rules from outside, over random sessions. The observer sees only the protocol's text,
 // keeps its own books from the words of SPEC.md, and shares no logic with the machine.
-import ./session { after, ask }
+import ./session { ask }
 import ./state
 
 type Small = Int where 1 <= it <= 3
@@ -9,7 +9,7 @@ type Feature = sunroof | tow
 
 // A body is picked by a number, which wraps round the bodies that have entered.
 type Step =
-  | arrive(has_sunroof: Bool, has_tow: Bool, due_in: Small)
+  | arrive(has_sunroof: Bool, has_tow: Bool, due_in: Small, is_held: Bool)
   | fill(mix: u8)
   | depart(times: Small)
   | force(body: u8)
@@ -18,12 +18,15 @@ type Step =
   | limit(feature: Feature, most: Small, window: Window)
   | unlimit(feature: Feature)
   | tick(cycles: Small)
+  | layout(lanes: Small, depth: Window, return_places: Small, return_cycles: Small)
+  | empty_bank
 
 type Observer {
-  state: state.State,
-  capacity: Int,
-  return_places: Int,
-  return_cycles: Int,
+  state: state.State = state.State(),
+  lane_count: Int = 12,
+  depth: Int = 10,
+  return_places: Int = 4,
+  return_cycles: Int = 8,
   cycle: Int = 0,
   features: Map<Text, List<Feature>> = Map(),  // Of every body that entered.
   due: Map<Text, Int> = Map(),
@@ -31,7 +34,7 @@ type Observer {
   limits: Map<Feature, (Int, Int)> = Map(),
   returning: List<(Text, Int)> = [],  // Each with the cycle in which it's back.
   sent: List<Text> = [],
-  ordered: List<Text> = [],
+  records: List<Text> = [],  // The line that SENT should show for each car.
 }
 
 fn field(line: Str, key: Str) -> Text? {
@@ -39,30 +42,43 @@ fn field(line: Str, key: Str) -> Text? {
   (try line.words().first_where(word => word.starts_with(prefix))).trim_prefix(prefix)
 }
 
+fn split_ids(ids: Str) -> List<Text> { ids.split(',').filter(id => id != "").map(id => "{id}") }
+
+fn Observer.listing(edit self, poll: Str) -> List<Text> {
+  ask(edit @state, poll).lines()[1..].map(line => "{line}")
+}
+
 // Returns one field of each line in a listing.
 fn Observer.column(edit self, poll: Str, key: Str) -> List<Text> {
-  ask(edit @state, poll).lines().filter_map(line => field(line, key))
+  @listing(poll).filter_map(line => field(line, key))
 }
 
 // The last is the return lane.
 fn Observer.lanes(edit self) -> List<List<Text>> {
-  @column("LANES", "bodies").map(ids => ids.split(',').filter(id => id != "").map(id => "{id}"))
+  @column("LANES", "bodies").map(ids => split_ids(ids))
 }
 
 fn Observer.waiting(self) -> List<Text> { @features.keys().filter(id => not @sent.has(id)) }
 
-fn Observer.would_break_a_limit(self, id: Str) -> Bool {
-  line = @sent + ["{id}"]
-  @limits.any((feature, (most, window)) => {
-    @features[id].has(feature)
-      and line.last_items(window).count(car => @features[car].has(feature)) > most
+// Returns the limits that this body would break if it went next, as a reply lists them.
+fn Observer.would_break(self, id: Str) -> Text {
+  broken = @limits.filter_map((feature, (most, window)) => {
+    others = @sent.last_items(window - 1).count(car => @features[car].has(feature))
+    if @features[id].has(feature) and others + 1 > most {
+      "{feature.name}:{most}/{window}"
+    } else {
+      none
+    }
   })
+
+  broken.join(",")
 }
 
-fn Observer.may_go(self, id: Str) -> Bool { not @held.has(id) and not @would_break_a_limit(id) }
+fn Observer.may_go(self, id: Str) -> Bool { not @held.has(id) and @would_break(id) == "" }
 
-// Sends a command that takes this many cycles if it's accepted, and checks what it did.
-fn Observer.run(edit self, command: Str, cycles: Int = 0) -> Text {
+// Sends a command that takes this many cycles if it's accepted, and checks what it did. If it's an
+// order, `order` is how its record should end.
+fn Observer.run(edit self, command: Str, cycles: Int = 0, order: Text? = none) -> Text {
   before = @lanes()
   reply = ask(edit @state, command)
   if reply.starts_with("OK") { @cycle += cycles } else { expect @lanes() == before }
@@ -71,7 +87,7 @@ fn Observer.run(edit self, command: Str, cycles: Int = 0) -> Text {
   @returning.retain(trip => trip.1 > @cycle)
   var gone = List<Text>()
   if field(reply, "sent") is some(id) {
-    @note_sent(id, reply, is_ordered: command.starts_with("FORCE"))
+    @note_sent(id, reply, order)
     gone.push(id)
   }
 
@@ -88,34 +104,69 @@ fn Observer.run(edit self, command: Str, cycles: Int = 0) -> Text {
     expect before[lane].last_items(stayed.size) == stayed
     expect now[lane].first_items(stayed.size) == stayed
     expect now[lane].filter(id => came_back.has(id)) == came_back.filter(id => now[lane].has(id))
-    expect now[lane].size * (now.size - 1) <= @capacity
+    expect now[lane].size <= @depth
   }
 
   reply
 }
 
-fn Observer.note_sent(edit self, id: Str, reply: Str, is_ordered: Bool) {
+fn Observer.note_sent(edit self, id: Str, reply: Str, order: Text?) {
+  broken = @would_break(id)
   expect not @held.has(id)
-  expect reply.contains("broke=") == @would_break_a_limit(id)
-  if is_ordered { @ordered.push(id) } else { expect not @would_break_a_limit(id) }
+  expect (field(reply, "broke") else "") == broken
+  expect broken == "" or order is not none
+
   @sent.push(id)
+  record = "car={@sent.size} cycle={@cycle} body={id} options={names(@features[id])} due={@due[id]}"
+  @records.push(if order is some(given) { "{record} broke={broken} {given}" } else { record })
 }
+
+fn names(features: [Feature]) -> Text { features.map(feature => feature.name).join(",") }
 
 fn Observer.check_books(edit self) {
+  waiting = @waiting()
+  overdue = waiting.filter(id => @due[id] < @cycle)
+  expect @lanes().size == @lane_count + 1
   expect (@lanes().flat_map(lane => lane) + @sent).sorted() == @features.keys().sorted()
-  expect @column("SENT", "body") == @sent
-  expect @column("ORDERS", "body") == @ordered
-  expect @column("OVERDUE", "body").sorted() == @waiting().filter(id => @due[id] < @cycle).sorted()
+  expect @column("LANES", "held").flat_map(ids => split_ids(ids)).sorted() == @held.keys().sorted()
+  expect @listing("SENT") == @records.first_items(500)
+  expect @listing("ORDERS") == @records.filter(record => record.contains(" by="))
+  expect @column("OVERDUE", "body").sorted() == overdue.sorted()
+  expect @listing("LIMITS")
+    == @limits.map((feature, (most, window)) => "option={feature.name} limit={most}/{window}")
+  expect ask(edit @state, "STATUS")
+    == [
+      "OK cycle={@cycle} entered={@features.size} waiting={waiting.size} sent={@sent.size}",
+      "held={@held.size} overdue={overdue.size} lanes={@lane_count} depth={@depth}",
+      "return_places={@return_places} return_cycles={@return_cycles}",
+    ].join(" ")
 }
 
-fn Observer.arrive(edit self, has_sunroof: Bool, has_tow: Bool, due_in: Int) {
+fn Observer.set_layout(edit self, lanes: Int, depth: Int, return_places: Int, return_cycles: Int) {
+  reply = ask(edit @state, "LAYOUT {lanes} {depth} {return_places} {return_cycles}")
+  expect reply == if @waiting().is_empty() { "OK" } else { "ERR occupied" }
+  if reply == "OK" {
+    (@lane_count, @depth) = (lanes, depth)
+    (@return_places, @return_cycles) = (return_places, return_cycles)
+  }
+}
+
+fn Observer.arrive(
+  edit self,
+  has_sunroof: Bool,
+  has_tow: Bool,
+  due_in: Int,
+  is_held: Bool = false,
+) {
   id = "B{@features.size}"
   features = Feature.all.filter(feature => if feature is :sunroof { has_sunroof } else { has_tow })
-  reply = @run("ARRIVE {id} due={due_in} options={features.map(it => it.name).join(",")}")
-  expect reply.starts_with("OK") == (@waiting().size < @capacity)
+  reply =
+    @run("ARRIVE {id} due={due_in} options={names(features)} {if is_held { "held" } else { "" }}")
+  expect reply.starts_with("OK") == (@features.size - @sent.size < @lane_count * @depth)
   if reply.starts_with("OK") {
     @features[id] = features
     @due[id] = @cycle + due_in
+    if is_held { @held.add(id) }
   }
 }
 
@@ -131,7 +182,8 @@ fn Observer.depart(edit self) -> Bool {
 
 fn Observer.force(edit self, id: Str) -> Bool {
   is_allowed = @waiting().has(id) and not @held.has(id)
-  reply = @run("FORCE {id} ann urgent", cycles: 1)
+  (name, reason) = ("engineer{@cycle}", "{id} is urgent")
+  reply = @run("FORCE {id} {name} {reason}", cycles: 1, order: "by={name} reason={reason}")
   expect reply.starts_with("OK") == is_allowed
   expect (field(reply, "sent") else id) == id
   reply.contains("sent=")
@@ -141,7 +193,7 @@ fn Observer.pick(self, body: u8) -> Text { "B{Int(body) % max(@features.size, 1)
 
 fn Observer.take_step(edit self, step: Step) {
   match step {
-    :arrive(has_sunroof, has_tow, due_in) => @arrive(has_sunroof, has_tow, due_in)
+    :arrive(has_sunroof, has_tow, due_in, is_held) => @arrive(has_sunroof, has_tow, due_in, is_held)
     :fill(mix) => for n in 0..4 {
       @arrive(((mix >> n) & 1) == 0, ((mix >> (n + 4)) & 1) == 1, 9)
     }
@@ -154,13 +206,19 @@ fn Observer.take_step(edit self, step: Step) {
     }
     :unlimit(feature) => if @run("UNLIMIT {feature.name}") == "OK" { @limits.swap_remove(feature) }
     :tick(cycles) => _ = @run("TICK {cycles}", cycles)
+    :layout(lanes, depth, places, cycles) => @set_layout(lanes, depth, places, cycles)
+    :empty_bank => {
+      for id in @held.keys() { expect @run("RELEASE {id}") == "OK" }
+      @held.clear()
+      @drain()
+    }
   }
 }
 
 // Empties the bank of all but the held bodies, with an order only when no body may go without one.
-fn Observer.drain(edit self, depth: Int) {
+fn Observer.drain(edit self) {
   // At worst, the body has to come back, and then each one ahead of it waits for the return lane.
-  patience = (depth + 1) * @return_cycles + 1
+  patience = (@depth + 1) * @return_cycles + 1
   while @waiting().first_where(id => not @held.has(id)) is some(first) {
     needs_order = not @waiting().any(id => @may_go(id))
     var cycles = 1
@@ -178,19 +236,14 @@ test "the rules hold through any session, and the bank never jams" (
   return_cycles: Small,
   steps: List<Step>,
 ) {
-  var observer = Observer {
-    state: after(["LAYOUT {lanes} {depth} {return_places} {return_cycles}"]),
-    capacity: lanes * depth,
-    return_places,
-    return_cycles,
-  }
-
+  var observer = Observer {}
+  observer.set_layout(lanes, depth, return_places, return_cycles)
   observer.take_step(:limit(:sunroof, 1, 3))
   for step in steps {
     observer.take_step(step)
     observer.check_books()
   }
 
-  observer.drain(depth)
+  observer.drain()
   observer.check_books()
 }
