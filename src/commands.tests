@@ -129,6 +129,24 @@ test "a blocked body is dug out, as fast as the return lane allows" {
   expect ask(edit state, "DEPART") == "OK cycle=6 sent=A"
 }
 
+test "the last body in the largest bank is dug out, by the slowest return lane" {
+  (blocker, request) =
+    each(("held", "DEPART"), ("options=tow", "DEPART"), ("", "FORCE last ann urgent"))
+  var state =
+    after(["LAYOUT 32 32 1 1000000", "LIMIT tow 1/2", "ARRIVE first options=tow", "DEPART"])
+  for n in 1..1_024 { _ = ask(edit state, "ARRIVE B{n} {blocker}") }
+  expect ask(edit state, "ARRIVE last") == "OK lane=32"
+
+  for _ in 0..30 {
+    expect ask(edit state, request).contains("stall=blocked dug=")
+    _ = ask(edit state, "TICK 999998")
+    expect ask(edit state, request).ends_with("stall=blocked")
+  }
+
+  expect ask(edit state, request) == "OK cycle=30000002 stall=blocked dug=B1023"
+  expect ask(edit state, request) == "OK cycle=30000003 sent=last"
+}
+
 test "a body on the return lane keeps its place in the bank, and its hold" {
   var state = after(["LAYOUT 1 2 1 9", "ARRIVE A held", "ARRIVE B"])
   expect ask(edit state, "DEPART") == "OK cycle=1 stall=blocked dug=A"

@@ -1,5 +1,6 @@
 // Checks the rules from outside, over random sessions. The observer sees only the protocol's text,
 // keeps its own books from the words of SPEC.md, and shares no logic with the machine.
+import random
 import ./session { ask }
 import ./state
 
@@ -58,7 +59,10 @@ fn Observer.lanes(edit self) -> List<List<Text>> {
   @column("LANES", "bodies").map(ids => split_ids(ids))
 }
 
-fn Observer.waiting(self) -> List<Text> { @features.keys().filter(id => not @sent.has(id)) }
+fn Observer.waiting(self) -> List<Text> {
+  sent = Set.of(@sent)
+  @features.keys().filter(id => not sent.has(id))
+}
 
 // Returns the limits that this body would break if it went next, as a reply lists them.
 fn Observer.would_break(self, id: Str) -> Text {
@@ -215,18 +219,34 @@ fn Observer.take_step(edit self, step: Step) {
   }
 }
 
-// Empties the bank of all but the held bodies, with an order only when no body may go without one.
-fn Observer.drain(edit self) {
+// Asks until a body is sent, with an order only if no body may go without one, and runs `meanwhile`
+// after each stall. Returns false if there's no body that isn't on hold.
+fn Observer.get_one_out(edit self, meanwhile: fn(edit Observer)) -> Bool {
+  last = @waiting().last_where(id => not @held.has(id)) else return false
+  needs_order = not @waiting().any(id => @may_go(id))
+
   // At worst, the body has to come back, and then each one ahead of it waits for the return lane.
-  patience = (@depth + 1) * @return_cycles + 1
-  while @waiting().first_where(id => not @held.has(id)) is some(first) {
-    needs_order = not @waiting().any(id => @may_go(id))
-    var cycles = 1
-    while not (if needs_order { @force(first) } else { @depart() }) {
-      cycles += 1
-      expect cycles <= patience
-    }
+  deadline = @cycle + (@depth + 1) * @return_cycles + 1
+  while not (if needs_order { @force(last) } else { @depart() }) {
+    meanwhile(edit self)
+    @skip_long_wait()
+    expect @cycle < deadline
   }
+
+  true
+}
+
+// A trip can take a million cycles, which is too many to ask for one by one.
+fn Observer.skip_long_wait(edit self) {
+  (_, back) = @returning.first() else return
+  has_just_dug = @returning.any(trip => trip.1 == @cycle + @return_cycles)
+  cycles = back - @cycle - 1
+  if cycles > 10 and not has_just_dug { _ = @run("TICK {cycles}", cycles) }
+}
+
+// Empties the bank of all but the held bodies.
+fn Observer.drain(edit self) {
+  while @get_one_out(_ => {}) {}
 }
 
 test "the rules hold through any session, and the bank never jams" (
@@ -246,4 +266,51 @@ test "the rules hold through any session, and the bank never jams" (
 
   observer.drain()
   observer.check_books()
+}
+
+type Large = Int where 1 <= it <= 32
+type TripCycles = Int where 1 <= it <= 1_000_000
+
+// Most of these can't go, so there's a lot of digging for the few that can.
+fn Observer.arrive_at_random(edit self, edit rng: random.Rng) {
+  is_plain = rng.below(@lane_count * @depth / 4 + 2) == 0
+  @arrive(not is_plain, rng.below(4) == 0, 1 + rng.below(200), is_held: rng.below(5) == 0)
+}
+
+fn run_busy_shift(lanes: Int, depth: Int, return_places: Int, return_cycles: Int, seed: u64) {
+  var observer = Observer {}, rng = random.new(seed)
+  observer.set_layout(lanes, depth, return_places, return_cycles)
+
+  // The limits come after the bodies, so that the machine can't have sorted them.
+  for _ in 0..lanes * depth * 3 / 4 { observer.arrive_at_random(edit rng) }
+  observer.take_step(:limit(:sunroof, 1, 4))
+  observer.take_step(:limit(:tow, 2, 5))
+
+  for _ in 0..10 {
+    observer.arrive_at_random(edit rng)
+    _ = observer.get_one_out(it => it.arrive_at_random(edit rng))
+  }
+
+  observer.check_books()
+}
+
+test "no layout jams while bodies keep arriving" (
+  lanes: Large,
+  depth: Large,
+  return_places: Large,
+  return_cycles: TripCycles,
+  seed: u64,
+) {
+  set_time_limit(120s)
+  run_busy_shift(lanes, depth, return_places, return_cycles, seed)
+}
+
+test "the default layout doesn't jam while bodies keep arriving" (seed: u64) {
+  set_time_limit(120s)
+  run_busy_shift(12, 10, 4, 8, seed)
+}
+
+test "the most extreme layouts don't jam while bodies keep arriving" {
+  set_time_limit(120s)
+  run_busy_shift(each(1, 32), each(1, 32), each(1, 32), each(1, 1_000_000), seed: 1)
 }
