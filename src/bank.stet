@@ -56,6 +56,11 @@ pub type Bank {
     if (old self).has_no_doubles() { @has_no_doubles() }
   }
 
+  // No option ever has two limits.
+  claim every method {
+    if (old self).has_one_limit_each() { @has_one_limit_each() }
+  }
+
   // Bodies enter only by `admit`, and leave only by `send`.
   claim every method except [admit, send] {
     every id: Text { @copies(id) == (old self).copies(id) }
@@ -87,6 +92,17 @@ pub spec fn Bank.has_no_doubles(self) -> Bool {
   every id: Text { @copies(id) <= 1 }
 }
 
+pub spec fn Bank.has_one_limit_each(self) -> Bool {
+  every later in 0..@limits.size {
+    every earlier in 0..later { @limits[earlier].option != @limits[later].option }
+  }
+}
+
+// The body is on no hold, and would break no limit if it went next.
+pub spec fn Bank.allows(self, body: Body) -> Bool {
+  not @holds.has(body.id) and every limit in @limits { not spacing.breaks(limit, body, @recent) }
+}
+
 // The queue is as it was, or its front has left, or one has joined at its back.
 spec fn is_queue_step<T: Exact + Equal>(before: [T], after: [T]) -> Bool {
   after == before
@@ -112,6 +128,12 @@ pub fn Bank.bodies(self) -> List<Body> { @lanes.flat_map(lane => lane) + @return
 pub type Place = in_lane(lane: Size, position: Size) | returning(position: Size)
 
 pub fn Bank.place_of(self, id: BodyId) -> Place? {
+  claim match result {
+    some(:in_lane(lane, position)) => @lanes.get(lane)?.get(position)?.id == id
+    some(:returning(position)) => @return_lane.get(position)?.body.id == id
+    none => @copies(id) == 0
+  }
+
   for lane, bodies in @lanes {
     if bodies.find_where(body => body.id == id) is some(position) {
       return :in_lane(lane, position)

@@ -1,10 +1,51 @@
 // Carries out a command, and words its reply. The State is a draft, which is discarded if the
 // command is refused.
+import ./body { BodyId }
 import ./protocol { Command }
-import ./spacing
+import ./spacing { Limit }
 import ./state { Report, State }
 
 pub fn run(edit state: State, command: Command) -> Text {
+  // A refused command changes nothing.
+  claim if fails { identical(state, old state) }
+
+  // Only RELEASE lifts a hold, and only from the body that it names.
+  claim every id: BodyId {
+    if succeeds {
+      state.bank.holds.has(id) == match command {
+        :hold(named) if named == id => true
+        :arrive(arrival) if arrival.id == id and arrival.is_held => true
+        :release(named) if named == id => false
+        else => old state.bank.holds.has(id)
+      }
+    }
+  }
+
+  // A limit stays until LIMIT replaces it or UNLIMIT lifts it.
+  claim every limit: Limit {
+    if succeeds and old state.bank.has_one_limit_each() {
+      state.bank.limits.has(limit) == match command {
+        :set_limit(given) if given.option == limit.option => limit == given
+        :remove_limit(option) if option == limit.option => false
+        else => old state.bank.limits.has(limit)
+      }
+    }
+  }
+
+  // Only DEPART, FORCE and TICK move the clock.
+  claim if succeeds {
+    state.bank.cycle - old state.bank.cycle == match command {
+      :depart | :force(_, _) => 1
+      :tick(cycles) => cycles
+      else => 0
+    }
+  }
+
+  // Only LAYOUT changes the layout.
+  claim if succeeds {
+    state.bank.layout == if command is :set_layout(layout) { layout } else { old state.bank.layout }
+  }
+
   match command {
     :arrive(arrival) => "OK lane={state.arrive(arrival) + 1}"
     :depart => {

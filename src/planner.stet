@@ -40,6 +40,8 @@ fn difference(bank: Bank, a: Body, b: Body) -> Int {
 // running late comes first, and while its front has to wait, bodies that would prolong that come
 // last.
 pub fn lane_to_send(bank: Bank) -> Size? {
+  claim if result is some(lane) { is_ready(bank, lane) }
+
   barred = barred_options(bank)
   demand = demand_by_option(bank)
   unheld =
@@ -117,11 +119,20 @@ pub fn stall(bank: Bank) -> Stall {
 
 // The options that the next car can't have.
 fn barred_options(bank: Bank) -> Set<OptionName> {
+  claim every option: Text {
+    result.has(option)
+      == any limit in bank.limits { limit.option == option and limit.is_used_up(bank.recent) }
+  }
+
   Set.of(bank.limits.filter(limit => limit.is_used_up(bank.recent)).map(limit => limit.option))
 }
 
 fn may_go(bank: Bank, barred: Set<OptionName>, body: Body) -> Bool {
   not bank.is_held(body) and not body.options.any(option => barred.has(option))
+}
+
+spec fn is_ready(bank: Bank, lane: Int) -> Bool {
+  0 <= lane < bank.lanes.size and bank.lanes[lane].size > 0 and bank.allows(bank.lanes[lane][0])
 }
 
 fn lane_numbers(bank: Bank) -> List<Size> { List.filled_by(bank.lanes.size, lane => Size(lane)) }

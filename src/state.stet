@@ -140,10 +140,13 @@ pub data Report { outcome: Outcome, dug: BodyId? = none }
 
 // Lets time pass, and brings back the bodies that reach the end of the return lane.
 pub fn State.tick(edit self, cycles: Cycles) {
+  claim @bank.cycle == old @bank.cycle + cycles
   claim has_same_bodies(old self, self)
 
   @bank.pass_time(cycles)
   while @bank.has_body_back() {
+    invariant @bank.cycle == old @bank.cycle + cycles
+
     body = @bank.return_lane[0].body
     lane = planner.lane_for(@bank, body, @bank.is_held(body))
       else panic("a place is kept for each body on the return lane")
@@ -153,6 +156,8 @@ pub fn State.tick(edit self, cycles: Cycles) {
 
 // Runs one cycle in which the assembly line asks for a body.
 pub fn State.depart(edit self) -> Report {
+  claim never fails
+  claim @bank.cycle == old @bank.cycle + 1
   claim has_same_bodies(old self, self)
 
   // A body that goes without an order is on no hold and breaks no limit, and it's recorded.
@@ -179,8 +184,12 @@ pub fn State.depart(edit self) -> Report {
 pub fn State.force(edit self, id: BodyId, take order: Order) -> Report {
   claim has_same_bodies(old self, self)
 
-  // An order sends only the body that it names, never one on hold, and it's in that body's record.
-  claim if old @bank.holds.has(id) { fails }
+  // An order is accepted for any body in the bank that isn't on hold, and for no other.
+  claim succeeds
+    == (old @bank.copies(id) > 0 and not old @bank.holds.has(id) and old @departure_of(id) is none)
+  claim if fails { identical(self, old self) } else { @bank.cycle == old @bank.cycle + 1 }
+
+  // It sends only the body that it names, and it's in that body's record.
   claim if succeeds and result.outcome is :sent(departure) {
     departure.body.id == id
       and departure.order == order
