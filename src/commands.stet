@@ -1,5 +1,6 @@
 // Carries out a command, and words its reply. The State is a draft, which is discarded if the
 // command is refused.
+import ./bank { Departure }
 import ./body { BodyId }
 import ./protocol { Command }
 import ./spacing { Limit }
@@ -8,6 +9,18 @@ import ./state { Report, State }
 pub fn run(edit state: State, command: Command) -> Text {
   // A refused command changes nothing.
   claim if fails { identical(state, old state) }
+
+  // No record changes. The only new one is the next car's, if the command asked for it, and its
+  // body wasn't on hold.
+  claim every car: Int {
+    if state.departures.row(car) != old state.departures.row(car) {
+      car == old state.departures.size() + 1
+        and old state.departures.row(car) is none
+        and state.departures.row(car) is some(departure)
+        and asks_for(command, departure)
+        and not old state.bank.holds.has(departure.body.id)
+    }
+  }
 
   // Only RELEASE lifts a hold, and only from the body that it names.
   claim every id: BodyId {
@@ -80,6 +93,15 @@ pub fn run(edit state: State, command: Command) -> Text {
       state.set_layout(layout)
       "OK"
     }
+  }
+}
+
+// Only DEPART and FORCE send a body, and only FORCE gives an order.
+spec fn asks_for(command: Command, departure: Departure) -> Bool {
+  match command {
+    :depart => departure.order is none
+    :force(id, order) => departure.body.id == id and departure.order == order
+    else => false
   }
 }
 

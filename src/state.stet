@@ -138,6 +138,17 @@ pub type Outcome = sent(Departure) | stalled(Stall)
 // What happened in one cycle. `dug` is the body that went onto the return lane.
 pub data Report { outcome: Outcome, dug: BodyId? = none }
 
+// The records have gained the departure that the report gives, if it gives one, and nothing else.
+spec fn is_recorded(report: Report, before: Departures, after: Departures) -> Bool {
+  match report.outcome {
+    :sent(departure) => {
+      car = before.size() + 1
+      before.row(car) is none and after.row(car) == departure and after.differs_only_at(before, car)
+    }
+    :stalled(_) => identical(after, before)
+  }
+}
+
 // Lets time pass, and brings back the bodies that reach the end of the return lane.
 pub fn State.tick(edit self, cycles: Cycles) {
   claim @bank.cycle == old @bank.cycle + cycles
@@ -156,17 +167,16 @@ pub fn State.tick(edit self, cycles: Cycles) {
 
 // Runs one cycle in which the assembly line asks for a body.
 pub fn State.depart(edit self) -> Report {
-  claim never fails
+  claim succeeds and is_recorded(result, old @departures, @departures)
   claim @bank.cycle == old @bank.cycle + 1
   claim has_same_bodies(old self, self)
 
-  // A body that goes without an order is on no hold and breaks no limit, and it's recorded.
+  // A body that goes without an order is on no hold and breaks no limit.
   claim if succeeds and result.outcome is :sent(departure) {
     not old @bank.holds.has(departure.body.id)
       and (every limit in old @bank.limits {
         not spacing.breaks(limit, departure.body, old @bank.recent)
       })
-      and @departures.row(old @departures.size() + 1) == departure
   }
 
   @tick(1)
@@ -183,6 +193,7 @@ pub fn State.depart(edit self) -> Report {
 // it isn't at the front, the cycle goes to digging for it, and the order has to be given again.
 pub fn State.force(edit self, id: BodyId, take order: Order) -> Report {
   claim has_same_bodies(old self, self)
+  claim if succeeds { is_recorded(result, old @departures, @departures) }
 
   // An order is accepted for any body in the bank that isn't on hold, and for no other.
   claim succeeds
@@ -191,9 +202,7 @@ pub fn State.force(edit self, id: BodyId, take order: Order) -> Report {
 
   // It sends only the body that it names, and it's in that body's record.
   claim if succeeds and result.outcome is :sent(departure) {
-    departure.body.id == id
-      and departure.order == order
-      and @departures.row(old @departures.size() + 1) == departure
+    departure.body.id == id and departure.order == order
   }
 
   if @departure_of(id) is not none { fail Rejection.left }
