@@ -7,6 +7,8 @@ import ./spacing { Limit }
 import ./state { Report, State }
 
 pub fn run(edit state: State, command: Command) -> Text {
+  claim if old state.is_consistent() { state.is_consistent() }
+
   // A refused command changes nothing.
   claim if fails { identical(state, old state) }
 

@@ -1,4 +1,6 @@
 // The saved data, and what each command does to it.
+part consistency
+
 import server/saved_state
 import server/store
 import ./bank { Bank, Cycles, Departure, Layout, Order }
@@ -66,6 +68,10 @@ pub State is saved_state.Stored {
     })
 
     tx.guard_rule("a limit is broken only by a car whose record has an order", is_spaced)
+
+    if not tx.skips_proof {
+      proved require if before.is_consistent() { after.is_consistent() }
+    }
   }
 }
 
@@ -222,7 +228,11 @@ fn State.dig(edit self, lane: Size?) -> BodyId? {
 }
 
 fn State.send(edit self, lane: Size, take order: Order?) -> Departure {
+  claim if succeeds and old @is_consistent() { @records() == old @records() + [result] }
+  claim if old @is_consistent() { @is_consistent() }
+
   departure = @bank.send(lane, order)
+  proof spacing.forgetting_is_safe(cars(@records()), departure.body)
   @departures.insert(@departures.size() + 1, departure)
   departure
 }
