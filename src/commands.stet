@@ -24,6 +24,10 @@ pub fn run(edit state: State, command: Command) -> Text {
     }
   }
 
+  // A new record lists the limits that its body broke on the line that SENT shows, and has an order
+  // if there are any.
+  claim if old state.is_consistent() { state.is_spaced_step_from(old state) }
+
   // Only RELEASE lifts a hold, and only from the body that it names.
   claim every id: BodyId {
     if succeeds {

@@ -23,4 +23,85 @@ spec fn State.remembers_the_line(self) -> Bool {
   @bank.recent == spacing.remembered(cars(@records()))
 }
 
+// The records have gained at most one. It lists just the limits that its body broke, counting all
+// the cars on record before it, and has an order if there are any.
+pub spec fn State.is_spaced_step_from(self, before: State) -> Bool {
+  if @records() == before.records() { return true }
+  record = @records().last() else return false
+  line = cars(before.records())
+  @records() == before.records() + [record]
+    and record.broken
+      == before.bank.limits.filter(limit => spacing.breaks(limit, record.body, line))
+    and (record.broken.size == 0 or record.order is not none)
+}
+
+// Leaving out the first `since` cars and those sent on an order, no stretch of `window` cars has
+// too many with the option. An order lets off only its own car, so this goes on holding after one.
+spec fn is_kept(limit: Limit, records: [Departure], since: Size) -> Bool {
+  every end in since..=records.size { unordered_load(limit, records, since, end) <= limit.most }
+}
+
+spec fn unordered_load(limit: Limit, records: [Departure], since: Size, end: Int) -> Int {
+  if not since <= end <= records.size { return 0 }
+  records[max(end - limit.window, since)..end].count(
+    record => record.order is none and record.body.options.has(limit.option)
+  )
+}
+
+pub proof fn new_limit_is_kept(limit: Limit, state: State, since: Size) {
+  require since == state.records().size
+  claim is_kept(limit, state.records(), since)
+}
+
+pub proof fn limit_stays_kept(limit: Limit, before: State, after: State, since: Size) {
+  require before.bank.limits.has(limit), after.is_spaced_step_from(before)
+  claim if is_kept(limit, before.records(), since) { is_kept(limit, after.records(), since) }
+
+  records = before.records()
+  if is_kept(limit, records, since) and after.records().get(records.size) is some(record) {
+    prove if spacing.breaks(limit, record.body, cars(records)) { record.broken.has(limit) }
+    newest_stretch_is_kept(limit, records, record, since)
+    prove every end in since..=records.size {
+      unordered_load(limit, records + [record], since, end)
+        == unordered_load(limit, records, since, end)
+    }
+  }
+}
+
+proof fn newest_stretch_is_kept(
+  limit: Limit,
+  records: [Departure],
+  record: Departure,
+  since: Size,
+) {
+  require is_kept(limit, records, since)
+  require record.order is not none or not spacing.breaks(limit, record.body, cars(records))
+  claim unordered_load(limit, records + [record], since, records.size + 1) <= limit.most
+
+  longer = records + [record]
+  if record.order is none and record.body.options.has(limit.option) {
+    unordered_load_is_less(limit, longer, since)
+    prove cars(longer) == cars(records) + [record.body]
+  } else {
+    prove unordered_load(limit, longer, since, longer.size)
+      <= unordered_load(limit, records, since, records.size)
+  }
+}
+
+proof fn unordered_load_is_less(limit: Limit, records: [Departure], since: Size) {
+  claim unordered_load(limit, records, since, records.size)
+    <= spacing.load(limit, cars(records), records.size)
+
+  if since <= records.size {
+    start = max(records.size - limit.window, 0)
+    from = max(start, since)
+    prove unordered_load(limit, records, since, records.size)
+      <= records[from..].count(record => record.body.options.has(limit.option))
+    prove records[start..] == records[start..from] + records[from..]
+    prove cars(records)[start..] == cars(records[start..])
+    prove cars(records[start..]).count(car => car.options.has(limit.option))
+      == records[start..].count(record => record.body.options.has(limit.option))
+  }
+}
+
 pub proof fn new_state_is_consistent() { claim State {}.is_consistent() }

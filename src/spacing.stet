@@ -30,7 +30,7 @@ pub fn describe(limits: [Limit]) -> Text {
 // ## What the limits mean, for proofs
 
 // How many of the `window` cars that end just before position `end` have the option.
-spec fn load(limit: Limit, line: [Body], end: Int) -> Int {
+pub spec fn load(limit: Limit, line: [Body], end: Int) -> Int {
   if not 0 <= end <= line.size { return 0 }
   line[max(end - limit.window, 0)..end].count(car => car.options.has(limit.option))
 }
@@ -57,4 +57,9 @@ pub proof fn line_stays_spaced(limit: Limit, line: [Body], body: Body) {
 // So the Bank can forget the older cars as it goes.
 pub proof fn forgetting_is_safe(line: [Body], body: Body) {
   claim remembered(remembered(line) + [body]) == remembered(line + [body])
+}
+
+// No limit reaches back past the remembered cars.
+pub proof fn recent_cars_decide(limit: Limit, line: [Body], body: Body) {
+  claim breaks(limit, body, remembered(line)) == breaks(limit, body, line)
 }

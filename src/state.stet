@@ -229,10 +229,17 @@ fn State.dig(edit self, lane: Size?) -> BodyId? {
 
 fn State.send(edit self, lane: Size, take order: Order?) -> Departure {
   claim if succeeds and old @is_consistent() { @records() == old @records() + [result] }
-  claim if old @is_consistent() { @is_consistent() }
+  claim if old @is_consistent() { @is_consistent() and @is_spaced_step_from(old self) }
 
   departure = @bank.send(lane, order)
   proof spacing.forgetting_is_safe(cars(@records()), departure.body)
+  prove every limit: Limit {
+    spacing.breaks(limit, departure.body, spacing.remembered(cars(@records())))
+      == spacing.breaks(limit, departure.body, cars(@records()))
+  } by {
+    spacing.recent_cars_decide(limit, cars(@records()), departure.body)
+  }
+
   @departures.insert(@departures.size() + 1, departure)
   departure
 }
