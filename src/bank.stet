@@ -66,6 +66,11 @@ pub type Bank {
     every id: Text { @copies(id) == (old self).copies(id) }
   }
 
+  // No move alters a body's options or its due cycle.
+  claim every method except [admit, send] {
+    every body: Body { @instances(body) == (old self).instances(body) }
+  }
+
   // No body passes another. Only an empty bank can change its lanes.
   claim every method except [set_layout] {
     @lanes.size == (old self).lanes.size
@@ -86,6 +91,12 @@ pub type Bank {
 pub spec fn Bank.copies(self, id: Text) -> Int {
   @lanes.sum(lane => lane.count(body => body.id == id))
     + @return_lane.count(trip => trip.body.id == id)
+}
+
+// How many places hold a body that's the same as this one in every way.
+pub spec fn Bank.instances(self, body: Body) -> Int {
+  @lanes.sum(lane => lane.count(other => other == body))
+    + @return_lane.count(trip => trip.body == body)
 }
 
 pub spec fn Bank.has_no_doubles(self) -> Bool {
@@ -242,6 +253,10 @@ pub fn Bank.send(edit self, lane: Size, take order: Order?) -> Departure {
   spec front = old @lanes[lane][0]
   claim every id: Text {
     @copies(id) == old @copies(id) - Int(succeeds and id == front.id)
+  }
+
+  claim every other: Body {
+    @instances(other) == old @instances(other) - Int(succeeds and other == front)
   }
 
   claim if succeeds {

@@ -1,7 +1,7 @@
 // Carries out a command, and words its reply. The State is a draft, which is discarded if the
 // command is refused.
 import ./bank { Departure }
-import ./body { BodyId }
+import ./body { Body, BodyId }
 import ./protocol { Command }
 import ./spacing { Limit }
 import ./state { Report, State }
@@ -11,6 +11,13 @@ pub fn run(edit state: State, command: Command) -> Text {
 
   // A refused command changes nothing.
   claim if fails { identical(state, old state) }
+
+  // Only ARRIVE adds a body, which is just as it was announced. None is lost, doubled or altered.
+  claim every body: Body {
+    state.instances(body)
+      == old state.instances(body)
+        + Int(succeeds and command is :arrive(arrival) and arrival.announces(body, old state.bank))
+  }
 
   // No record changes. The only new one is the next car's, if the command asked for it, and its
   // body wasn't on hold.

@@ -8,7 +8,24 @@ pub spec fn State.records(self) -> [Departure] { @departures.entries().map(entry
 pub spec fn cars(records: [Departure]) -> [Body] { records.map(record => record.body) }
 
 pub spec fn State.is_consistent(self) -> Bool {
-  @has_no_gaps() and @remembers_the_line() and @bank.has_one_limit_each()
+  @has_no_doubles() and @has_no_gaps() and @remembers_the_line() and @bank.has_one_limit_each()
+}
+
+// No id is in two places, in two records, or both in the bank and on record.
+spec fn State.has_no_doubles(self) -> Bool {
+  has_left_the_bank = every car: Int {
+    if @departures.row(car) is some(record) { @bank.copies(record.body.id) == 0 }
+  }
+
+  has_left_once = every car: Int {
+    every other: Int {
+      if other != car and @departures.row(car) is some(a) and @departures.row(other) is some(b) {
+        a.body.id != b.body.id
+      }
+    }
+  }
+
+  @bank.has_no_doubles() and has_left_the_bank and has_left_once
 }
 
 // The cars are numbered 1, 2, 3 and so on.

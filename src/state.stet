@@ -36,9 +36,15 @@ spec fn State.whereabouts(self, id: Text) -> Int {
   @bank.copies(id) + @departures.sum(departure => Int(departure.body.id == id))
 }
 
-// No body has been lost or doubled, and none has appeared.
+// How many of them have a body that's the same as this one in every way.
+pub spec fn State.instances(self, body: Body) -> Int {
+  @bank.instances(body) + @departures.sum(departure => Int(departure.body == body))
+}
+
+// No body has been lost, doubled or altered, and none has appeared.
 spec fn has_same_bodies(before: State, after: State) -> Bool {
-  every id: Text { after.whereabouts(id) == before.whereabouts(id) }
+  (every id: Text { after.whereabouts(id) == before.whereabouts(id) })
+    and every body: Body { after.instances(body) == before.instances(body) }
 }
 
 pub State is store.Tables
@@ -100,6 +106,11 @@ pub data Arrival {
   is_held: Bool = false,
 }
 
+pub spec fn Arrival.announces(self, body: Body, bank: Bank) -> Bool {
+  due_in: Int = @due_in else (2 * bank.layout.lanes * bank.layout.depth)
+  body.id == @id and body.options == @options and body.due == bank.cycle + due_in
+}
+
 // Returns the lane that the body went into.
 pub fn State.arrive(edit self, arrival: Arrival) -> Size {
   claim every id: Text {
@@ -108,6 +119,7 @@ pub fn State.arrive(edit self, arrival: Arrival) -> Size {
 
   // An id enters only once.
   claim if succeeds { old @bank.copies(arrival.id) == 0 }
+
   claim every car: Int {
     if succeeds and old @departures.row(car) is some(departure) { departure.body.id != arrival.id }
   }
@@ -228,6 +240,7 @@ fn State.dig(edit self, lane: Size?) -> BodyId? {
 }
 
 fn State.send(edit self, lane: Size, take order: Order?) -> Departure {
+  claim has_same_bodies(old self, self)
   claim if succeeds and old @is_consistent() { @records() == old @records() + [result] }
   claim if old @is_consistent() { @is_consistent() and @is_spaced_step_from(old self) }
 
