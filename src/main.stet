@@ -11,6 +11,19 @@ import server/saved_state
 import ./state { database }
 import ./talk
 
+// Only a line that a client sent changes the saved data. `attend` is the store's own upkeep.
+claim never uses saved_state.Store except [
+  talk.run_and_save,
+  saved_state.Database.state,
+  saved_state.Database.attend,
+]
+
+claim never uses talk.run_and_save except [talk.respond]
+
+claim before talk.respond(line) inside talk.handle_connection {
+  last listener.Connection.read_line returned read and read == line
+}
+
 data Options is cli.Cli {
   listen: net.Address,  // where clients connect
   data: cli.File?,      // the folder that holds the bank and its records (data by default)

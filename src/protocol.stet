@@ -33,6 +33,16 @@ const verbs: List<Text> = [
 ]
 
 pub fn parse(line: [u8]) -> Request {
+  // No line gives an order, or lifts a hold, unless it says so and names the body.
+  spec said = line.word_list()
+  claim if succeeds and result is :command(:force(id, order)) {
+    said.size >= 3 and said[0] == "FORCE" and said[1] == id and said[2] == order.by
+  }
+
+  claim if succeeds and result is :command(:release(id)) {
+    said.size == 2 and said[0] == "RELEASE" and said[1] == id
+  }
+
   text = line.utf8() else fail Rejection.unknown
   words = text.words().list()
   match words[..] {

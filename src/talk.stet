@@ -4,11 +4,12 @@ import error
 import net
 import server/listener
 import server/rules
+import server/saved_state
 import ./commands
 import ./polls
 import ./protocol { Command }
 import ./rejection { Rejection }
-import ./state { database }
+import ./state { State, database }
 
 const max_line_size = 1_024
 
@@ -53,6 +54,10 @@ pub fn send_goodbye(socket: net.Conn, reason: listener.EndReason) {
 pub fn refusal(reason: Rejection) -> Text { "ERR {reason.name} {reason.explanation}" }
 
 fn respond(line: [u8]) -> Text {
+  // A line runs the command that it spells, and no other.
+  claim before run_and_save(command) { protocol.parse(line) returned :command(command) }
+  claim saved_state.Database.change.calls.size <= 1
+
   match protocol.parse(line) {
     :poll(poll) => polls.answer(database.state(), poll)
     :command(command) => run_and_save(command)
@@ -61,9 +66,27 @@ fn respond(line: [u8]) -> Text {
 
 fn run_and_save(command: Command) -> Text {
   database.change(rules.no_caller(), (state, tx) => {
-    commands.run(edit state, command) catch reason {
+    // The change is one call of `commands.run` and nothing else, so its claims cover what's saved.
+    claim before commands.run(draft, given) { identical(draft, old state) and given == command }
+    claim (any commands.run(draft, _) returned text { identical(draft, state) and result == text })
+      or (commands.run failed _ and identical(state, old state))
+
+    last_car = state.departures.size()
+    reply = commands.run(edit state, command) catch reason {
       tx.rollback()
       refusal(reason)
     }
+
+    were_given = were_orders_given(state, last_car, command)
+    tx.guard_rule("an order is recorded only if the client gave it", were_given)
+    reply
+  })
+}
+
+// Returns whether the command gave each order that's on record after `last_car`. State.rules can't
+// check this, since it doesn't see the command.
+fn were_orders_given(state: State, last_car: Int, command: Command) -> Bool {
+  state.departures.all().after(last_car).values().all(departure => {
+    departure.order is not some(order) or command == :force(departure.body.id, order)
   })
 }
