@@ -145,6 +145,12 @@ pub fn Bank.place_of(self, id: BodyId) -> Place? {
     none => @copies(id) == 0
   }
 
+  claim every lane in 0..@lanes.size {
+    if @has_no_doubles() and @lanes[lane].first()?.id == id { result == Place.in_lane(lane, 0) }
+  } by {
+    is_in_one_lane(self, id, lane)
+  }
+
   for lane, bodies in @lanes {
     if bodies.find_where(body => body.id == id) is some(position) {
       return :in_lane(lane, position)
@@ -152,6 +158,17 @@ pub fn Bank.place_of(self, id: BodyId) -> Place? {
   }
 
   :returning(try @return_lane.find_where(trip => trip.body.id == id))
+}
+
+// Finding a body in one lane rules out the earlier ones.
+proof fn is_in_one_lane(bank: Bank, id: BodyId, lane: Size) {
+  require bank.has_no_doubles(), lane < bank.lanes.size, bank.lanes[lane].any(body => body.id == id)
+  claim every other in 0..lane { not bank.lanes[other].any(body => body.id == id) }
+
+  prove bank.copies(id) <= 1
+  prove bank.lanes == bank.lanes[..lane] + bank.lanes[lane..]
+  prove bank.lanes[lane..].sum(bodies => bodies.count(body => body.id == id)) >= 1
+  prove bank.lanes[..lane].sum(bodies => bodies.count(body => body.id == id)) == 0
 }
 
 pub fn Bank.has(self, id: BodyId) -> Bool {

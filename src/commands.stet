@@ -1,6 +1,6 @@
 // Carries out a command, and words its reply. The State is a draft, which is discarded if the
 // command is refused.
-import ./bank { Departure }
+import ./bank { Bank, Departure }
 import ./body { Body, BodyId }
 import ./protocol { Command }
 import ./spacing { Limit }
@@ -9,7 +9,8 @@ import ./state { Report, State }
 pub fn run(edit state: State, command: Command) -> Text {
   claim if old state.is_consistent() { state.is_consistent() }
 
-  // A refused command changes nothing.
+  // A command is refused only for cause, and then it changes nothing.
+  claim if old state.is_consistent() { succeeds == is_acceptable(command, old state) }
   claim if fails { identical(state, old state) }
 
   // Only ARRIVE adds a body, which is just as it was announced. None is lost, doubled or altered.
@@ -34,6 +35,16 @@ pub fn run(edit state: State, command: Command) -> Text {
   // A new record lists the limits that its body broke on the line that SENT shows, and has an order
   // if there are any.
   claim if old state.is_consistent() { state.is_spaced_step_from(old state) }
+
+  // DEPART sends a body if one that may go is at a front, and FORCE if the one that it names is.
+  claim every lane in old state.bank.lanes {
+    if succeeds
+        and old state.is_consistent()
+        and lane.first() is some(front)
+        and calls_for(command, front, old state.bank) {
+      state.departures.size() == old state.departures.size() + 1
+    }
+  }
 
   // Only RELEASE lifts a hold, and only from the body that it names.
   claim every id: BodyId {
@@ -106,6 +117,30 @@ pub fn run(edit state: State, command: Command) -> Text {
       state.set_layout(layout)
       "OK"
     }
+  }
+}
+
+spec fn is_acceptable(command: Command, state: State) -> Bool {
+  bank = state.bank
+  match command {
+    :arrive(arrival) => state.is_unused(arrival.id)
+      and bank.size() < bank.layout.lanes * bank.layout.depth
+      and state.entered < state.departures.max_rows
+    :depart | :tick(_) => true
+    :force(id, _) => bank.copies(id) > 0 and not bank.holds.has(id)
+    :hold(id) | :release(id) => bank.copies(id) > 0
+    :set_limit(given) =>
+      bank.limits.size < 64 or bank.limits.any(limit => limit.option == given.option)
+    :remove_limit(option) => bank.limits.any(limit => limit.option == option)
+    :set_layout(_) => bank.size() == 0
+  }
+}
+
+spec fn calls_for(command: Command, body: Body, bank: Bank) -> Bool {
+  match command {
+    :depart => bank.allows(body)
+    :force(id, _) => body.id == id
+    else => false
   }
 }
 

@@ -16,6 +16,12 @@ pub type Stall =
 // limited options share a lane, so that the fronts offer a choice, and bodies on hold are kept from
 // standing in front of others.
 pub fn lane_for(bank: Bank, body: Body, is_held: Bool) -> Size? {
+  claim if result is some(lane) {
+    lane < bank.lanes.size and bank.has_room_in(lane)
+  } else {
+    bank.lanes.sum(lane => lane.size) == bank.layout.capacity()
+  }
+
   open = lane_numbers(bank).filter(lane => bank.has_room_in(lane))
   try open.min_by(lane => {
     bodies = bank.lanes[lane]
@@ -41,12 +47,20 @@ fn difference(bank: Bank, a: Body, b: Body) -> Int {
 // last.
 pub fn lane_to_send(bank: Bank) -> Size? {
   claim if result is some(lane) { is_ready(bank, lane) }
+  claim if result is none {
+    every lane in 0..bank.lanes.size { not is_ready(bank, lane) }
+  }
 
   barred = barred_options(bank)
   demand = demand_by_option(bank)
   unheld =
     lane_numbers(bank).filter(lane => front(bank, lane) is some(body) and not bank.is_held(body))
   ready = unheld.filter(lane => may_go(bank, barred, bank.lanes[lane][0]))
+  prove every body: Body { may_go(bank, barred, body) == bank.allows(body) }
+  prove every lane in ready { is_ready(bank, lane) }
+  prove every lane in 0..bank.lanes.size {
+    if is_ready(bank, lane) { unheld.has(lane) and ready.has(lane) }
+  }
 
   var reserved = List<OptionName>()
   if not is_clogging(bank, demand)
@@ -135,6 +149,10 @@ spec fn is_ready(bank: Bank, lane: Int) -> Bool {
   0 <= lane < bank.lanes.size and bank.lanes[lane].size > 0 and bank.allows(bank.lanes[lane][0])
 }
 
-fn lane_numbers(bank: Bank) -> List<Size> { List.filled_by(bank.lanes.size, lane => Size(lane)) }
+fn lane_numbers(bank: Bank) -> List<Size> {
+  claim every lane in 0..bank.lanes.size { result.has(lane) } by { prove result[lane] == lane }
+
+  List.filled_by(bank.lanes.size, lane => Size(lane))
+}
 
 fn front(bank: Bank, lane: Size) -> read Body? { bank.lanes[lane].first() }

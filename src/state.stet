@@ -41,6 +41,11 @@ pub spec fn State.instances(self, body: Body) -> Int {
   @bank.instances(body) + @departures.sum(departure => Int(departure.body == body))
 }
 
+// No body with this id is in the bank or on record.
+pub spec fn State.is_unused(self, id: Text) -> Bool {
+  @bank.copies(id) == 0 and every car: Int { @departures.row(car)?.body.id != id }
+}
+
 // No body has been lost, doubled or altered, and none has appeared.
 spec fn has_same_bodies(before: State, after: State) -> Bool {
   (every id: Text { after.whereabouts(id) == before.whereabouts(id) })
@@ -167,14 +172,22 @@ spec fn is_recorded(report: Report, before: Departures, after: Departures) -> Bo
   }
 }
 
+// Each lane still has the bodies that it had, in front of any new ones.
+spec fn has_only_joined(before: Bank, after: Bank) -> Bool {
+  after.lanes.size == before.lanes.size
+    and every lane in 0..before.lanes.size { before.lanes[lane].is_prefix_of(after.lanes[lane]) }
+}
+
 // Lets time pass, and brings back the bodies that reach the end of the return lane.
 pub fn State.tick(edit self, cycles: Cycles) {
   claim @bank.cycle == old @bank.cycle + cycles
+  claim has_only_joined(old @bank, @bank)
   claim has_same_bodies(old self, self)
 
   @bank.pass_time(cycles)
   while @bank.has_body_back() {
     invariant @bank.cycle == old @bank.cycle + cycles
+    invariant has_only_joined(old @bank, @bank)
 
     body = @bank.return_lane[0].body
     lane = planner.lane_for(@bank, body, @bank.is_held(body))
@@ -188,6 +201,13 @@ pub fn State.depart(edit self) -> Report {
   claim succeeds and is_recorded(result, old @departures, @departures)
   claim @bank.cycle == old @bank.cycle + 1
   claim has_same_bodies(old self, self)
+
+  // It stalls only if no front body may go.
+  claim every lane in old @bank.lanes {
+    if lane.first() is some(front) and old @bank.allows(front) {
+      succeeds and result.outcome is :sent(_)
+    }
+  }
 
   // A body that goes without an order is on no hold and breaks no limit.
   claim if succeeds and result.outcome is :sent(departure) {
@@ -217,6 +237,13 @@ pub fn State.force(edit self, id: BodyId, take order: Order) -> Report {
   claim succeeds
     == (old @bank.copies(id) > 0 and not old @bank.holds.has(id) and old @departure_of(id) is none)
   claim if fails { identical(self, old self) } else { @bank.cycle == old @bank.cycle + 1 }
+
+  // It stalls only if that body isn't at a front.
+  claim every lane in old @bank.lanes {
+    if succeeds and old @bank.has_no_doubles() and lane.first()?.id == id {
+      result.outcome is :sent(_)
+    }
+  }
 
   // It sends only the body that it names, and it's in that body's record.
   claim if succeeds and result.outcome is :sent(departure) {
