@@ -65,6 +65,7 @@ pub type Bank {
   claim every method except [admit, send] {
     every id: Text { @copies(id) == (old self).copies(id) }
   }
+  claim every method except [admit, send] { @size() == (old self).size() }
 
   // No move alters a body's options or its due cycle.
   claim every method except [admit, send] {

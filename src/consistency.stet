@@ -8,7 +8,16 @@ pub spec fn State.records(self) -> [Departure] { @departures.entries().map(entry
 pub spec fn cars(records: [Departure]) -> [Body] { records.map(record => record.body) }
 
 pub spec fn State.is_consistent(self) -> Bool {
-  @has_no_doubles() and @has_no_gaps() and @remembers_the_line() and @bank.has_one_limit_each()
+  @counts_add_up()
+    and @has_no_doubles()
+    and @has_no_gaps()
+    and @remembers_the_line()
+    and @bank.has_one_limit_each()
+}
+
+// The bank has a place for each of its bodies, even those on the return lane.
+spec fn State.counts_add_up(self) -> Bool {
+  @entered == @bank.size() + @departures.size() and @bank.size() <= @bank.layout.capacity()
 }
 
 // No id is in two places, in two records, or both in the bank and on record.

@@ -181,13 +181,19 @@ spec fn has_only_joined(before: Bank, after: Bank) -> Bool {
 // Lets time pass, and brings back the bodies that reach the end of the return lane.
 pub fn State.tick(edit self, cycles: Cycles) {
   claim @bank.cycle == old @bank.cycle + cycles
-  claim has_only_joined(old @bank, @bank)
+  claim has_only_joined(old @bank, @bank) and @bank.size() == old @bank.size()
+
+  // A body that comes back always finds a place.
+  claim every planner.lane_for returned lane {
+    if old @bank.size() <= old @bank.layout.capacity() { lane is not none }
+  }
+
   claim has_same_bodies(old self, self)
 
   @bank.pass_time(cycles)
   while @bank.has_body_back() {
     invariant @bank.cycle == old @bank.cycle + cycles
-    invariant has_only_joined(old @bank, @bank)
+    invariant has_only_joined(old @bank, @bank) and @bank.size() == old @bank.size()
 
     body = @bank.return_lane[0].body
     lane = planner.lane_for(@bank, body, @bank.is_held(body))
