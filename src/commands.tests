@@ -35,6 +35,19 @@ test "the assembly sequence comes in pages" {
   expect ask(edit state, "SENT {Int.max_value()}") == "OK 0"
 }
 
+test "the orders come in pages, which leave none out" {
+  var state = State()
+  for n in 1..=501 {
+    for line in ["ARRIVE P{n}", "DEPART", "ARRIVE B{n}", "FORCE B{n} ann urgent"] {
+      _ = ask(edit state, line)
+    }
+  }
+
+  page = ask(edit state, "ORDERS")
+  expect page.starts_with("OK 500\ncar=2 ") and page.lines()[500].starts_with("car=1000 ")
+  expect ask(edit state, "ORDERS 1000").starts_with("OK 1\ncar=1002 cycle=1002 body=B501 ")
+}
+
 test "a body on hold stays until it's released" {
   var state = State()
   expect ask(edit state, "HOLD A") == "ERR missing"
@@ -203,6 +216,14 @@ test "an order for a buried body digs for it, and never lets it pass" {
   expect ask(edit state, "ORDERS") == "OK 0"
   expect ask(edit state, "FORCE B ann urgent") == "OK cycle=3 sent=B"
   expect ask(edit state, "ORDERS").ends_with("body=B options= due=6 broke= by=ann reason=urgent")
+}
+
+test "an order that only dug doesn't let its body break a limit later" {
+  var state = after(["LAYOUT 1 3 1 9", "LIMIT tow 1/2", "ARRIVE first options=tow", "DEPART"])
+  for id in ["A", "B"] { _ = ask(edit state, "ARRIVE {id} options=tow due=1") }
+  expect ask(edit state, "FORCE B ann urgent") == "OK cycle=2 stall=blocked dug=A"
+  expect ask(edit state, "DEPART") == "OK cycle=3 stall=spacing"
+  expect ask(edit state, "ORDERS") == "OK 0"
 }
 
 test "a body is overdue once its cycle has passed, wherever it is in the bank" {

@@ -130,6 +130,16 @@ test "a line that's too long closes the connection" {
   })
 }
 
+test "a connection is closed after an hour's silence, and not before" {
+  with_server(() => {
+    expect send("client", "TICK") == "OK cycle=1"
+    scenarios.wait(59m)
+    expect send("client", "TICK") == "OK cycle=2"
+    scenarios.wait(61m)
+    expect write_bytes("client", "", 1s).is_closed()
+  })
+}
+
 test "when clients announce the same body at once, it enters once" {
   with_server(() => {
     replies = simulate(only: [], () => tasks.map_index(3, i => send("client-{i}", "ARRIVE A")))
@@ -199,6 +209,24 @@ test "when a hold races a departure, it's confirmed only if the body stays" {
     } else {
       expect hold.starts_with("ERR left") and departure == "OK cycle=1 sent=A"
     }
+  })
+}
+
+test "when two orders and a hold race for a body, just the winner's is kept" {
+  with_server(() => {
+    _ = send("paint", "ARRIVE A")
+    requests = ["FORCE A ann urgent", "FORCE A bo overdue", "HOLD A"]
+    replies = simulate(only: [], () => tasks.map_index(3, i => send("client-{i}", requests[i])))
+
+    expect replies.count(reply => reply.starts_with("OK")) == 1
+    winner = replies.find_where(reply => reply.starts_with("OK")) else panic("one was accepted")
+    (refusal, ending) = [
+      ("ERR left", "by=ann reason=urgent"),
+      ("ERR left", "by=bo reason=overdue"),
+      ("ERR held", "held=yes"),
+    ][winner]
+    expect replies.count(reply => reply.starts_with(refusal)) == 2
+    expect send("viewer", "WHERE A").ends_with(ending)
   })
 }
 
