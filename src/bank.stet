@@ -167,9 +167,6 @@ proof fn is_in_one_lane(bank: Bank, id: BodyId, lane: Size) {
   claim every other in 0..lane { not bank.lanes[other].any(body => body.id == id) }
 
   prove bank.copies(id) <= 1
-  prove bank.lanes == bank.lanes[..lane] + bank.lanes[lane..]
-  prove bank.lanes[lane..].sum(bodies => bodies.count(body => body.id == id)) >= 1
-  prove bank.lanes[..lane].sum(bodies => bodies.count(body => body.id == id)) == 0
 }
 
 pub fn Bank.has(self, id: BodyId) -> Bool {

@@ -85,12 +85,7 @@ pub proof fn limit_stays_kept(limit: Limit, before: State, after: State, since: 
 
   records = before.records()
   if is_kept(limit, records, since) and after.records().get(records.size) is some(record) {
-    prove if spacing.breaks(limit, record.body, cars(records)) { record.broken.has(limit) }
     newest_stretch_is_kept(limit, records, record, since)
-    prove every end in since..=records.size {
-      unordered_load(limit, records + [record], since, end)
-        == unordered_load(limit, records, since, end)
-    }
   }
 }
 
@@ -107,10 +102,6 @@ proof fn newest_stretch_is_kept(
   longer = records + [record]
   if record.order is none and record.body.options.has(limit.option) {
     unordered_load_is_less(limit, longer, since)
-    prove cars(longer) == cars(records) + [record.body]
-  } else {
-    prove unordered_load(limit, longer, since, longer.size)
-      <= unordered_load(limit, records, since, records.size)
   }
 }
 
@@ -124,9 +115,6 @@ proof fn unordered_load_is_less(limit: Limit, records: [Departure], since: Size)
     prove unordered_load(limit, records, since, records.size)
       <= records[from..].count(record => record.body.options.has(limit.option))
     prove records[start..] == records[start..from] + records[from..]
-    prove cars(records)[start..] == cars(records[start..])
-    prove cars(records[start..]).count(car => car.options.has(limit.option))
-      == records[start..].count(record => record.body.options.has(limit.option))
   }
 }
 

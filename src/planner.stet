@@ -150,7 +150,7 @@ spec fn is_ready(bank: Bank, lane: Int) -> Bool {
 }
 
 fn lane_numbers(bank: Bank) -> List<Size> {
-  claim every lane in 0..bank.lanes.size { result.has(lane) } by { prove result[lane] == lane }
+  claim every lane in 0..bank.lanes.size { result.has(lane) }
 
   List.filled_by(bank.lanes.size, lane => Size(lane))
 }

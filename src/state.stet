@@ -192,7 +192,6 @@ pub fn State.tick(edit self, cycles: Cycles) {
 
   @bank.pass_time(cycles)
   while @bank.has_body_back() {
-    invariant @bank.cycle == old @bank.cycle + cycles
     invariant has_only_joined(old @bank, @bank) and @bank.size() == old @bank.size()
 
     body = @bank.return_lane[0].body
