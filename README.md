@@ -80,22 +80,47 @@ or `ERR down`. After `ERR down` or a lost reply, the command may have been saved
 repeat a `DEPART` or a `TICK`. One data folder takes a million bodies, and then says `ERR spent`.
 
 ## How sure it is
-**Proved:**
-- No move loses a body or puts it in two places. A body that leaves the bank is in the record of
-  departures, and an id that has entered can't enter again.
-- A body leaves a lane only by its front and joins one only at its back, so none passes another.
-  That includes the return lane. No lane holds more bodies than it has places.
-- A body on hold is never sent, even on an order, and no move lifts a hold.
-- A body that would break a limit is sent only on an order. The order sends just the body that it
-  names, and is in that body's record.
-- A line that's within a limit stays within it, over its whole length, when a body goes without an order.
+**Proved of every command.** Most of these claims are on `run` in src/commands.stet.
+- No body is lost, altered or in two places. Only `ARRIVE` adds one, and an id enters only once. A
+  body that leaves the bank gets the next car's record, and no record ever changes.
+- A body on hold is never sent, even on an order. Only a `RELEASE` of that body lifts its hold.
+- Only `DEPART` and `FORCE` send a body, and at most one. Only `FORCE` records an order, which is
+  the one that it gave, for the body that it named.
+- A body that breaks a limit, counting the cars on record before it, is sent only on an order, and
+  its record lists just the limits that it broke. An order lets off only its own car: of the others
+  sent while a limit of m/n stands, at most m in any n cars in a row have the option.
+- Only `LIMIT` and `UNLIMIT` change the limits, only `LAYOUT` the layout, and only `DEPART`, `FORCE`
+  and `TICK` the clock, each just as it was asked to.
+- A command is refused only for cause, such as a full bank or a used id, and then changes nothing.
+- `DEPART` sends a body whenever one that may go is at a front. `FORCE` sends its body if that's at
+  a front and not on hold. A body that comes back from the return lane always finds a place.
+
+**Proved of each move in the bank:** a body leaves a lane only by its front and joins one only at
+its back, so none passes another. That includes the return lane. No lane holds more bodies than it
+has places.
+
+**Proved of the server:** each change to the saved data is just the command that was read from a
+client's line. A line is read as an order or a release only if it begins with `FORCE` or `RELEASE`
+and that body's id.
+
+**Where the proofs stop.** They're about the saved data, and not the text of replies and polls. They
+take the store's word for how its tables work, and that it gives back what was saved. Some rely on
+the data folder having been written only by this program. They don't rule out a panic, which would
+close that connection and save nothing.
 
 **Checked on every command,** which isn't saved if a check fails: the counts of bodies add up, no
-record changes, no held body was sent, and a recount from the records finds no limit broken without
-an order.
+record changes, no held body was sent, a recount from the records finds no limit broken without an
+order, and a new order is the one that this command gave.
 
-**Only tested:** reading requests and wording replies, setting limits, the overdue list, that the
-bank never jams, that confirmed commands survive a crash or a power failure, and that clients can act
-at once. So is the quality of the machine's choices. They're rules of thumb, so it may stall or let a
-body be late where a perfect plan wouldn't. On a demanding mix of five options, the default bank
-stalls in up to 2% of cycles, and a much smaller one stalls far more often.
+**Only tested:**
+- The rest of reading requests, and all that replies and polls say, such as why a cycle stalled and
+  which bodies are overdue.
+- How long a trip on the return lane takes.
+- That the bank never jams, so that a buried body is dug out in the end. That's tried on layouts up
+  to the largest and the slowest, while bodies keep arriving.
+- That confirmed commands survive a shutdown, a crash or a power failure, and that holds, limits and
+  trips on the return lane govern the departures after it.
+- That clients can act at once.
+- The quality of the machine's choices. They're rules of thumb, so it may stall or let a body be
+  late where a perfect plan wouldn't. On a demanding mix of five options, the default bank stalls in
+  up to 2% of cycles, and a much smaller one stalls far more often.
