@@ -148,6 +148,16 @@ test "when clients announce the same body at once, it enters once" {
   })
 }
 
+test "whatever fails, a body that was refused as a duplicate has entered" {
+  with_server(() => {
+    replies = simulate(() => tasks.map_index(2, i => send("client-{i}", "ARRIVE A")))
+
+    has_entered = send("viewer", "WHERE A").starts_with("OK")
+    was_told = replies.any(reply => reply.starts_with("OK") or reply.starts_with("ERR duplicate"))
+    expect has_entered or not was_told
+  })
+}
+
 test "when clients ask for a body at once, each body goes to one of them" {
   with_server(() => {
     for id in ["A", "B"] { _ = send("paint", "ARRIVE {id}") }
