@@ -80,3 +80,21 @@ test "a demanding body goes before a plain one, unless that one is running late"
   var state = after(["LIMIT tow 1/3", "ARRIVE plain due={due_in}", "ARRIVE tow options=tow"])
   expect ask(edit state, "DEPART") == "OK cycle=1 sent={first}"
 }
+
+// Sunroofs and tow bars come in turn, which the line can just keep up with.
+test "a plain body isn't passed over for ever while the bank is busy with demanding ones" {
+  var state = after(["LIMIT sunroof 1/2", "LIMIT tow 1/2", "ARRIVE plain"])
+  for n in 0..4 { _ = ask(edit state, "ARRIVE extra{n} options=tow") }
+
+  for _ in 0..1_000 {
+    while state.bank.size() < 100 {
+      option = ["tow", "sunroof"][state.entered % 2]
+      _ = ask(edit state, "ARRIVE B{state.entered} options={option}")
+    }
+
+    expect ask(edit state, "DEPART").contains("sent=")
+  }
+
+  expect ask(edit state, "WHERE plain")
+    == "OK place=assembly car=481 cycle=481 body=plain options= due=240"
+}
