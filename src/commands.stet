@@ -46,6 +46,18 @@ pub fn run(edit state: State, command: Command) -> Text {
     }
   }
 
+  // Once a front body that may go is long overdue, DEPART sends no body that's due after it. A new
+  // arrival is due after it, so it can't be passed over for ever.
+  claim every lane in old state.bank.lanes {
+    if command is :depart
+        and lane.first() is some(front)
+        and old state.bank.allows(front)
+        and state.bank.cycle - front.due > 2 * state.bank.layout.lanes * state.bank.layout.depth {
+      state.departures.row(old state.departures.size() + 1) is some(departure)
+        and departure.body.due <= front.due
+    }
+  }
+
   // Only RELEASE lifts a hold, and only from the body that it names.
   claim every id: BodyId {
     if succeeds {

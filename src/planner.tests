@@ -1,5 +1,7 @@
 import random
+import ./bank { Layout }
 import ./session { after, ask }
+import ./state { Arrival }
 
 // The five options of the usual car sequencing benchmark, and the percentage of bodies with each.
 table Feature | ratio: Str | percent: Int {
@@ -97,4 +99,38 @@ test "a plain body isn't passed over for ever while the bank is busy with demand
 
   expect ask(edit state, "WHERE plain")
     == "OK place=assembly car=481 cycle=481 body=plain options= due=240"
+}
+
+type Lanes = Int where 1 <= it <= 8
+type Depth = Int where 1 <= it <= 3
+
+// Each body that leaves is replaced by a like one, so the machine can keep up whichever rhythm it
+// falls into. Counted in bankfuls of cycles, a body is due after two and long overdue after two
+// more, and the bodies that came before it can take one more.
+test "no front body that may go is passed over for ever" (lanes: Lanes, depth: Depth, seed: u64) {
+  set_time_limit(120s)
+  var state = after([]), rng = random.new(seed), chances = Map<Text, Int>()
+  state.set_layout(Layout { lanes, depth, return_places: 2, return_cycles: 2 })
+  for option in ["sunroof", "tow"] {
+    window = 2 + rng.below(3)
+    expect ask(edit state, "LIMIT {option} {1 + rng.below(window - 1)}/{window}") == "OK"
+  }
+
+  for n in 0..lanes * depth {
+    options = ["sunroof", "tow"].filter(_ => rng.below(2) == 0)
+    _ = ask(edit state, "ARRIVE B{n} options={options.join(",")}")
+  }
+
+  for _ in 0..12 * lanes * depth {
+    for lane in state.bank.lanes {
+      body = lane.first() else continue
+      if state.bank.limits.any(limit => limit.is_broken_by(body, state.bank.recent)) { continue }
+      chances.increment(body.id)
+      expect chances[body.id] <= 5 * lanes * depth
+    }
+
+    if state.depart().outcome is :sent(departure) {
+      _ = state.arrive(Arrival { id: "B{state.entered}", options: departure.body.options })
+    }
+  }
 }
