@@ -44,11 +44,17 @@ fn difference(bank: Bank, a: Body, b: Body) -> Int {
 // Picks the lane whose front body goes to assembly, or none if no front body may go. Demanding
 // bodies go whenever they can, which saves the plain ones to space them with. But a lane that's
 // running late comes first, and while its front has to wait, bodies that would prolong that come
-// last.
+// last. All of that gives way to a long overdue body, which might otherwise never get a turn.
 pub fn lane_to_send(bank: Bank) -> Size? {
   claim if result is some(lane) { is_ready(bank, lane) }
   claim if result is none {
     every lane in 0..bank.lanes.size { not is_ready(bank, lane) }
+  }
+
+  claim every lane in 0..bank.lanes.size {
+    if is_ready(bank, lane) and is_long_overdue(bank, bank.lanes[lane][0]) {
+      result is some(chosen) and bank.lanes[chosen][0].due <= bank.lanes[lane][0].due
+    }
   }
 
   barred = barred_options(bank)
@@ -61,6 +67,9 @@ pub fn lane_to_send(bank: Bank) -> Size? {
   prove every lane in 0..bank.lanes.size {
     if is_ready(bank, lane) { unheld.has(lane) and ready.has(lane) }
   }
+
+  earliest = try ready.min_by(lane => bank.lanes[lane][0].due)
+  if is_long_overdue(bank, bank.lanes[earliest][0]) { return earliest }
 
   var reserved = List<OptionName>()
   if not is_clogging(bank, demand)
@@ -75,6 +84,11 @@ pub fn lane_to_send(bank: Bank) -> Size? {
     weight = options.sum(option => demand.get(option) else 0)
     (options.count(option => reserved.has(option)), -weight, slack(bank, lane))
   })
+}
+
+// The margin is wide so that a bank that's clogging has time to clear first.
+fn is_long_overdue(bank: Bank, body: Body) -> Bool {
+  body.is_overdue_at(bank.cycle - 2 * bank.layout.capacity())
 }
 
 // Whether the bank is busy, and has too few other bodies to space out some option. Every chance to

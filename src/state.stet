@@ -214,6 +214,15 @@ pub fn State.depart(edit self) -> Report {
     }
   }
 
+  // A long overdue front body that may go gives way only to one that's due no later.
+  claim every lane in old @bank.lanes {
+    if lane.first() is some(front)
+        and old @bank.allows(front)
+        and @bank.cycle - front.due > 2 * @bank.layout.capacity() {
+      succeeds and result.outcome is :sent(departure) and departure.body.due <= front.due
+    }
+  }
+
   // A body that goes without an order is on no hold and breaks no limit.
   claim if succeeds and result.outcome is :sent(departure) {
     not old @bank.holds.has(departure.body.id)
