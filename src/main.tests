@@ -122,6 +122,15 @@ test "a line that isn't a command closes the connection, and the lines after it 
   })
 }
 
+test "an order whose reason isn't UTF-8 is malformed, and the connection stays open" {
+  with_server(() => {
+    expect send("client", "ARRIVE A") == "OK lane=1"
+    reply = write_bytes("client", concat(["FORCE A ann f", [u8(0xfc)], "r den Kunden\n"]), 1s)
+    expect reply.bytes() == "ERR syntax an argument is missing, malformed or out of range\n"
+    expect send("client", "ORDERS") == "OK 0"
+  })
+}
+
 test "a line that's too long closes the connection" {
   with_server(() => {
     reply = write_bytes("client", "ARRIVE A{" ".repeat(2_000)}\n", 1s)
