@@ -40,3 +40,17 @@ test "no line makes the parser panic" (line: List<u8>, words: List<Text>) {
     _ = parse("{verb} {words.join(" ")}") catch _ {}
   }
 }
+
+// ERR unknown closes the connection, so it's only for a line that isn't of this protocol.
+test "a line is unknown just if its first word isn't a command" (rest: List<u8>) {
+  for verb in verbs {
+    expect not is_unknown(concat([verb, " ", rest]))
+    expect is_unknown(concat([verb.lower_ascii(), " ", rest]))
+    expect is_unknown(concat([verb, [u8(0xff)], rest]))
+  }
+}
+
+fn is_unknown(line: [u8]) -> Bool {
+  _ = parse(line) catch reason { return reason is :unknown }
+  false
+}
