@@ -45,9 +45,9 @@ Connect with a tool such as `nc 127.0.0.1 9000`, and type the lines marked `>`.
     car=3 cycle=5 body=B options=sunroof due=3 broke=sunroof:1/3 by=ann reason=the dealer is waiting
 
 ## The protocol
-A request is one line of up to 1,024 bytes. All connections share one bank. Time is counted in
-cycles, and only `DEPART`, `FORCE` and `TICK` move it. Ids, options and names are case-sensitive,
-and have up to 32 letters, digits, `-`, `_` or `.`.
+A request is one line of UTF-8, of up to 1,024 bytes. All connections share one bank. Time is
+counted in cycles, and only `DEPART`, `FORCE` and `TICK` move it. Ids, options and names are
+case-sensitive, and have up to 32 ASCII letters, digits, `-`, `_` or `.`.
 
 | Command | What it does |
 |-|-|

@@ -43,7 +43,7 @@ pub fn parse(line: [u8]) -> Request {
     said.size == 2 and said[0] == "RELEASE" and said[1] == id
   }
 
-  text = line.utf8() else fail Rejection.unknown
+  text = line.utf8() else fail why_unreadable(line)
   words = text.words().list()
   match words[..] {
     ["ARRIVE", id, ..] => :command(:arrive(parse_arrival(id, words[2..])))
@@ -66,8 +66,15 @@ pub fn parse(line: [u8]) -> Request {
     ["SENT", after] => :poll(:sent(parse_number(after)))
     ["ORDERS"] => :poll(:orders(0))
     ["ORDERS", after] => :poll(:orders(parse_number(after)))
-    [verb, ..] if verbs.has(verb) => fail Rejection.syntax
-    else => fail Rejection.unknown
+    else => fail why_unreadable(line)
+  }
+}
+
+fn why_unreadable(line: [u8]) -> Rejection {
+  if line.utf8_lossy().words().first() is some(verb) and verbs.has(verb) {
+    :syntax
+  } else {
+    :unknown
   }
 }
 
