@@ -12,6 +12,11 @@ SPEC.md is silent on these. Each has the answer that the program gives today.
   the name that its sender gives, which isn't verified.
 - **Is loosening a limit an order?** No, and it isn't recorded. So a client can lift a limit, send a
   body and set the limit again, and `ORDERS` won't show it.
+- **Should the machine dig for an overdue body while other bodies can go?** Only if a hold is in its
+  way. So a body behind one that the limits never let go stays there, with the return lane idle,
+  until the line stalls or a client sends `FORCE`. Digging for it would take return places that a
+  stalled line needs.
+- **Can an option be barred outright, as in `0/3`?** No. The bodies have to be put on hold.
 - **Does the record outlive the process?** Yes, and so does the bank. A new data folder starts anew.
 
 ## Rules that must always hold
@@ -31,6 +36,8 @@ SPEC.md is silent on these. Each has the answer that the program gives today.
 - An id is never used again, even after its body has left.
 - Without `due=`, a body is due in twice as many cycles as the bank has places. A body on hold can be
   overdue too. Being overdue never lets a body break a limit.
+- While the bank is filling up with a demanding option, keeping the line running comes before due
+  cycles, until a front body is long overdue.
 - A body on hold stays in the bank until it's released. There's no way to scrap one.
 - `HOLD` and `RELEASE` may be repeated. Once the body has left, they're refused.
 - An option has one limit, and a new one replaces it. Changes to limits aren't recorded, but an
@@ -39,4 +46,5 @@ SPEC.md is silent on these. Each has the answer that the program gives today.
 - An order is recorded when its body is sent, even if it broke no limit. A `FORCE` that only digs
   leaves no record and no standing order.
 - `LAYOUT` keeps the clock, the limits and the records.
-- Blank lines are ignored, and a last line without its newline isn't run.
+- Blank lines are ignored, and a last line without its newline isn't run. A line that takes over
+  30 seconds to arrive closes the connection, with no reply.

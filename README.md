@@ -94,6 +94,8 @@ repeat a `DEPART` or a `TICK`. One data folder takes a million bodies, and then 
 - A command is refused only for cause, such as a full bank or a used id, and then changes nothing.
 - `DEPART` sends a body whenever one that may go is at a front. `FORCE` sends its body if that's at
   a front and not on hold. A body that comes back from the return lane always finds a place.
+- When a body that may go is at a front and *long overdue*, `DEPART` sends it or one that's due no
+  later. Long overdue is late by more than 2 × lanes × depth cycles, which is 240 at the start.
 
 **Proved of each move in the bank:** a body leaves a lane only by its front and joins one only at
 its back, so none passes another. That includes the return lane. No lane holds more bodies than it
@@ -116,8 +118,9 @@ order, and a new order is the one that this command gave.
 - The rest of reading requests, and all that replies and polls say, such as why a cycle stalled and
   which bodies are overdue.
 - How long a trip on the return lane takes.
-- That the bank never jams, so that a buried body is dug out in the end. That's tried on layouts up
-  to the largest and the slowest, while bodies keep arriving.
+- That the bank never jams: if any body may go, asking again gets one out, by digging if need be.
+  That's tried on layouts up to the largest and the slowest, while bodies keep arriving. It doesn't
+  mean that each body gets out. One can stay buried while others keep going, until you `FORCE` it.
 - That confirmed commands survive a shutdown, a crash or a power failure, and that holds, limits and
   trips on the return lane govern the departures after it.
 - That clients can act at once.
