@@ -103,6 +103,26 @@ test "limits are listed, replaced and removed" {
   expect ask(edit state, "LIMIT sunroof 1/2") == "OK"
 }
 
+test "a limit that was lifted to let a body through is on record" {
+  var state = after([
+    "LAYOUT 1 4 1 2",
+    "LIMIT sunroof 1/3",
+    "ARRIVE A options=sunroof",
+    "ARRIVE B options=sunroof",
+    "DEPART",
+    "UNLIMIT sunroof",
+    "DEPART",
+    "LIMIT sunroof 1/3",
+  ])
+  expect ask(edit state, "ORDERS") == "OK 0"
+  expect ask(edit state, "CHANGES").lines() == [
+    "OK 3",
+    "change=1 cycle=0 cars=0 option=sunroof from=none to=1/3",
+    "change=2 cycle=1 cars=1 option=sunroof from=1/3 to=none",
+    "change=3 cycle=2 cars=2 option=sunroof from=none to=1/3",
+  ]
+}
+
 test "the layout can change only while the bank is empty" {
   var state = after(["ARRIVE A"])
   expect ask(edit state, "LAYOUT 1 2 1 1") == "ERR occupied"
