@@ -103,6 +103,11 @@ test "limits are listed, replaced and removed" {
   expect ask(edit state, "LIMIT sunroof 1/2") == "OK"
 }
 
+test "a new bank has no changes on record" {
+  var state = State()
+  expect ask(edit state, each("CHANGES", "CHANGES 0", "CHANGES {Int.max_value()}")) == "OK 0"
+}
+
 test "a limit that was lifted to let a body through is on record" {
   var state = after([
     "LAYOUT 1 4 1 2",

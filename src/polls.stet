@@ -3,8 +3,8 @@ import ./bank { Bank, Departure }
 import ./body { Body, BodyId }
 import ./rejection { Rejection }
 import ./protocol { Poll }
-import ./spacing
-import ./state { State }
+import ./spacing { Ratio }
+import ./state { LimitChange, State }
 
 const page_size = 500
 
@@ -14,7 +14,7 @@ pub fn answer(state: State, poll: Poll) -> Text {
     :overdue => listing(overdue(state.bank).map(body => place_in_bank(state.bank, body.id)))
     :lanes => listing(lane_lines(state.bank))
     :limits =>
-      listing(state.bank.limits.map(limit => "option={limit.option} limit={limit.ratio()}"))
+      listing(state.bank.limits.map(limit => "option={limit.option} limit={limit.ratio().text()}"))
     :locate(id) => "OK {locate(state, id)}"
     :sent(after) => {
       page = state.departures.all().after(after).limit(page_size).to_list()
@@ -23,6 +23,10 @@ pub fn answer(state: State, poll: Poll) -> Text {
     :orders(after) => {
       page = state.orders_after(after, page_size)
       listing(page.map(((car, departure)) => departure_line(car, departure)))
+    }
+    :changes(after) => {
+      page = state.changes.all().after(after).limit(page_size).to_list()
+      listing(page.map(((number, change)) => change_line(number, change)))
     }
   }
 }
@@ -92,6 +96,13 @@ fn departure_line(car: Int, departure: Departure) -> Text {
   // The reason may have spaces, so it has to come last.
   "{line} broke={spacing.describe(departure.broken)} by={order.by} reason={order.reason}"
 }
+
+fn change_line(number: Int, change: LimitChange) -> Text {
+  limits = "from={ratio_or_none(change.from)} to={ratio_or_none(change.to)}"
+  "change={number} cycle={change.cycle} cars={change.cars} option={change.option} {limits}"
+}
+
+fn ratio_or_none(ratio: Ratio?) -> Text { ratio?.text() else "none" }
 
 fn waiting_fields(bank: Bank, body: Body) -> Text {
   "{body_fields(body)} held={if bank.is_held(body) { "yes" } else { "no" }}"

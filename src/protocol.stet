@@ -26,10 +26,11 @@ pub type Poll =
   | locate(id: BodyId)
   | sent(after: Int)
   | orders(after: Int)
+  | changes(after: Int)
 
 const verbs: List<Text> = [
   "ARRIVE", "DEPART", "FORCE", "TICK", "HOLD", "RELEASE", "LIMIT", "UNLIMIT", "LAYOUT", "STATUS",
-  "LANES", "OVERDUE", "LIMITS", "WHERE", "SENT", "ORDERS",
+  "LANES", "OVERDUE", "LIMITS", "WHERE", "SENT", "ORDERS", "CHANGES",
 ]
 
 pub fn parse(line: [u8]) -> Request {
@@ -66,6 +67,8 @@ pub fn parse(line: [u8]) -> Request {
     ["SENT", after] => :poll(:sent(parse_number(after)))
     ["ORDERS"] => :poll(:orders(0))
     ["ORDERS", after] => :poll(:orders(parse_number(after)))
+    ["CHANGES"] => :poll(:changes(0))
+    ["CHANGES", after] => :poll(:changes(parse_number(after)))
     else => fail why_unreadable(line)
   }
 }

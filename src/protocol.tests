@@ -30,6 +30,10 @@ test "malformed arguments are refused" {
     "LIMIT sunroof 1/101",
     "SENT -1",
     "SENT 99999999999999999999",
+    "CHANGES x",
+    "CHANGES -1",
+    "CHANGES 1 2",
+    "CHANGES 99999999999999999999",
   )
   expect parse(line) fails :syntax
 }

@@ -8,6 +8,11 @@ pub type CarCount = Int where 1 <= it <= max_window
 // At most `most` of any `window` cars in a row may have the option.
 pub data Limit { option: OptionName, most: CarCount, window: CarCount }
 
+// A limit without its option. It's never reduced, since 2/6 allows two in a row and 1/3 doesn't.
+pub data Ratio { most: CarCount, window: CarCount }
+
+pub fn Ratio.text(self) -> Text { "{@most}/{@window}" }
+
 // Returns whether sending `body` after the cars in `recent` would break the limit. A body without
 // the option never does, even if an order has put the line over the limit.
 pub fn Limit.is_broken_by(self, body: Body, recent: [Body]) -> Bool {
@@ -21,10 +26,10 @@ pub fn Limit.is_used_up(self, recent: [Body]) -> Bool {
   recent.last_items(@window - 1).count(car => car.options.has(@option)) >= @most
 }
 
-pub fn Limit.ratio(self) -> Text { "{@most}/{@window}" }
+pub fn Limit.ratio(self) -> Ratio { Ratio { most: @most, window: @window } }
 
 pub fn describe(limits: [Limit]) -> Text {
-  limits.map(limit => "{limit.option}:{limit.ratio()}").join(",")
+  limits.map(limit => "{limit.option}:{limit.ratio().text()}").join(",")
 }
 
 // ## What the limits mean, for proofs

@@ -7,11 +7,13 @@ import ./bank { Bank, Cycles, Departure, Layout, Order }
 import ./body { Body, BodyId, OptionList, OptionName }
 import ./planner { Stall }
 import ./rejection { Rejection }
-import ./spacing { Limit }
+import ./spacing { Limit, Ratio }
 
 // A quota on the records, which are kept in memory. A real plant would reach it in about three
 // years.
 const max_bodies = 1_000_000
+
+const max_changes = 1_000_000
 
 data DepartureIndexes { body: store.Index<Text>, ordered_car: store.Index<Int> }
 
@@ -25,10 +27,23 @@ DepartureIndexes is store.Indexes<Int, Departure> {
 // The key is the car's number in the assembly sequence, which counts from 1.
 type Departures = store.Table<Int, Departure, store.InMemory, DepartureIndexes>
 
+// The record of a change to an option's limit. `from` or `to` is none if it had no limit.
+pub data LimitChange {
+  cycle: Int,
+  cars: Int,  // How many cars had been sent by then.
+  option: OptionName,
+  from: Ratio?,
+  to: Ratio?,
+}
+
+// The key is the change's number, which counts from 1.
+type LimitChanges = store.Table<Int, LimitChange>
+
 pub type State {
   pub readonly bank: Bank = Bank(),
   pub readonly entered: Int = 0,  // How many bodies have ever entered.
   pub readonly departures: Departures = store.Table(max_rows: max_bodies),
+  pub readonly changes: LimitChanges = store.Table(max_rows: max_changes),
 }
 
 // How many places in the bank, and records of departures, have a body with this id.
