@@ -3,7 +3,7 @@
 import ./bank { Bank, Departure }
 import ./body { Body, BodyId }
 import ./protocol { Command }
-import ./spacing { Limit }
+import ./spacing { Limit, Ratio }
 import ./state { Report, State }
 
 pub fn run(edit state: State, command: Command) -> Text {
@@ -77,6 +77,33 @@ pub fn run(edit state: State, command: Command) -> Text {
         :set_limit(given) if given.option == limit.option => limit == given
         :remove_limit(option) if option == limit.option => false
         else => old state.bank.limits.has(limit)
+      }
+    }
+  }
+
+  // No record of a change is altered or lost. The only new one has the next number, says when it
+  // was made, and is of a real change.
+  claim every number: Int {
+    if state.changes.row(number) != old state.changes.row(number) {
+      number == old state.changes.size() + 1
+        and old state.changes.row(number) is none
+        and state.changes.row(number) is some(change)
+        and change.cycle == state.bank.cycle
+        and change.cars == state.departures.size()
+        and change.from != change.to
+    }
+  }
+
+  // A limit comes or goes only with a new record, which has its option's limit before and after.
+  claim every limit: Limit {
+    if old state.bank.has_one_limit_each() {
+      if old state.changes.row(old state.changes.size() + 1) is none
+          and state.changes.row(old state.changes.size() + 1) is some(change)
+          and change.option == limit.option {
+        old state.bank.limits.has(limit) == is_ratio_of(limit, change.from)
+          and state.bank.limits.has(limit) == is_ratio_of(limit, change.to)
+      } else {
+        state.bank.limits.has(limit) == old state.bank.limits.has(limit)
       }
     }
   }
@@ -163,6 +190,10 @@ spec fn asks_for(command: Command, departure: Departure) -> Bool {
     :force(id, order) => departure.body.id == id and departure.order == order
     else => false
   }
+}
+
+spec fn is_ratio_of(limit: Limit, ratio: Ratio?) -> Bool {
+  ratio is some(given) and given.most == limit.most and given.window == limit.window
 }
 
 fn describe(report: Report) -> Text {

@@ -36,6 +36,7 @@ type Observer {
   returning: List<(Text, Int)> = [],  // Each with the cycle in which it's back.
   sent: List<Text> = [],
   records: List<Text> = [],  // The line that SENT should show for each car.
+  changes: List<Text> = [],  // The lines that CHANGES should show.
 }
 
 fn field(line: Str, key: Str) -> Text? {
@@ -135,6 +136,7 @@ fn Observer.check_books(edit self) {
   expect @column("LANES", "held").flat_map(ids => split_ids(ids)).sorted() == @held.keys().sorted()
   expect @listing("SENT") == @records.first_items(500)
   expect @listing("ORDERS") == @records.filter(record => record.contains(" by="))
+  expect @listing("CHANGES") == @changes.first_items(500)
   expect @column("OVERDUE", "body").sorted() == overdue.sorted()
   expect @listing("LIMITS")
     == @limits.map((feature, (most, window)) => "option={feature.name} limit={most}/{window}")
@@ -195,6 +197,22 @@ fn Observer.force(edit self, id: Str) -> Bool {
 
 fn Observer.pick(self, body: u8) -> Text { "B{Int(body) % max(@features.size, 1)}" }
 
+fn Observer.ratio(self, feature: Feature) -> Text {
+  (most, window) = @limits.get(feature) else return "none"
+  "{most}/{window}"
+}
+
+// Notes the limit that the machine has accepted for a feature, or that it has none now.
+fn Observer.note_limit(edit self, feature: Feature, limit: (Int, Int)?) {
+  from = @ratio(feature)
+  if limit is some(given) { @limits[feature] = given } else { @limits.swap_remove(feature) }
+  to = @ratio(feature)
+  if from == to { return }
+
+  when = "change={@changes.size + 1} cycle={@cycle} cars={@sent.size}"
+  @changes.push("{when} option={feature.name} from={from} to={to}")
+}
+
 fn Observer.take_step(edit self, step: Step) {
   match step {
     :arrive(has_sunroof, has_tow, due_in, is_held) => @arrive(has_sunroof, has_tow, due_in, is_held)
@@ -206,9 +224,11 @@ fn Observer.take_step(edit self, step: Step) {
     :hold(body) => if @run("HOLD {@pick(body)}") == "OK" { @held.add(@pick(body)) }
     :release(body) => if @run("RELEASE {@pick(body)}") == "OK" { @held.swap_remove(@pick(body)) }
     :limit(feature, most, window) => {
-      if @run("LIMIT {feature.name} {most}/{window}") == "OK" { @limits[feature] = (most, window) }
+      if @run("LIMIT {feature.name} {most}/{window}") == "OK" {
+        @note_limit(feature, (most, window))
+      }
     }
-    :unlimit(feature) => if @run("UNLIMIT {feature.name}") == "OK" { @limits.swap_remove(feature) }
+    :unlimit(feature) => if @run("UNLIMIT {feature.name}") == "OK" { @note_limit(feature, none) }
     :tick(cycles) => _ = @run("TICK {cycles}", cycles)
     :layout(lanes, depth, places, cycles) => @set_layout(lanes, depth, places, cycles)
     :empty_bank => {
