@@ -10,8 +10,6 @@ SPEC.md is silent on these. Each has the answer that the program gives today.
 - **Does a new limit count the cars that left before it was set?** Yes, since they're on the line.
 - **Who may give an order, lift a hold or change a limit?** Anyone who can connect. An order carries
   the name that its sender gives, which isn't verified.
-- **Is loosening a limit an order?** No, and it isn't recorded. So a client can lift a limit, send a
-  body and set the limit again, and `ORDERS` won't show it.
 - **Should the machine dig for an overdue body while other bodies can go?** Only if a hold is in its
   way. So a body behind one that the limits never let go stays there, with the return lane idle,
   until the line stalls or a client sends `FORCE`. Digging for it would take return places that a
@@ -26,6 +24,7 @@ SPEC.md is silent on these. Each has the answer that the program gives today.
 4. A spacing limit is broken only on a client's explicit order, and that order is recorded for good.
 5. The bank never jams. If some body in it may go to assembly, asking again gets one out.
 6. What the machine has confirmed is still true after a crash, and a refused command changes nothing.
+7. The limits change only with a record of that change, and no such record is ever altered or lost.
 
 ## Other rules
 - The bank holds lanes × depth bodies. Those on the return lane count, so each has a place to come
@@ -40,8 +39,11 @@ SPEC.md is silent on these. Each has the answer that the program gives today.
   cycles, until a front body is long overdue.
 - A body on hold stays in the bank until it's released. There's no way to scrap one.
 - `HOLD` and `RELEASE` may be repeated. Once the body has left, they're refused.
-- An option has one limit, and a new one replaces it. Changes to limits aren't recorded, but an
-  order's record has the limits that it broke as they stood then.
+- An option has one limit, and a new one replaces it. An order's record has the limits that it broke
+  as they stood then.
+- Changing a limit isn't an order, so it's in `CHANGES` and not in `ORDERS`.
+- A command gets `ERR spent` for a change of limit only if there's no other cause to refuse it.
+- A folder from before changes were recorded opens with its limits standing, and no changes on record.
 - A body without an option never breaks that option's limit, even if the line is already over it.
 - An order is recorded when its body is sent, even if it broke no limit. A `FORCE` that only digs
   leaves no record and no standing order.

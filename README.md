@@ -71,13 +71,22 @@ or `blocked` (a body may go but isn't at a front yet, so ask again).
 | `OVERDUE` | The bodies in the bank whose due cycle has passed, furthest overdue first. |
 | `LIMITS` | The spacing limits. |
 | `SENT [car]`, `ORDERS [car]` | The next 500 cars after that car number: all of them, or those sent on an order. |
+| `CHANGES [number]` | The next 500 changes of limit after that number, oldest first. |
 
 `STATUS` and `WHERE` answer in one line. The other polls answer `OK n`, followed by n lines.
+
+Each `LIMIT` or `UNLIMIT` that changes the limits is recorded for good, with the cycle, how many cars
+had been sent by then, and the option's limit before and after:
+
+    change=2 cycle=1 cars=1 option=sunroof from=1/3 to=none
+
+A `LIMIT` that repeats the standing limit answers `OK` and records nothing. 2/6 isn't the same as 1/3.
 
 A refusal is `ERR word explanation`, and changes nothing. src/rejection.stet lists the words. The
 server closes the connection after an hour's silence, and after `ERR unknown`, `ERR long`, `ERR busy`
 or `ERR down`. After `ERR down` or a lost reply, the command may have been saved, so poll before you
-repeat a `DEPART` or a `TICK`. One data folder takes a million bodies, and then says `ERR spent`.
+repeat a `DEPART` or a `TICK`. One data folder takes a million bodies and a million changes of
+limit, and says `ERR spent` to one more of either.
 
 ## How sure it is
 **Proved of every command.** Most of these claims are on `run` in src/commands.stet.

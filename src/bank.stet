@@ -4,7 +4,7 @@ import bytes { Bytes }
 import json { Json }
 import ./body { Body, BodyId, Name, OptionName }
 import ./rejection { Rejection }
-import ./spacing { Limit }
+import ./spacing { Limit, Ratio }
 
 const max_limits = 64
 
@@ -245,6 +245,12 @@ pub fn Bank.set_hold(edit self, id: BodyId, is_held: Bool) {
   if is_held { @holds.add(id) } else { @holds.swap_remove(id) }
 }
 
+pub fn Bank.limit_on(self, option: OptionName) -> Ratio? {
+  @limits.first_where(limit => limit.option == option)?.ratio()
+}
+
+pub fn Bank.has_room_for_limit(self) -> Bool { @limits.size < max_limits }
+
 // Replaces the limit on the same option, if there is one.
 pub fn Bank.set_limit(edit self, take limit: Limit) {
   if @limits.find_where(other => other.option == limit.option) is some(at) {
@@ -252,7 +258,7 @@ pub fn Bank.set_limit(edit self, take limit: Limit) {
     return
   }
 
-  if @limits.size >= max_limits { fail Rejection.many }
+  if not @has_room_for_limit() { fail Rejection.many }
   @limits.push(limit)
 }
 

@@ -161,6 +161,7 @@ pub fn run(edit state: State, command: Command) -> Text {
 
 spec fn is_acceptable(command: Command, state: State) -> Bool {
   bank = state.bank
+  can_record_change = state.changes.size() < state.changes.max_rows
   match command {
     :arrive(arrival) => state.is_unused(arrival.id)
       and bank.size() < bank.layout.lanes * bank.layout.depth
@@ -168,9 +169,10 @@ spec fn is_acceptable(command: Command, state: State) -> Bool {
     :depart | :tick(_) => true
     :force(id, _) => bank.copies(id) > 0 and not bank.holds.has(id)
     :hold(id) | :release(id) => bank.copies(id) > 0
-    :set_limit(given) =>
-      bank.limits.size < 64 or bank.limits.any(limit => limit.option == given.option)
-    :remove_limit(option) => bank.limits.any(limit => limit.option == option)
+    :set_limit(given) => (bank.limits.size < 64
+        or bank.limits.any(limit => limit.option == given.option))
+      and (can_record_change or bank.limits.has(given))
+    :remove_limit(option) => bank.limits.any(limit => limit.option == option) and can_record_change
     :set_layout(_) => bank.size() == 0
   }
 }

@@ -128,6 +128,36 @@ test "a limit that was lifted to let a body through is on record" {
   ]
 }
 
+test "only a command that changes a limit is recorded" {
+  var state = after(["LIMIT sunroof 1/3", "TICK 5"])
+  expect ask(edit state, "LIMIT sunroof 1/3") == "OK"
+  expect ask(edit state, "UNLIMIT tow") == "ERR unlimited"
+  expect ask(edit state, "LIMIT sunroof 0/3") == "ERR syntax"
+  expect ask(edit state, "LIMIT sunroof 2/6") == "OK"
+  expect ask(edit state, "CHANGES 1")
+    == "OK 1\nchange=2 cycle=5 cars=0 option=sunroof from=1/3 to=2/6"
+
+  for n in 2..=64 { expect ask(edit state, "LIMIT o{n} 1/2") == "OK" }
+  expect ask(edit state, "LIMIT tow 1/2") == "ERR many"
+  expect ask(edit state, "CHANGES").starts_with("OK 65\n")
+}
+
+test "the changes come in pages, which leave none out" {
+  var state = State()
+  for _ in 0..251 {
+    for line in ["LIMIT tow 1/2", "UNLIMIT tow"] { expect ask(edit state, line) == "OK" }
+  }
+
+  page = ask(edit state, "CHANGES").lines()
+  expect page[0] == "OK 500" and page.size == 501
+  for n in 1..=500 { expect page[n].starts_with("change={n} ") }
+  expect ask(edit state, "CHANGES 500").lines() == [
+    "OK 2",
+    "change=501 cycle=0 cars=0 option=tow from=none to=1/2",
+    "change=502 cycle=0 cars=0 option=tow from=1/2 to=none",
+  ]
+}
+
 test "the layout can change only while the bank is empty" {
   var state = after(["ARRIVE A"])
   expect ask(edit state, "LAYOUT 1 2 1 1") == "ERR occupied"

@@ -12,5 +12,5 @@ pub table Rejection | explanation: Str {
   unlimited         | "that option has no limit"
   many              | "there is no room for another limit"
   occupied          | "the layout can change only while the bank is empty"
-  spent             | "the records have no room for another body, so start with a new data folder"
+  spent             | "there is no room for another record, so start with a new data folder"
 }

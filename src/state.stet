@@ -9,10 +9,9 @@ import ./planner { Stall }
 import ./rejection { Rejection }
 import ./spacing { Limit, Ratio }
 
-// A quota on the records, which are kept in memory. A real plant would reach it in about three
-// years.
+// Quotas on the records, which are kept in memory. A real plant would reach the first in about
+// three years.
 const max_bodies = 1_000_000
-
 const max_changes = 1_000_000
 
 data DepartureIndexes { body: store.Index<Text>, ordered_car: store.Index<Int> }
@@ -165,9 +164,26 @@ pub fn State.set_hold(edit self, id: BodyId, is_held: Bool) {
   @bank.set_hold(id, is_held)
 }
 
-pub fn State.set_limit(edit self, take limit: Limit) { @bank.set_limit(limit) }
+pub fn State.set_limit(edit self, take limit: Limit) {
+  from = @bank.limit_on(limit.option)
+  if from == limit.ratio() { return }
+  if from is none and not @bank.has_room_for_limit() { fail Rejection.many }
+  @record_change(limit.option, from, limit.ratio())
+  @bank.set_limit(limit)
+}
 
-pub fn State.remove_limit(edit self, option: OptionName) { @bank.remove_limit(option) }
+pub fn State.remove_limit(edit self, option: OptionName) {
+  from = @bank.limit_on(option) else fail Rejection.unlimited
+  @record_change(option, from, none)
+  @bank.remove_limit(option)
+}
+
+// Call this after any other cause for a refusal has been ruled out, and before the limit changes.
+fn State.record_change(edit self, option: OptionName, from: Ratio?, to: Ratio?) {
+  if @changes.size() >= @changes.max_rows { fail Rejection.spent }
+  change = LimitChange { cycle: @bank.cycle, cars: @departures.size(), option, from, to }
+  @changes.insert(@changes.size() + 1, change)
+}
 
 pub fn State.set_layout(edit self, layout: Layout) { @bank.set_layout(layout) }
 

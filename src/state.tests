@@ -48,3 +48,30 @@ test "once the quota is used up, the bodies that are in can still leave" {
   _ = state.depart()
   expect state.departure_of("A") is not none
 }
+
+test "once the quota of changes is used up, the limits stay as they are" {
+  var state = State { changes: store.Table(max_rows: 64) }
+  for n in 1..=64 {
+    state.set_limit(Limit { option: "o{n}", most: 1, window: 2 })
+  }
+
+  limits = copy state.bank.limits
+
+  expect state.set_limit(Limit { option: "o1", most: 2, window: 4 }) fails :spent
+  expect state.remove_limit("o1") fails :spent
+
+  // These wouldn't add a change.
+  state.set_limit(Limit { option: "o1", most: 1, window: 2 })
+  expect state.set_limit(Limit { option: "tow", most: 1, window: 2 }) fails :many
+  expect state.remove_limit("tow") fails :unlimited
+
+  expect state.bank.limits == limits and state.changes.size() == 64
+}
+
+test "the quota of changes stops a new limit, but no body" {
+  var state = State { changes: store.Table(max_rows: 0) }
+  expect state.set_limit(Limit { option: "tow", most: 1, window: 2 }) fails :spent
+  expect state.bank.limits.is_empty()
+  _ = state.arrive(Arrival { id: "A" })
+  expect state.depart().outcome is :sent(_)
+}
