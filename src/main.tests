@@ -43,7 +43,7 @@ fn restart_after(outage: Outage) {
 }
 
 fn poll_everything() -> Text {
-  send("client", "STATUS\nLANES\nOVERDUE\nLIMITS\nSENT\nORDERS")
+  send("client", "STATUS\nLANES\nOVERDUE\nLIMITS\nSENT\nORDERS\nCHANGES")
 }
 
 test "a hold, a limit and a trip on the return lane govern each departure after a restart" {
@@ -97,6 +97,66 @@ test "whatever fails, a hold or a limit that was confirmed stops the next depart
     reply = send("assembly", "DEPART")
     expect reply == "OK cycle=2 stall={stall}"
       or (not is_confirmed and reply == "OK cycle=2 sent=B")
+  })
+}
+
+test "the changes of limit outlive a new layout and a restart" {
+  outage = each(Outage.all)
+  with_server(() => {
+    for request in [
+      "LAYOUT 1 4 1 2",
+      "LIMIT sunroof 1/3",
+      "ARRIVE A options=sunroof",
+      "ARRIVE B options=sunroof",
+      "DEPART",
+      "UNLIMIT sunroof",
+      "DEPART",
+      "LIMIT sunroof 1/3",
+      "TICK 5",
+      "LIMIT sunroof 1/3",
+    ] {
+      expect send("client", request).starts_with("OK")
+    }
+
+    expect send("client", "UNLIMIT tow").starts_with("ERR unlimited")
+    expect send("client", "LIMIT sunroof 0/3").starts_with("ERR syntax")
+    expect send("client", "LIMIT sunroof 2/6\nLAYOUT 2 2 1 1") == "OK\nOK"
+
+    restart_after(outage)
+    expect send("client", "CHANGES 4") == "OK 0"
+    expect send("client", "CHANGES x").starts_with("ERR syntax")
+    expect send("client", "CHANGES 3")
+      == "OK 1\nchange=4 cycle=7 cars=2 option=sunroof from=1/3 to=2/6"
+  })
+}
+
+test "whatever fails, a limit is lifted just if that's on record" {
+  with_server(() => {
+    expect send("engineer", "LIMIT tow 1/2") == "OK"
+    reply = simulate(() => send("engineer", "UNLIMIT tow"))
+
+    is_lifted = send("viewer", "LIMITS") == "OK 0"
+    record = "OK 1\nchange=2 cycle=0 cars=0 option=tow from=1/2 to=none"
+    expect send("viewer", "CHANGES 1") == if is_lifted { record } else { "OK 0" }
+    expect is_lifted or reply != "OK"
+  })
+}
+
+test "when changes of limit race a departure, the record has the order in which they ran" {
+  with_server(() => {
+    for request in ["LIMIT tow 1/2", "ARRIVE A options=tow", "DEPART", "ARRIVE B options=tow"] {
+      expect send("paint", request).starts_with("OK")
+    }
+
+    requests = ["DEPART", "LIMIT tow 2/2", "LIMIT tow 2/2"]
+    replies = simulate(only: [], () => tasks.map_index(3, i => send("client-{i}", requests[i])))
+
+    was_loosened_first = replies[0] == "OK cycle=2 sent=B"
+    expect was_loosened_first or replies[0] == "OK cycle=2 stall=spacing"
+    expect replies[1..] == ["OK", "OK"]
+    cycle = if was_loosened_first { 1 } else { 2 }
+    expect send("viewer", "CHANGES 1")
+      == "OK 1\nchange=2 cycle={cycle} cars=1 option=tow from=1/2 to=2/2"
   })
 }
 

@@ -94,6 +94,16 @@ pub State is saved_state.Stored {
 
     tx.guard_rule("a limit is broken only by a car whose record has an order", is_spaced)
 
+    are_changes_fixed = after.changes.all_old_rows(before.changes, _ => false)
+    tx.guard_rule("the record of a change of limit is never altered or removed", are_changes_fixed)
+
+    has_new_record = after.changes.size() > before.changes.size()
+    has_new_limits = after.bank.limits != before.bank.limits
+    tx.guard_rule(
+      "a change is recorded just if the limits change",
+      has_new_record == has_new_limits,
+    )
+
     if not tx.skips_proof {
       proved require if before.is_consistent() { after.is_consistent() }
     }

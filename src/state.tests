@@ -2,7 +2,7 @@
 // C on hold. The commands never break a rule, so these tests do it on purpose.
 fn is_allowed(make_edit: fn(edit State) fails Rejection) -> Bool {
   var before = State()
-  before.bank.set_limit(Limit { option: "sunroof", most: 1, window: 2 })
+  before.set_limit(Limit { option: "sunroof", most: 1, window: 2 })
   _ = before.arrive(Arrival { id: "A", options: ["sunroof"] })
   _ = before.depart()
   _ = before.arrive(Arrival { id: "B", options: ["sunroof"] })
@@ -36,9 +36,29 @@ test "a body that was on hold can't be sent" {
 test "a limit can't be broken without an order" {
   expect is_allowed(state => { _ = state.force("B", Order { by: "ann", reason: "urgent" }) })
   expect not is_allowed(state => {
-    state.bank.remove_limit("sunroof")
+    state.remove_limit("sunroof")
     _ = state.depart()
   })
+}
+
+test "the limits can't change without a record, nor be on record as changed when they haven't" {
+  expect is_allowed(state => { state.remove_limit("sunroof") })
+  expect not is_allowed(state => { state.bank.remove_limit("sunroof") })
+  expect not is_allowed(state => {
+    state.bank.set_limit(Limit { option: "sunroof", most: 2, window: 4 })
+  })
+
+  expect not is_allowed(state => {
+    state.record_change("tow", none, Ratio { most: 1, window: 2 })
+  })
+}
+
+test "the record of a change can't be altered or removed" {
+  expect not is_allowed(state => {
+    _ = state.changes.update(1, row => { row.cars = 9 })
+  })
+
+  expect not is_allowed(state => { state.changes.remove(1) })
 }
 
 test "once the quota is used up, the bodies that are in can still leave" {
