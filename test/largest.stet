@@ -27,8 +27,10 @@ fn expect_listing(edit connection: listener.Connection, request: Str, lines: Int
 
 fn fill(edit connection: listener.Connection) {
   _ = ask(edit connection, "LAYOUT 32 32 32 1000000")
-  for option in 0..64 {
-    _ = ask(edit connection, "LIMIT {long_name("o", option)} 100/100")
+  for most in 93..=100 {
+    for option in 0..64 {
+      _ = ask(edit connection, "LIMIT {long_name("o", option)} {most}/100")
+    }
   }
 
   for body in 0..places {
@@ -41,6 +43,7 @@ fn fill(edit connection: listener.Connection) {
   _ = ask(edit connection, "WHERE {long_name("b", places - 1)}")
   expect_listing(edit connection, "LANES", 33)
   expect_listing(edit connection, "LIMITS", 64)
+  expect_listing(edit connection, "CHANGES", 500)
   expect_listing(edit connection, "OVERDUE", places)
 }
 

@@ -1,6 +1,6 @@
 #!/bin/bash
-# Checks the built server on a real socket and disk: what it confirmed survives a kill, and SIGTERM
-# stops it cleanly. The test runner sets PROGRAM and PORT.
+# Checks the built server on a real socket and disk: what it confirmed survives a kill, SIGTERM stops
+# it cleanly, and an older build's folder opens. The test runner sets PROGRAM and PORT.
 set -e
 trap 'kill "$server" 2> /dev/null || true' EXIT
 
@@ -16,6 +16,13 @@ check() {
   echo "$1" >&3
   read -r -t 30 reply <&3
   [[ "$reply" == "$2"* ]] || { echo "$1 gave: $reply"; exit 1; }
+}
+
+# Sends the poll $1, and fails unless it lists just the line $2.
+check_listing() {
+  check "$1" 'OK 1'
+  read -r -t 30 line <&3
+  [[ "$reply" == 'OK 1' && "$line" == "$2" ]] || { echo "$1 gave: $reply, $line"; exit 1; }
 }
 
 # This leaves one front on hold, the other over a limit, and C on the return lane until cycle 4.
@@ -42,6 +49,22 @@ start
 check 'DEPART' 'OK cycle=5 sent=C'
 check 'DEPART' 'OK cycle=6 sent=D'
 check 'DEPART' 'OK cycle=7 stall=held'
+
+kill "$server"
+wait "$server"
+
+# The last build that didn't record changes wrote this folder, when it was sent LIMIT sunroof 1/3.
+rm -r bank
+tar -xzf "$(dirname "$0")/data/before-changes.tar.gz"
+start
+check_listing 'LIMITS' 'option=sunroof limit=1/3'
+check 'CHANGES' 'OK 0'
+check 'LIMIT sunroof 1/2' 'OK'
+
+kill -9 "$server"
+wait "$server" 2> /dev/null || true
+start
+check_listing 'CHANGES' 'change=1 cycle=0 cars=0 option=sunroof from=1/3 to=1/2'
 
 kill "$server"
 wait "$server"
