@@ -232,6 +232,19 @@ test "a body on hold is moved out of the way without stopping the line" {
   expect ask(edit state, "DEPART") == "OK cycle=2 sent=C"
 }
 
+test "a long overdue body is dug for while the line is running" {
+  var state = after([
+    "LAYOUT 1 4 1 2",
+    "LIMIT sunroof 1/3",
+    "ARRIVE A options=sunroof",
+    "ARRIVE B options=sunroof",
+    "ARRIVE C due=1",
+    "TICK 9",
+  ])
+  expect ask(edit state, "DEPART") == "OK cycle=10 sent=A dug=B"
+  expect ask(edit state, "DEPART") == "OK cycle=11 sent=C"
+}
+
 test "an order breaks limits once, and is recorded with them" {
   var state = after([
     "LIMIT sunroof 1/3",

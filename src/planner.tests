@@ -101,6 +101,23 @@ test "a plain body isn't passed over for ever while the bank is busy with demand
     == "OK place=assembly car=481 cycle=481 body=plain options= due=240"
 }
 
+// Every car has one of the two options, so the limits never let go a body that has both.
+test "a body isn't left behind one that can never go, while the line keeps running" {
+  var state = after(["LAYOUT 6 8 4 8", "LIMIT sunroof 1/2", "LIMIT tow 1/2"])
+  for _ in 0..1_000 {
+    while state.bank.size() < 40 {
+      if state.entered == 100 { _ = ask(edit state, "ARRIVE rare options=sunroof,tow") }
+      option = ["tow", "sunroof"][state.entered % 2]
+      _ = ask(edit state, "ARRIVE B{state.entered} options={option}")
+    }
+
+    _ = ask(edit state, "DEPART")
+
+    // A body is due after 96 cycles and long overdue after 96 more, which leaves as long to dig.
+    expect state.bank.bodies().all(body => body.id == "rare" or state.bank.cycle <= body.due + 192)
+  }
+}
+
 type Lanes = Int where 1 <= it <= 8
 type Depth = Int where 1 <= it <= 3
 
