@@ -58,6 +58,13 @@ pub fn run(edit state: State, command: Command) -> Text {
     }
   }
 
+  // DEPART never leaves the return lane idle while a body is stuck.
+  claim every lane in state.bank.lanes {
+    if command is :depart and state.bank.return_lane.is_empty() {
+      every body in lane { not is_stuck(body, lane[0], state.bank) }
+    }
+  }
+
   // Only RELEASE lifts a hold, and only from the body that it names.
   claim every id: BodyId {
     if succeeds {
@@ -183,6 +190,13 @@ spec fn calls_for(command: Command, body: Body, bank: Bank) -> Bool {
     :force(id, _) => body.id == id
     else => false
   }
+}
+
+// The body is long overdue and may go, but the front body of its lane may not.
+spec fn is_stuck(body: Body, front: Body, bank: Bank) -> Bool {
+  bank.cycle - body.due > 2 * bank.layout.lanes * bank.layout.depth
+    and bank.allows(body)
+    and not bank.allows(front)
 }
 
 // Only DEPART and FORCE send a body, and only FORCE gives an order.

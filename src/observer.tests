@@ -176,9 +176,43 @@ fn Observer.arrive(
   }
 }
 
+// Returns the front body of the lane whose stuck body is due first, unless the return lane, which
+// is the last of `lanes`, is in use.
+fn Observer.blocker_to_dig(self, lanes: [List<Text>]) -> Text? {
+  if not lanes[lanes.size - 1].is_empty() { return none }
+
+  var blocker: Text? = none, earliest = Int.max_value()
+  for lane in lanes {
+    for id in lane {
+      is_stuck =
+        @cycle - @due[id] > 2 * @lane_count * @depth and @may_go(id) and not @may_go(lane[0])
+      if is_stuck and @due[id] < earliest { (blocker, earliest) = (lane[0], @due[id]) }
+    }
+  }
+
+  blocker
+}
+
 // Returns whether a body was sent.
 fn Observer.depart(edit self) -> Bool {
-  stall = field(@run("DEPART", cycles: 1), "stall") else return true
+  // A TICK on a copy shows where the bodies stand once the returning ones are back.
+  var ahead = Observer { state: copy @state }
+  _ = ask(edit ahead.state, "TICK")
+
+  reply = @run("DEPART", cycles: 1)
+  expect @blocker_to_dig(@lanes()) is none
+  if field(reply, "sent") is some(sent) {
+    dug = field(reply, "dug")
+    if @blocker_to_dig(ahead.lanes().map(lane => lane.filter(id => id != sent))) is some(blocker) {
+      expect dug == blocker
+    } else {
+      expect dug is not some(id) or @held.has(id)
+    }
+
+    return true
+  }
+
+  stall = field(reply, "stall") else panic("DEPART gave {reply}")
   waiting = @waiting()
   expect (stall == "empty") == waiting.is_empty()
   expect (stall == "held") == (not waiting.is_empty() and waiting.all(id => @held.has(id)))
@@ -284,6 +318,30 @@ test "the rules hold through any session, and the bank never jams" (
     observer.check_books()
   }
 
+  observer.drain()
+  observer.check_books()
+}
+
+// The due cycles are close together, so that they tie, and the bodies become long overdue one after
+// another as the bank empties.
+test "the right body is dug in a bank that's running late" (
+  lanes: Window,
+  depth: Window,
+  return_places: Small,
+  return_cycles: Small,
+  seed: u64,
+) {
+  set_time_limit(120s)
+  var observer = Observer {}, rng = random.new(seed)
+  observer.set_layout(lanes, depth, return_places, return_cycles)
+  for _ in 0..lanes * depth {
+    (has_sunroof, has_tow) = (rng.below(2) == 0, rng.below(3) == 0)
+    observer.arrive(has_sunroof, has_tow, 1 + rng.below(4), is_held: rng.below(6) == 0)
+  }
+
+  observer.take_step(:limit(:sunroof, 1, 3))
+  observer.take_step(:limit(:tow, 1, 2))
+  _ = observer.run("TICK {2 * lanes * depth}", 2 * lanes * depth)
   observer.drain()
   observer.check_books()
 }

@@ -272,6 +272,11 @@ pub fn State.depart(edit self) -> Report {
       })
   }
 
+  // Digging never sets back a body that could have been the next car.
+  claim if succeeds and result.dug is some(id) {
+    @bank.return_lane.last() is some(trip) and trip.body.id == id and not @bank.allows(trip.body)
+  }
+
   @tick(1)
   if planner.lane_to_send(@bank) is some(lane) {
     outcome = Outcome.sent(@send(lane, none))
