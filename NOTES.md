@@ -10,10 +10,6 @@ SPEC.md is silent on these. Each has the answer that the program gives today.
 - **Does a new limit count the cars that left before it was set?** Yes, since they're on the line.
 - **Who may give an order, lift a hold or change a limit?** Anyone who can connect. An order carries
   the name that its sender gives, which isn't verified.
-- **Should the machine dig for an overdue body while other bodies can go?** Only if a hold is in its
-  way. So a body behind one that the limits never let go stays there, with the return lane idle,
-  until the line stalls or a client sends `FORCE`. Digging for it would take return places that a
-  stalled line needs.
 - **Can an option be barred outright, as in `0/3`?** No. The bodies have to be put on hold.
 - **Does the record outlive the process?** Yes, and so does the bank. A new data folder starts anew.
 
@@ -25,6 +21,8 @@ SPEC.md is silent on these. Each has the answer that the program gives today.
 5. The bank never jams. If some body in it may go to assembly, asking again gets one out.
 6. What the machine has confirmed is still true after a crash, and a refused command changes nothing.
 7. The limits change only with a record of that change, and no such record is ever altered or lost.
+8. After a `DEPART`, the return lane is never empty while a body is stuck. A body is stuck if it's
+   long overdue and may go as the next car, but the front body of its lane may not.
 
 ## Other rules
 - The bank holds lanes × depth bodies. Those on the return lane count, so each has a place to come
@@ -32,6 +30,7 @@ SPEC.md is silent on these. Each has the answer that the program gives today.
 - In a cycle, bodies first come back from the return lane, then at most one is sent, and then at
   most one is dug. A returning body may join any lane.
 - The machine digs when no front body may go, and also to move a hold out of other bodies' way.
+  After `DEPART` has sent a body, digging for a stuck one comes before moving a hold.
 - An id is never used again, even after its body has left.
 - Without `due=`, a body is due in twice as many cycles as the bank has places. A body on hold can be
   overdue too. Being overdue never lets a body break a limit.

@@ -63,6 +63,13 @@ A cycle's reply has `sent=id` or `stall=why`, and `dug=id` if a body went onto t
 stall is `empty`, `held` (every body is on hold), `spacing` (every other body would break a limit)
 or `blocked` (a body may go but isn't at a front yet, so ask again).
 
+A body is *long overdue* if it's late by more than 2 × lanes × depth cycles, which is 240 at the
+start. It's *stuck* if it's long overdue and may go as the next car, but the front body of its lane
+may not, for a hold or a limit. When `DEPART` has sent a body and the return lane is empty, the
+machine digs the front of the lane whose stuck body is due first, or the lowest such lane in a tie.
+The car just sent counts in deciding what may go. This doesn't promise that every body gets out: one
+that the limits never let go still needs `FORCE`.
+
 | Poll | What it shows |
 |-|-|
 | `STATUS` | The cycle, the counts of bodies and the layout. |
@@ -103,8 +110,8 @@ limit, and says `ERR spent` to one more of either.
 - A command is refused only for cause, such as a full bank or a used id, and then changes nothing.
 - `DEPART` sends a body whenever one that may go is at a front. `FORCE` sends its body if that's at
   a front and not on hold. A body that comes back from the return lane always finds a place.
-- When a body that may go is at a front and *long overdue*, `DEPART` sends it or one that's due no
-  later. Long overdue is late by more than 2 × lanes × depth cycles, which is 240 at the start.
+- When a body that may go is at a front and long overdue, `DEPART` sends it or one that's due no
+  later.
 
 **Proved of each move in the bank:** a body leaves a lane only by its front and joins one only at
 its back, so none passes another. That includes the return lane. No lane holds more bodies than it

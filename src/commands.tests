@@ -245,6 +245,58 @@ test "a long overdue body is dug for while the line is running" {
   expect ask(edit state, "DEPART") == "OK cycle=11 sent=C"
 }
 
+test "nothing is dug for a body that isn't long overdue, is on hold or has a front that may go" {
+  (front, behind, cycles) =
+    each(("options=sunroof", "", 8), ("options=sunroof", "held", 9), ("", "", 9))
+  var state = after([
+    "LAYOUT 1 4 1 2",
+    "LIMIT sunroof 1/3",
+    "ARRIVE A options=sunroof",
+    "ARRIVE B {front}",
+    "ARRIVE C due=1 {behind}",
+    "TICK {cycles}",
+  ])
+  expect ask(edit state, "DEPART") == "OK cycle={cycles + 1} sent=A"
+}
+
+// The lanes are A,D and B,E and C,F. Once A has gone, E and F are stuck.
+fn two_stuck_bodies(due_of_e: Int) -> State {
+  after([
+    "LAYOUT 3 2 2 5",
+    "ARRIVE A options=sunroof due=1",
+    "ARRIVE B options=sunroof",
+    "ARRIVE C options=sunroof",
+    "ARRIVE D",
+    "ARRIVE E due={due_of_e}",
+    "ARRIVE F due=2",
+    "LIMIT sunroof 1/4",
+    "TICK 20",
+  ])
+}
+
+test "the stuck body that's due first is dug for, and the next waits for an empty return lane" {
+  var state = two_stuck_bodies(due_of_e: 3)
+  expect ask(edit state, "DEPART") == "OK cycle=21 sent=A dug=C"
+  expect ask(edit state, "DEPART") == "OK cycle=22 sent=F"
+}
+
+test "of stuck bodies that are due together, the one in the lowest lane is dug for" {
+  var state = two_stuck_bodies(due_of_e: 2)
+  expect ask(edit state, "DEPART") == "OK cycle=21 sent=A dug=B"
+}
+
+test "digging for a stuck body comes before moving a hold out of the way" {
+  var state = two_stuck_bodies(due_of_e: 3)
+  expect ask(edit state, "HOLD B") == "OK"
+  expect ask(edit state, "DEPART") == "OK cycle=21 sent=A dug=C"
+  expect ask(edit state, "DEPART") == "OK cycle=22 sent=F dug=B"
+}
+
+test "an order that sends its body doesn't dig for a stuck one" {
+  var state = two_stuck_bodies(due_of_e: 3)
+  expect ask(edit state, "FORCE A ann urgent") == "OK cycle=21 sent=A"
+}
+
 test "an order breaks limits once, and is recorded with them" {
   var state = after([
     "LIMIT sunroof 1/3",

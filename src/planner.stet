@@ -123,10 +123,26 @@ pub fn lane_to_dig(bank: Bank) -> Size? {
   shallowest(bank, lane_numbers(bank), body => may_go(bank, barred, body))
 }
 
+// Picks the lane whose stuck body is due first, if the return lane is idle. A body is stuck if it's
+// long overdue and may go, but the front body of its lane may not.
+pub fn lane_to_unstick(bank: Bank) -> Size? {
+  if not bank.return_lane.is_empty() { return none }
+
+  barred = barred_options(bank)
+  found = lane_numbers(bank).filter_map(lane => {
+    if may_go(bank, barred, try front(bank, lane)) { return none }
+    stuck =
+      bank.lanes[lane].filter(body => is_long_overdue(bank, body) and may_go(bank, barred, body))
+    ((try stuck.min_by(body => body.due)).due, lane)
+  })
+
+  (try found.min()).1
+}
+
 // Picks a lane whose front body is on hold and in the way of one that isn't.
 pub fn lane_to_clear(bank: Bank) -> Size? {
-  stuck = lane_numbers(bank).filter(lane => front(bank, lane) is some(body) and bank.is_held(body))
-  shallowest(bank, stuck, body => not bank.is_held(body))
+  held = lane_numbers(bank).filter(lane => front(bank, lane) is some(body) and bank.is_held(body))
+  shallowest(bank, held, body => not bank.is_held(body))
 }
 
 // Of these lanes, returns the one that has a wanted body nearest its front.

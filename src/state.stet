@@ -280,7 +280,8 @@ pub fn State.depart(edit self) -> Report {
   @tick(1)
   if planner.lane_to_send(@bank) is some(lane) {
     outcome = Outcome.sent(@send(lane, none))
-    return Report { outcome, dug: @dig(planner.lane_to_clear(@bank)) }
+    dug = @dig(planner.lane_to_unstick(@bank) else planner.lane_to_clear(@bank))
+    return Report { outcome, dug }
   }
 
   outcome = Outcome.stalled(planner.stall(@bank))
