@@ -4,7 +4,7 @@ import ./bank { Bank, Departure }
 import ./body { Body, BodyId }
 import ./protocol { Command }
 import ./spacing { Limit, Ratio }
-import ./state { Report, State }
+import ./state { Report, State, is_stuck }
 
 pub fn run(edit state: State, command: Command) -> Text {
   claim if old state.is_consistent() { state.is_consistent() }
@@ -190,13 +190,6 @@ spec fn calls_for(command: Command, body: Body, bank: Bank) -> Bool {
     :force(id, _) => body.id == id
     else => false
   }
-}
-
-// The body is long overdue and may go, but the front body of its lane may not.
-spec fn is_stuck(body: Body, front: Body, bank: Bank) -> Bool {
-  bank.cycle - body.due > 2 * bank.layout.lanes * bank.layout.depth
-    and bank.allows(body)
-    and not bank.allows(front)
 }
 
 // Only DEPART and FORCE send a body, and only FORCE gives an order.

@@ -119,6 +119,12 @@ fn demand_by_option(bank: Bank) -> Map<OptionName, Int> {
 // Picks the lane to dig in when no front body may go: the one where a body that may go is nearest
 // the front. Others only ever join behind that body, so each dig brings a departure closer.
 pub fn lane_to_dig(bank: Bank) -> Size? {
+  claim every lane in bank.lanes {
+    if result is none {
+      every body in lane { not bank.allows(body) }
+    }
+  }
+
   barred = barred_options(bank)
   shallowest(bank, lane_numbers(bank), body => may_go(bank, barred, body))
 }
@@ -126,9 +132,17 @@ pub fn lane_to_dig(bank: Bank) -> Size? {
 // Picks the lane whose stuck body is due first, if the return lane is idle. A body is stuck if it's
 // long overdue and may go, but the front body of its lane may not.
 pub fn lane_to_unstick(bank: Bank) -> Size? {
+  claim if result is some(lane) { is_blocked(bank, lane) }
+  claim every lane in 0..bank.lanes.size {
+    if result is none and bank.return_lane.is_empty() and is_blocked(bank, lane) {
+      every body in bank.lanes[lane] { not (is_long_overdue(bank, body) and bank.allows(body)) }
+    }
+  }
+
   if not bank.return_lane.is_empty() { return none }
 
   barred = barred_options(bank)
+  prove every body: Body { may_go(bank, barred, body) == bank.allows(body) }
   found = lane_numbers(bank).filter_map(lane => {
     if may_go(bank, barred, try front(bank, lane)) { return none }
     stuck =
@@ -141,6 +155,8 @@ pub fn lane_to_unstick(bank: Bank) -> Size? {
 
 // Picks a lane whose front body is on hold and in the way of one that isn't.
 pub fn lane_to_clear(bank: Bank) -> Size? {
+  claim if result is some(lane) { is_blocked(bank, lane) }
+
   held = lane_numbers(bank).filter(lane => front(bank, lane) is some(body) and bank.is_held(body))
   shallowest(bank, held, body => not bank.is_held(body))
 }
@@ -177,6 +193,10 @@ fn may_go(bank: Bank, barred: Set<OptionName>, body: Body) -> Bool {
 
 spec fn is_ready(bank: Bank, lane: Int) -> Bool {
   0 <= lane < bank.lanes.size and bank.lanes[lane].size > 0 and bank.allows(bank.lanes[lane][0])
+}
+
+spec fn is_blocked(bank: Bank, lane: Int) -> Bool {
+  0 <= lane < bank.lanes.size and bank.lanes[lane].size > 0 and not bank.allows(bank.lanes[lane][0])
 }
 
 fn lane_numbers(bank: Bank) -> List<Size> {

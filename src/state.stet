@@ -170,11 +170,22 @@ pub fn State.arrive(edit self, arrival: Arrival) -> Size {
 }
 
 pub fn State.set_hold(edit self, id: BodyId, is_held: Bool) {
+  claim if old @is_consistent() { @is_consistent() }
+
   if @departure_of(id) is not none { fail Rejection.left }
   @bank.set_hold(id, is_held)
 }
 
 pub fn State.set_limit(edit self, take limit: Limit) {
+  claim if old @is_consistent() { @is_consistent() }
+  claim if old @bank.has_one_limit_each() {
+    succeeds
+      == (old @bank.limits.has(limit)
+        or (old @changes.size() < @changes.max_rows
+          and (old @bank.has_room_for_limit()
+            or old @bank.limits.any(other => other.option == limit.option))))
+  }
+
   from = @bank.limit_on(limit.option)
   if from == limit.ratio() { return }
   if from is none and not @bank.has_room_for_limit() { fail Rejection.many }
@@ -183,6 +194,8 @@ pub fn State.set_limit(edit self, take limit: Limit) {
 }
 
 pub fn State.remove_limit(edit self, option: OptionName) {
+  claim if old @is_consistent() { @is_consistent() }
+
   from = @bank.limit_on(option) else fail Rejection.unlimited
   @record_change(option, from, none)
   @bank.remove_limit(option)
@@ -219,8 +232,16 @@ spec fn has_only_joined(before: Bank, after: Bank) -> Bool {
     and every lane in 0..before.lanes.size { before.lanes[lane].is_prefix_of(after.lanes[lane]) }
 }
 
+// The body is long overdue and may go, but the front body of its lane may not.
+pub spec fn is_stuck(body: Body, front: Body, bank: Bank) -> Bool {
+  bank.cycle - body.due > 2 * bank.layout.lanes * bank.layout.depth
+    and bank.allows(body)
+    and not bank.allows(front)
+}
+
 // Lets time pass, and brings back the bodies that reach the end of the return lane.
 pub fn State.tick(edit self, cycles: Cycles) {
+  claim if old @is_consistent() { @is_consistent() }
   claim @bank.cycle == old @bank.cycle + cycles
   claim has_only_joined(old @bank, @bank) and @bank.size() == old @bank.size()
 
@@ -244,6 +265,7 @@ pub fn State.tick(edit self, cycles: Cycles) {
 
 // Runs one cycle in which the assembly line asks for a body.
 pub fn State.depart(edit self) -> Report {
+  claim if old @is_consistent() { @is_consistent() }
   claim succeeds and is_recorded(result, old @departures, @departures)
   claim @bank.cycle == old @bank.cycle + 1
   claim has_same_bodies(old self, self)
@@ -272,6 +294,13 @@ pub fn State.depart(edit self) -> Report {
       })
   }
 
+  // The return lane isn't left idle while a body is stuck.
+  claim every lane in @bank.lanes {
+    if @bank.return_lane.is_empty() {
+      every body in lane { not is_stuck(body, lane[0], @bank) }
+    }
+  }
+
   // Digging never sets back a body that could have been the next car.
   claim if succeeds and result.dug is some(id) {
     @bank.return_lane.last() is some(trip) and trip.body.id == id and not @bank.allows(trip.body)
@@ -291,6 +320,7 @@ pub fn State.depart(edit self) -> Report {
 // Runs one cycle in which the assembly line asks for this body, whatever the spacing limits say. If
 // it isn't at the front, the cycle goes to digging for it, and the order has to be given again.
 pub fn State.force(edit self, id: BodyId, take order: Order) -> Report {
+  claim if old @is_consistent() { @is_consistent() }
   claim has_same_bodies(old self, self)
   claim if succeeds { is_recorded(result, old @departures, @departures) }
 
