@@ -69,6 +69,9 @@ test "once the quota is used up, the bodies that are in can still leave" {
   expect state.departure_of("A") is not none
 }
 
+// slow/million_changes.stet runs the built server up to this.
+expect State().changes.max_rows == 1_000_000
+
 test "once the quota of changes is used up, the limits stay as they are" {
   var state = State { changes: store.Table(max_rows: 64) }
   for n in 1..=64 {
