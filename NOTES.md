@@ -1,17 +1,7 @@
 # Notes
 
 ## Open questions
-SPEC.md is silent on these. Each has the answer that the program gives today.
-
-- **What is time?** A count of line cycles that only clients advance, so the same commands always
-  give the same replies. Nothing moves while nobody asks.
-- **Does a cycle with no car count as a space?** No. A limit speaks of cars, so waiting never makes
-  room for a sunroof. Only other cars do.
-- **Does a new limit count the cars that left before it was set?** Yes, since they're on the line.
-- **Who may give an order, lift a hold or change a limit?** Anyone who can connect. An order carries
-  the name that its sender gives, which isn't verified.
-- **Can an option be barred outright, as in `0/3`?** No. The bodies have to be put on hold.
-- **Does the record outlive the process?** Yes, and so does the bank. A new data folder starts anew.
+None.
 
 ## Rules that must always hold
 1. Every body that entered is in exactly one place, or has left. None is lost, and none leaves twice.
@@ -25,6 +15,13 @@ SPEC.md is silent on these. Each has the answer that the program gives today.
    long overdue and may go as the next car, but the front body of its lane may not.
 
 ## Other rules
+- Nothing moves while nobody asks, so the same commands always give the same replies.
+- A cycle with no car isn't a space. A limit speaks of cars, so only other cars make room for a
+  sunroof, and waiting never does.
+- A new limit counts the cars that left before it was set.
+- Anyone who can connect may give an order, lift a hold or change a limit. An order carries the name
+  that its sender gives, which isn't verified.
+- An option can't be barred outright, as in `0/3`. Its bodies have to be put on hold.
 - The bank holds lanes × depth bodies. Those on the return lane count, so each has a place to come
   back to, and an arrival can be refused while a lane has a gap.
 - In a cycle, bodies first come back from the return lane, then at most one is sent, and then at
@@ -42,7 +39,8 @@ SPEC.md is silent on these. Each has the answer that the program gives today.
   as they stood then.
 - Changing a limit isn't an order, so it's in `CHANGES` and not in `ORDERS`.
 - A command gets `ERR spent` for a change of limit only if there's no other cause to refuse it.
-- A folder from before changes were recorded opens with its limits standing, and no changes on record.
+- A folder from before changes were recorded opens with its limits standing and no changes on
+  record. A build from before then refuses a folder that has any.
 - A body without an option never breaks that option's limit, even if the line is already over it.
 - An order is recorded when its body is sent, even if it broke no limit. A `FORCE` that only digs
   leaves no record and no standing order.

@@ -67,8 +67,9 @@ A body is *long overdue* if it's late by more than 2 × lanes × depth cycles, w
 start. It's *stuck* if it's long overdue and may go as the next car, but the front body of its lane
 may not, for a hold or a limit. When `DEPART` has sent a body and the return lane is empty, the
 machine digs the front of the lane whose stuck body is due first, or the lowest such lane in a tie.
-The car just sent counts in deciding what may go. This doesn't promise that every body gets out: one
-that the limits never let go still needs `FORCE`.
+The car just sent counts in deciding what may go. This doesn't promise that every body gets out. One
+that the limits never let go still needs `FORCE`, and a stuck one can wait for as long as other
+digging keeps the return lane in use.
 
 | Poll | What it shows |
 |-|-|
@@ -87,7 +88,7 @@ had been sent by then, and the option's limit before and after:
 
     change=2 cycle=1 cars=1 option=sunroof from=1/3 to=none
 
-A `LIMIT` that repeats the standing limit answers `OK` and records nothing. 2/6 isn't the same as 1/3.
+A `LIMIT` that repeats the standing limit answers `OK` and records nothing. 2/6 differs from 1/3.
 
 A refusal is `ERR word explanation`, and changes nothing. src/rejection.stet lists the words. The
 server closes the connection after an hour's silence, and after `ERR unknown`, `ERR long`, `ERR busy`
@@ -107,11 +108,16 @@ limit, and says `ERR spent` to one more of either.
   sent while a limit of m/n stands, at most m in any n cars in a row have the option.
 - Only `LIMIT` and `UNLIMIT` change the limits, only `LAYOUT` the layout, and only `DEPART`, `FORCE`
   and `TICK` the clock, each just as it was asked to.
+- The limits change only with a new record of that change, which has the next number, the cycle, the
+  count of cars, and the option's limit before and after. Nothing else adds such a record, and none
+  is ever altered or lost.
 - A command is refused only for cause, such as a full bank or a used id, and then changes nothing.
 - `DEPART` sends a body whenever one that may go is at a front. `FORCE` sends its body if that's at
   a front and not on hold. A body that comes back from the return lane always finds a place.
 - When a body that may go is at a front and long overdue, `DEPART` sends it or one that's due no
   later.
+- After a `DEPART`, the return lane is never empty while a body is stuck. `DEPART` never digs a body
+  that may go as the next car.
 
 **Proved of each move in the bank:** a body leaves a lane only by its front and joins one only at
 its back, so none passes another. That includes the return lane. No lane holds more bodies than it
@@ -128,15 +134,18 @@ close that connection and save nothing.
 
 **Checked on every command,** which isn't saved if a check fails: the counts of bodies add up, no
 record changes, no held body was sent, a recount from the records finds no limit broken without an
-order, and a new order is the one that this command gave.
+order, a new order is the one that this command gave, and a change is recorded just if the limits
+changed.
 
 **Only tested:**
 - The rest of reading requests, and all that replies and polls say, such as why a cycle stalled and
   which bodies are overdue.
 - How long a trip on the return lane takes.
+- Which lane is dug for a stuck body, and that this waits for an empty return lane.
+- That the quota of changes is a million, and that a folder from an earlier build opens.
 - That the bank never jams: if any body may go, asking again gets one out, by digging if need be.
   That's tried on layouts up to the largest and the slowest, while bodies keep arriving. It doesn't
-  mean that each body gets out. One can stay buried while others keep going, until you `FORCE` it.
+  mean that each body gets out.
 - That confirmed commands survive a shutdown, a crash or a power failure, and that holds, limits and
   trips on the return lane govern the departures after it.
 - That clients can act at once.
