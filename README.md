@@ -116,8 +116,8 @@ limit, and says `ERR spent` to one more of either.
   a front and not on hold. A body that comes back from the return lane always finds a place.
 - When a body that may go is at a front and long overdue, `DEPART` sends it or one that's due no
   later.
-- After a `DEPART`, the return lane is never empty while a body is stuck. `DEPART` never digs a body
-  that may go as the next car.
+- After a `DEPART`, the return lane is never empty while a body is stuck. The body that it reports
+  as dug is never one that may go as the next car.
 
 **Proved of each move in the bank:** a body leaves a lane only by its front and joins one only at
 its back, so none passes another. That includes the return lane. No lane holds more bodies than it
