@@ -17,6 +17,7 @@ pub data Layout {
   depth: Places = 10,
   return_places: Places = 4,
   return_cycles: Cycles = 8,  // How long a body takes to travel the return lane.
+  bay_places: Places = 8,
 }
 
 pub fn Layout.capacity(self) -> Int { @lanes * @depth }
@@ -46,10 +47,14 @@ pub type Bank {
   pub readonly holds: Set<BodyId> = Set(),  // The bodies that are on quality hold.
   pub readonly limits: List<Limit> = [],    // An option has at most one.
   pub readonly recent: List<Body> = [],     // The last cars sent, as many as a limit can span.
+
+  // The repair bay, first in first. Its bodies take none of the bank's places.
+  pub readonly bay: List<Body> = [],
 }
   // The bank has the lanes that its layout says, and none holds more than it has places for.
   claim @lanes.size == @layout.lanes and @return_lane.size <= @layout.return_places
   claim every lane in @lanes { lane.size <= @layout.depth }
+  claim @bay.size <= @layout.bay_places
 
   // No body is ever in two places.
   claim every method {
@@ -195,10 +200,11 @@ pub fn Bank.admit(edit self, take body: Body, lane: Size) {
 
 // The clock, the limits and the cars already on the line carry over.
 pub fn Bank.set_layout(edit self, layout: Layout) {
-  claim succeeds == (old @size() == 0)
+  claim succeeds == (old @size() == 0 and old @bay.size == 0)
   claim if succeeds { @layout == layout } else { identical(self, old self) }
 
   if @size() > 0 { fail Rejection.occupied }
+  if not @bay.is_empty() { fail Rejection.bay_occupied }
   @layout = layout
   @lanes = List.filled(layout.lanes, List<Body>())
 }

@@ -180,7 +180,7 @@ spec fn is_acceptable(command: Command, state: State) -> Bool {
         or bank.limits.any(limit => limit.option == given.option))
       and (can_record_change or bank.limits.has(given))
     :remove_limit(option) => bank.limits.any(limit => limit.option == option) and can_record_change
-    :set_layout(_) => bank.size() == 0
+    :set_layout(_) => bank.size() == 0 and bank.bay.size == 0
   }
 }
 

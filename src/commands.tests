@@ -170,7 +170,7 @@ test "a new layout keeps the clock, the limits, the records and the cars on the 
   var state = after(["LIMIT tow 1/2", "TICK 40", "ARRIVE A options=tow", "FORCE A ann urgent"])
   expect ask(edit state, "LAYOUT 2 3 4 5") == "OK"
   expect ask(edit state, "STATUS")
-    == "OK cycle=41 entered=1 waiting=0 sent=1 held=0 overdue=0 lanes=2 depth=3 return_places=4 return_cycles=5"
+    == "OK cycle=41 entered=1 waiting=0 sent=1 held=0 overdue=0 lanes=2 depth=3 return_places=4 return_cycles=5 bay=0 bay_places=8"
   expect ask(edit state, "LIMITS") == "OK 1\noption=tow limit=1/2"
   expect ask(edit state, "ORDERS")
     == "OK 1\ncar=1 cycle=41 body=A options=tow due=280 broke= by=ann reason=urgent"
@@ -179,6 +179,18 @@ test "a new layout keeps the clock, the limits, the records and the cars on the 
   expect ask(edit state, "ARRIVE B options=tow") == "OK lane=1"
   expect ask(edit state, "WHERE B").ends_with("due=53 held=no")
   expect ask(edit state, "DEPART") == "OK cycle=42 stall=spacing"
+}
+
+test "the bay has 8 places, unless the latest layout gave a number" {
+  var state = State()
+  expect ask(edit state, "BAY") == "OK 0"
+  expect ask(edit state, "STATUS").ends_with(" bay_places=8")
+
+  places = each(1, 32)
+  expect ask(edit state, "LAYOUT 1 1 1 1 {places}") == "OK"
+  expect ask(edit state, "STATUS").ends_with(" bay_places={places}")
+  expect ask(edit state, "LAYOUT 1 1 1 1") == "OK"
+  expect ask(edit state, "STATUS").ends_with(" bay_places=8")
 }
 
 test "a blocked body is dug out, as fast as the return lane allows" {
@@ -361,5 +373,5 @@ test "a body is overdue once its cycle has passed, wherever it is in the bank" {
 
   expect ask(edit state, "DEPART") == "OK cycle=15 sent=B"
   expect ask(edit state, "STATUS")
-    == "OK cycle=15 entered=2 waiting=1 sent=1 held=1 overdue=1 lanes=1 depth=3 return_places=1 return_cycles=50"
+    == "OK cycle=15 entered=2 waiting=1 sent=1 held=1 overdue=1 lanes=1 depth=3 return_places=1 return_cycles=50 bay=0 bay_places=8"
 }

@@ -145,6 +145,7 @@ fn Observer.check_books(edit self) {
       "OK cycle={@cycle} entered={@features.size} waiting={waiting.size} sent={@sent.size}",
       "held={@held.size} overdue={overdue.size} lanes={@lane_count} depth={@depth}",
       "return_places={@return_places} return_cycles={@return_cycles}",
+      "bay=0 bay_places=8",
     ].join(" ")
 }
 

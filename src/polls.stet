@@ -15,6 +15,7 @@ pub fn answer(state: State, poll: Poll) -> Text {
     :lanes => listing(lane_lines(state.bank))
     :limits =>
       listing(state.bank.limits.map(limit => "option={limit.option} limit={limit.ratio().text()}"))
+    :bay => listing(state.bank.bay.map(body => bay_line(state.bank, body)))
     :locate(id) => "OK {locate(state, id)}"
     :sent(after) => {
       page = state.departures.all().after(after).limit(page_size).to_list()
@@ -46,6 +47,7 @@ fn status(state: State) -> Text {
     "held={bank.holds.size} overdue={overdue(bank).size}",
     "lanes={layout.lanes} depth={layout.depth}",
     "return_places={layout.return_places} return_cycles={layout.return_cycles}",
+    "bay={bank.bay.size} bay_places={layout.bay_places}",
   ].join(" ")
 }
 
@@ -88,6 +90,8 @@ fn place_in_bank(bank: Bank, id: BodyId) -> Text {
     }
   }
 }
+
+fn bay_line(bank: Bank, body: Body) -> Text { "place=bay {waiting_fields(bank, body)}" }
 
 fn departure_line(car: Int, departure: Departure) -> Text {
   line = "car={car} cycle={departure.cycle} {body_fields(departure.body)}"

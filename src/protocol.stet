@@ -23,6 +23,7 @@ pub type Poll =
   | lanes
   | overdue
   | limits
+  | bay
   | locate(id: BodyId)
   | sent(after: Int)
   | orders(after: Int)
@@ -30,7 +31,7 @@ pub type Poll =
 
 const verbs: List<Text> = [
   "ARRIVE", "DEPART", "FORCE", "TICK", "HOLD", "RELEASE", "LIMIT", "UNLIMIT", "LAYOUT", "STATUS",
-  "LANES", "OVERDUE", "LIMITS", "WHERE", "SENT", "ORDERS", "CHANGES",
+  "LANES", "OVERDUE", "LIMITS", "WHERE", "SENT", "ORDERS", "CHANGES", "BAY",
 ]
 
 pub fn parse(line: [u8]) -> Request {
@@ -58,10 +59,15 @@ pub fn parse(line: [u8]) -> Request {
     ["UNLIMIT", option] => :command(:remove_limit(parse_name(option)))
     ["LAYOUT", lanes, depth, places, cycles] =>
       :command(:set_layout(parse_layout(lanes, depth, places, cycles)))
+    ["LAYOUT", lanes, depth, places, cycles, bay] => {
+      layout = parse_layout(lanes, depth, places, cycles)
+      :command(:set_layout(Layout { ..layout, bay_places: parse_places(bay) }))
+    }
     ["STATUS"] => :poll(:status)
     ["LANES"] => :poll(:lanes)
     ["OVERDUE"] => :poll(:overdue)
     ["LIMITS"] => :poll(:limits)
+    ["BAY"] => :poll(:bay)
     ["WHERE", id] => :poll(:locate(parse_name(id)))
     ["SENT"] => :poll(:sent(0))
     ["SENT", after] => :poll(:sent(parse_number(after)))
@@ -122,8 +128,8 @@ fn parse_order(by: Str, reason: [Str]) -> Order {
 fn parse_layout(lanes: Str, depth: Str, return_places: Str, return_cycles: Str) -> Layout {
   Layout {
     lanes: LaneCount.of(parse_number(lanes)) else fail Rejection.syntax,
-    depth: Places.of(parse_number(depth)) else fail Rejection.syntax,
-    return_places: Places.of(parse_number(return_places)) else fail Rejection.syntax,
+    depth: parse_places(depth),
+    return_places: parse_places(return_places),
     return_cycles: parse_cycles(return_cycles),
   }
 }
@@ -131,5 +137,7 @@ fn parse_layout(lanes: Str, depth: Str, return_places: Str, return_cycles: Str) 
 fn parse_name(word: Str) -> Name { Name.of(word) else fail Rejection.syntax }
 
 fn parse_number(word: Str) -> Int { word.parse_digits(10) else fail Rejection.syntax }
+
+fn parse_places(word: Str) -> Places { Places.of(parse_number(word)) else fail Rejection.syntax }
 
 fn parse_cycles(word: Str) -> Cycles { Cycles.of(parse_number(word)) else fail Rejection.syntax }

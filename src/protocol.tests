@@ -24,6 +24,10 @@ test "malformed arguments are refused" {
     "LAYOUT 0 8 3 5",
     "LAYOUT 6 33 3 5",
     "LAYOUT 6 8 0 5",
+    "LAYOUT 1 1 1 1 0",
+    "LAYOUT 1 1 1 1 33",
+    "LAYOUT 1 1 1 1 1 1",
+    "BAY 1",
     "LIMIT sunroof 3",
     "LIMIT sunroof 0/3",
     "LIMIT sunroof 3/1",

@@ -1,4 +1,4 @@
-// Why a request was refused. The client gets "ERR", the case's name and its explanation.
+// Why a request was refused. The client gets "ERR", the case's word and its explanation.
 
 pub table Rejection | explanation: Str {
   unknown           | "there is no such command"
@@ -12,5 +12,10 @@ pub table Rejection | explanation: Str {
   unlimited         | "that option has no limit"
   many              | "there is no room for another limit"
   occupied          | "the layout can change only while the bank is empty"
+  bay_occupied      | "the layout can change only while the repair bay is empty"
   spent             | "there is no room for another record, so start with a new data folder"
+}
+
+pub fn Rejection.word(self) -> Str {
+  if self is :bay_occupied { "occupied" } else { @name }
 }
