@@ -1,5 +1,6 @@
-// The lanes, and the moves that are possible in them. Other modules can't write a Bank's fields,
-// and each move makes its own checks, so the rules hold whichever moves the planner picks.
+// The lanes and the repair bay, and the moves that are possible in them. Other modules can't write
+// a Bank's fields, and each move makes its own checks, so the rules hold whichever moves the
+// planner picks.
 import bytes { Bytes }
 import json { Json }
 import ./body { Body, BodyId, Name, OptionName }
@@ -50,11 +51,15 @@ pub type Bank {
 
   // The repair bay, first in first. Its bodies take none of the bank's places.
   pub readonly bay: List<Body> = [],
+  pub readonly pulled: Set<BodyId> = Set(),  // The bodies that are bound for the bay.
 }
   // The bank has the lanes that its layout says, and none holds more than it has places for.
   claim @lanes.size == @layout.lanes and @return_lane.size <= @layout.return_places
   claim every lane in @lanes { lane.size <= @layout.depth }
   claim @bay.size <= @layout.bay_places
+
+  // A pulled body is on hold.
+  claim every id in @pulled { @holds.has(id) }
 
   // No body is ever in two places.
   claim every method {
@@ -70,7 +75,9 @@ pub type Bank {
   claim every method except [admit, send] {
     every id: Text { @copies(id) == (old self).copies(id) }
   }
-  claim every method except [admit, send] { @size() == (old self).size() }
+  claim every method except [admit, send] {
+    @size() + @bay.size == (old self).size() + (old self).bay.size
+  }
 
   // No move alters a body's options or its due cycle.
   claim every method except [admit, send] {
@@ -85,7 +92,7 @@ pub type Bank {
   claim every method { is_queue_step((old self).return_lane, @return_lane) }
 
   // No move lifts a hold, changes a limit or forgets a car.
-  claim every method except [set_hold] { identical(@holds, (old self).holds) }
+  claim every method except [set_hold, pull] { identical(@holds, (old self).holds) }
   claim every method except [set_limit, remove_limit] { @limits == (old self).limits }
   claim every method except [send] { @recent == (old self).recent }
 
@@ -93,16 +100,18 @@ pub type Bank {
   claim every method except [pass_time] { @cycle == (old self).cycle }
   claim every method except [set_layout] { @layout == (old self).layout }
 
-// How many places hold a body with this id.
+// How many places, in the bank or the bay, hold a body with this id.
 pub spec fn Bank.copies(self, id: Text) -> Int {
   @lanes.sum(lane => lane.count(body => body.id == id))
     + @return_lane.count(trip => trip.body.id == id)
+    + @bay.count(body => body.id == id)
 }
 
 // How many places hold a body that's the same as this one in every way.
 pub spec fn Bank.instances(self, body: Body) -> Int {
   @lanes.sum(lane => lane.count(other => other == body))
     + @return_lane.count(trip => trip.body == body)
+    + @bay.count(other => other == body)
 }
 
 pub spec fn Bank.has_no_doubles(self) -> Bool {
@@ -135,6 +144,7 @@ pub fn Bank.new(layout: Layout = Layout {}) -> Bank {
   Bank { layout, lanes: List.filled(layout.lanes, List<Body>()) }
 }
 
+// This and `bodies` leave out the bay.
 pub fn Bank.size(self) -> Int { @lanes.sum(lane => lane.size) + @return_lane.size }
 
 pub fn Bank.returning(self) -> List<Body> { @return_lane.map(trip => trip.body) }
@@ -142,12 +152,16 @@ pub fn Bank.returning(self) -> List<Body> { @return_lane.map(trip => trip.body) 
 pub fn Bank.bodies(self) -> List<Body> { @lanes.flat_map(lane => lane) + @returning() }
 
 // A position counts from the front, which is 0.
-pub type Place = in_lane(lane: Size, position: Size) | returning(position: Size)
+pub type Place =
+  | in_lane(lane: Size, position: Size)
+  | returning(position: Size)
+  | in_bay(position: Size)
 
 pub fn Bank.place_of(self, id: BodyId) -> Place? {
   claim match result {
     some(:in_lane(lane, position)) => @lanes.get(lane)?.get(position)?.id == id
     some(:returning(position)) => @return_lane.get(position)?.body.id == id
+    some(:in_bay(position)) => @bay.get(position)?.id == id
     none => @copies(id) == 0
   }
 
@@ -163,6 +177,7 @@ pub fn Bank.place_of(self, id: BodyId) -> Place? {
     }
   }
 
+  if @bay_position(id) is some(position) { return :in_bay(position) }
   :returning(try @return_lane.find_where(trip => trip.body.id == id))
 }
 
@@ -179,6 +194,10 @@ pub fn Bank.has(self, id: BodyId) -> Bool {
 
   @place_of(id) is not none
 }
+
+fn Bank.bay_position(self, id: BodyId) -> Size? { @bay.find_where(body => body.id == id) }
+
+pub fn Bank.is_in_bay(self, id: BodyId) -> Bool { @bay.any(body => body.id == id) }
 
 pub fn Bank.has_room_in(self, lane: Size) -> Bool { @lanes[lane].size < @layout.depth }
 
@@ -238,6 +257,23 @@ pub fn Bank.readmit(edit self, lane: Size) {
   @lanes[lane].push(trip.body)
 }
 
+pub fn Bank.is_pulled(self, body: Body) -> Bool { @pulled.has(body.id) }
+
+pub fn Bank.free_bay_places(self) -> Int { @layout.bay_places - @bay.size }
+
+pub fn Bank.can_enter_bay(self) -> Bool {
+  @has_body_back() and @is_pulled(@return_lane[0].body) and @free_bay_places() > 0
+}
+
+// Moves the front body of the return lane into the bay. It stays on hold.
+pub fn Bank.enter_bay(edit self) {
+  require @can_enter_bay()
+
+  trip = @return_lane.remove(0)
+  @pulled.swap_remove(trip.body.id)
+  @bay.push(trip.body)
+}
+
 pub fn Bank.is_held(self, body: Body) -> Bool { @holds.has(body.id) }
 
 pub fn Bank.set_hold(edit self, id: BodyId, is_held: Bool) {
@@ -248,7 +284,19 @@ pub fn Bank.set_hold(edit self, id: BodyId, is_held: Bool) {
   }
 
   if not @has(id) { fail Rejection.missing }
-  if is_held { @holds.add(id) } else { @holds.swap_remove(id) }
+  if is_held {
+    @holds.add(id)
+  } else {
+    @pulled.swap_remove(id)
+    @holds.swap_remove(id)
+  }
+}
+
+// Puts a body in the bank on hold, and marks it for the bay.
+pub fn Bank.pull(edit self, id: BodyId) {
+  if @is_in_bay(id) { fail Rejection.place }
+  @set_hold(id, true)
+  @pulled.add(id)
 }
 
 pub fn Bank.limit_on(self, option: OptionName) -> Ratio? {

@@ -69,7 +69,7 @@ pub fn run(edit state: State, command: Command) -> Text {
   claim every id: BodyId {
     if succeeds {
       state.bank.holds.has(id) == match command {
-        :hold(named) if named == id => true
+        :hold(named) | :pull(named) if named == id => true
         :arrive(arrival) if arrival.id == id and arrival.is_held => true
         :release(named) if named == id => false
         else => old state.bank.holds.has(id)
@@ -151,6 +151,10 @@ pub fn run(edit state: State, command: Command) -> Text {
       state.set_hold(id, false)
       "OK"
     }
+    :pull(id) => {
+      state.pull(id)
+      "OK"
+    }
     :set_limit(limit) => {
       state.set_limit(limit)
       "OK"
@@ -174,14 +178,19 @@ spec fn is_acceptable(command: Command, state: State) -> Bool {
       and bank.size() < bank.layout.lanes * bank.layout.depth
       and state.entered < state.departures.max_rows
     :depart | :tick(_) => true
-    :force(id, _) => bank.copies(id) > 0 and not bank.holds.has(id)
+    :force(id, _) => is_in_bank(id, bank) and not bank.holds.has(id)
     :hold(id) | :release(id) => bank.copies(id) > 0
+    :pull(id) => is_in_bank(id, bank)
     :set_limit(given) => (bank.limits.size < 64
         or bank.limits.any(limit => limit.option == given.option))
       and (can_record_change or bank.limits.has(given))
     :remove_limit(option) => bank.limits.any(limit => limit.option == option) and can_record_change
     :set_layout(_) => bank.size() == 0 and bank.bay.size == 0
   }
+}
+
+spec fn is_in_bank(id: Text, bank: Bank) -> Bool {
+  bank.copies(id) > 0 and not bank.bay.any(body => body.id == id)
 }
 
 spec fn calls_for(command: Command, body: Body, bank: Bank) -> Bool {

@@ -375,3 +375,65 @@ test "a body is overdue once its cycle has passed, wherever it is in the bank" {
   expect ask(edit state, "STATUS")
     == "OK cycle=15 entered=2 waiting=1 sent=1 held=1 overdue=1 lanes=1 depth=3 return_places=1 return_cycles=50 bay=0 bay_places=8"
 }
+
+test "a pulled body enters the bay, which is outside the bank" {
+  var state = after(["LAYOUT 1 3 1 2", "ARRIVE A", "ARRIVE B", "ARRIVE C", "PULL B"])
+  expect ask(edit state, "WHERE B")
+    == "OK place=lane lane=1 position=2 body=B options= due=6 held=yes pulled=yes"
+  expect ask(edit state, "DEPART") == "OK cycle=1 sent=A dug=B"
+  expect ask(edit state, "WHERE B")
+    == "OK place=return position=1 back=3 body=B options= due=6 held=yes pulled=yes"
+  expect ask(edit state, "ARRIVE D") == "OK lane=1"
+  expect ask(edit state, "ARRIVE E") == "ERR full"
+  expect ask(edit state, "TICK 2") == "OK cycle=3"
+  expect ask(edit state, "BAY") == "OK 1\nplace=bay body=B options= due=6 held=yes"
+  expect ask(edit state, "ARRIVE E") == "OK lane=1"
+
+  expect ask(edit state, "ARRIVE B") == "ERR duplicate"
+  expect ask(edit state, "PULL A") == "ERR left"
+  expect ask(edit state, "PULL Z") == "ERR missing"
+}
+
+test "a pulled body that finds the bay full goes round" {
+  var state = after(["LAYOUT 1 3 2 2 1", "ARRIVE A", "ARRIVE B", "ARRIVE C", "PULL A", "PULL B"])
+  expect ask(edit state, "DEPART") == "OK cycle=1 stall=blocked dug=A"
+  expect ask(edit state, "DEPART") == "OK cycle=2 stall=blocked dug=B"
+  expect ask(edit state, "TICK 2") == "OK cycle=4"
+  expect ask(edit state, "WHERE A") == "OK place=bay body=A options= due=6 held=yes"
+  expect ask(edit state, "WHERE B")
+    == "OK place=lane lane=1 position=2 body=B options= due=6 held=yes pulled=yes"
+}
+
+test "a body in the bay can be held or released, but not ordered out or pulled" {
+  var state = after(["LAYOUT 1 2 1 1", "ARRIVE A", "ARRIVE B", "PULL A", "DEPART", "DEPART"])
+  for (verb, held) in [("RELEASE", "no"), ("HOLD", "yes")] {
+    expect ask(edit state, "{verb} A") == "OK"
+    expect ask(edit state, "FORCE A ann now") == "ERR place"
+    expect ask(edit state, "PULL A") == "ERR place"
+    expect ask(edit state, "DEPART").ends_with("stall=empty")
+    expect ask(edit state, "LAYOUT 2 2 1 1") == "ERR occupied"
+    expect ask(edit state, "WHERE A") == "OK place=bay body=A options= due=4 held={held}"
+  }
+}
+
+test "overdue bodies in the bay come last in a tie, in the bay's order" {
+  var state = after([
+    "LAYOUT 1 5 3 2",
+    "ARRIVE Z due=2",
+    "ARRIVE Y due=1",
+    "ARRIVE X due=2",
+    "ARRIVE W due=2",
+    "ARRIVE V due=2",
+  ])
+  for id in ["Z", "Y", "X", "W"] { expect ask(edit state, "PULL {id}") == "OK" }
+  for id in ["Z", "Y", "X", "W"] { expect ask(edit state, "DEPART").ends_with("dug={id}") }
+  expect ask(edit state, "TICK") == "OK cycle=5"
+  expect ask(edit state, "OVERDUE").lines() == [
+    "OK 5",
+    "place=bay body=Y options= due=1 held=yes",
+    "place=lane lane=1 position=1 body=V options= due=2 held=no",
+    "place=return position=1 back=6 body=W options= due=2 held=yes pulled=yes",
+    "place=bay body=Z options= due=2 held=yes",
+    "place=bay body=X options= due=2 held=yes",
+  ]
+}

@@ -17,7 +17,8 @@ pub spec fn State.is_consistent(self) -> Bool {
 
 // The bank has a place for each of its bodies, even those on the return lane.
 spec fn State.counts_add_up(self) -> Bool {
-  @entered == @bank.size() + @departures.size() and @bank.size() <= @bank.layout.capacity()
+  @entered == @bank.size() + @bank.bay.size + @departures.size()
+    and @bank.size() <= @bank.layout.capacity()
 }
 
 // No id is in two places, in two records, or both in the bank and on record.

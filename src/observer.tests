@@ -16,10 +16,17 @@ type Step =
   | force(body: u8)
   | hold(body: u8)
   | release(body: u8)
+  | pull(body: u8)
   | limit(feature: Feature, most: Small, window: Window)
   | unlimit(feature: Feature)
   | tick(cycles: Small)
-  | layout(lanes: Small, depth: Window, return_places: Small, return_cycles: Small)
+  | layout(
+    lanes: Small,
+    depth: Window,
+    return_places: Small,
+    return_cycles: Small,
+    bay_places: Small,
+  )
   | empty_bank
 
 type Observer {
@@ -28,10 +35,13 @@ type Observer {
   depth: Int = 10,
   return_places: Int = 4,
   return_cycles: Int = 8,
+  bay_places: Int = 8,
   cycle: Int = 0,
   features: Map<Text, List<Feature>> = Map(),  // Of every body that entered.
   due: Map<Text, Int> = Map(),
   held: Set<Text> = Set(),
+  pulled: Set<Text> = Set(),
+  bay: List<Text> = [],
   limits: Map<Feature, (Int, Int)> = Map(),
   returning: List<(Text, Int)> = [],  // Each with the cycle in which it's back.
   sent: List<Text> = [],
@@ -62,7 +72,11 @@ fn Observer.lanes(edit self) -> List<List<Text>> {
 
 fn Observer.waiting(self) -> List<Text> {
   sent = Set.of(@sent)
-  @features.keys().filter(id => not sent.has(id))
+  @features.keys().filter(id => not sent.has(id) and not @bay.has(id))
+}
+
+fn Observer.has_room(self) -> Bool {
+  @features.size - @sent.size - @bay.size < @lane_count * @depth
 }
 
 // Returns the limits that this body would break if it went next, as a reply lists them.
@@ -90,6 +104,13 @@ fn Observer.run(edit self, command: Str, cycles: Int = 0, order: Text? = none) -
 
   came_back = @returning.filter(trip => trip.1 <= @cycle).map(trip => trip.0)
   @returning.retain(trip => trip.1 > @cycle)
+  for id in came_back {
+    if @pulled.has(id) and @bay.size < @bay_places {
+      @pulled.swap_remove(id)
+      @bay.push(id)
+    }
+  }
+
   var gone = List<Text>()
   if field(reply, "sent") is some(id) {
     @note_sent(id, reply, order)
@@ -128,16 +149,27 @@ fn Observer.note_sent(edit self, id: Str, reply: Str, order: Text?) {
 
 fn names(features: [Feature]) -> Text { features.map(feature => feature.name).join(",") }
 
+// How a poll's line for a body in the bank or the bay should end.
+fn Observer.fields(self, id: Str) -> Text {
+  held = if @pulled.has(id) { "yes pulled=yes" } else if @held.has(id) { "yes" } else { "no" }
+  "body={id} options={names(@features[id])} due={@due[id]} held={held}"
+}
+
 fn Observer.check_books(edit self) {
   waiting = @waiting()
-  overdue = waiting.filter(id => @due[id] < @cycle)
+  in_bank = @lanes().flat_map(lane => lane)
+  overdue = (in_bank + @bay).filter(id => @due[id] < @cycle)
   expect @lanes().size == @lane_count + 1
-  expect (@lanes().flat_map(lane => lane) + @sent).sorted() == @features.keys().sorted()
-  expect @column("LANES", "held").flat_map(ids => split_ids(ids)).sorted() == @held.keys().sorted()
+  expect (in_bank + @bay + @sent).sorted() == @features.keys().sorted()
+  expect @column("LANES", "held").flat_map(ids => split_ids(ids)).sorted()
+    == waiting.filter(id => @held.has(id)).sorted()
+  expect @listing("BAY") == @bay.map(id => "place=bay {@fields(id)}")
+  for id in waiting { expect ask(edit @state, "WHERE {id}").ends_with(@fields(id)) }
+
   expect @listing("SENT") == @records.first_items(500)
   expect @listing("ORDERS") == @records.filter(record => record.contains(" by="))
   expect @listing("CHANGES") == @changes.first_items(500)
-  expect @column("OVERDUE", "body").sorted() == overdue.sorted()
+  expect @column("OVERDUE", "body") == overdue.sorted_by(id => @due[id])
   expect @listing("LIMITS")
     == @limits.map((feature, (most, window)) => "option={feature.name} limit={most}/{window}")
   expect ask(edit @state, "STATUS")
@@ -145,15 +177,22 @@ fn Observer.check_books(edit self) {
       "OK cycle={@cycle} entered={@features.size} waiting={waiting.size} sent={@sent.size}",
       "held={@held.size} overdue={overdue.size} lanes={@lane_count} depth={@depth}",
       "return_places={@return_places} return_cycles={@return_cycles}",
-      "bay=0 bay_places=8",
+      "bay={@bay.size} bay_places={@bay_places}",
     ].join(" ")
 }
 
-fn Observer.set_layout(edit self, lanes: Int, depth: Int, return_places: Int, return_cycles: Int) {
-  reply = ask(edit @state, "LAYOUT {lanes} {depth} {return_places} {return_cycles}")
-  expect reply == if @waiting().is_empty() { "OK" } else { "ERR occupied" }
+fn Observer.set_layout(
+  edit self,
+  lanes: Int,
+  depth: Int,
+  return_places: Int,
+  return_cycles: Int,
+  bay_places: Int = 8,
+) {
+  reply = ask(edit @state, "LAYOUT {lanes} {depth} {return_places} {return_cycles} {bay_places}")
+  expect reply == if @waiting().is_empty() and @bay.is_empty() { "OK" } else { "ERR occupied" }
   if reply == "OK" {
-    (@lane_count, @depth) = (lanes, depth)
+    (@lane_count, @depth, @bay_places) = (lanes, depth, bay_places)
     (@return_places, @return_cycles) = (return_places, return_cycles)
   }
 }
@@ -169,7 +208,7 @@ fn Observer.arrive(
   features = Feature.all.filter(feature => if feature is :sunroof { has_sunroof } else { has_tow })
   reply =
     @run("ARRIVE {id} due={due_in} options={names(features)} {if is_held { "held" } else { "" }}")
-  expect reply.starts_with("OK") == (@features.size - @sent.size < @lane_count * @depth)
+  expect reply.starts_with("OK") == @has_room()
   if reply.starts_with("OK") {
     @features[id] = features
     @due[id] = @cycle + due_in
@@ -230,6 +269,28 @@ fn Observer.force(edit self, id: Str) -> Bool {
   reply.contains("sent=")
 }
 
+fn Observer.release(edit self, id: Str) {
+  is_allowed = @waiting().has(id) or @bay.has(id)
+  expect (@run("RELEASE {id}") == "OK") == is_allowed
+  @held.swap_remove(id)
+  @pulled.swap_remove(id)
+}
+
+// Returns the refusal that's due if the body isn't where a command needs it.
+fn Observer.misplaced(self, id: Str) -> Text {
+  if not @features.has(id) { return "ERR missing" }
+  if @sent.has(id) { "ERR left" } else { "ERR place" }
+}
+
+fn Observer.pull(edit self, id: Str) {
+  reply = @run("PULL {id}")
+  expect reply == if @waiting().has(id) { "OK" } else { @misplaced(id) }
+  if reply == "OK" {
+    @held.add(id)
+    @pulled.add(id)
+  }
+}
+
 fn Observer.pick(self, body: u8) -> Text { "B{Int(body) % max(@features.size, 1)}" }
 
 fn Observer.ratio(self, feature: Feature) -> Text {
@@ -257,7 +318,8 @@ fn Observer.take_step(edit self, step: Step) {
     :depart(times) => for _ in 0..times { _ = @depart() }
     :force(body) => _ = @force(@pick(body))
     :hold(body) => if @run("HOLD {@pick(body)}") == "OK" { @held.add(@pick(body)) }
-    :release(body) => if @run("RELEASE {@pick(body)}") == "OK" { @held.swap_remove(@pick(body)) }
+    :release(body) => @release(@pick(body))
+    :pull(body) => @pull(@pick(body))
     :limit(feature, most, window) => {
       if @run("LIMIT {feature.name} {most}/{window}") == "OK" {
         @note_limit(feature, (most, window))
@@ -265,10 +327,9 @@ fn Observer.take_step(edit self, step: Step) {
     }
     :unlimit(feature) => if @run("UNLIMIT {feature.name}") == "OK" { @note_limit(feature, none) }
     :tick(cycles) => _ = @run("TICK {cycles}", cycles)
-    :layout(lanes, depth, places, cycles) => @set_layout(lanes, depth, places, cycles)
+    :layout(lanes, depth, places, cycles, bay) => @set_layout(lanes, depth, places, cycles, bay)
     :empty_bank => {
-      for id in @held.keys() { expect @run("RELEASE {id}") == "OK" }
-      @held.clear()
+      for id in @held.keys() { @release(id) }
       @drain()
     }
   }
@@ -309,10 +370,11 @@ test "the rules hold through any session, and the bank never jams" (
   depth: Window,
   return_places: Small,
   return_cycles: Small,
+  bay_places: Small,
   steps: List<Step>,
 ) {
   var observer = Observer {}
-  observer.set_layout(lanes, depth, return_places, return_cycles)
+  observer.set_layout(lanes, depth, return_places, return_cycles, bay_places)
   observer.take_step(:limit(:sunroof, 1, 3))
   for step in steps {
     observer.take_step(step)

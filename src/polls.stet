@@ -51,9 +51,10 @@ fn status(state: State) -> Text {
   ].join(" ")
 }
 
-// The body that's furthest overdue comes first.
+// The body that's furthest overdue comes first. In a tie, those in the bay come last.
 fn overdue(bank: Bank) -> List<Body> {
-  bank.bodies().filter(body => body.is_overdue_at(bank.cycle)).sorted_by(body => body.due)
+  bodies = bank.bodies() + bank.bay
+  bodies.filter(body => body.is_overdue_at(bank.cycle)).sorted_by(body => body.due)
 }
 
 fn lane_lines(bank: Bank) -> List<Text> {
@@ -88,6 +89,7 @@ fn place_in_bank(bank: Bank, id: BodyId) -> Text {
       trip = bank.return_lane[position]
       "place=return position={position + 1} back={trip.ends_at} {waiting_fields(bank, trip.body)}"
     }
+    :in_bay(position) => bay_line(bank, bank.bay[position])
   }
 }
 
@@ -109,7 +111,8 @@ fn change_line(number: Int, change: LimitChange) -> Text {
 fn ratio_or_none(ratio: Ratio?) -> Text { ratio?.text() else "none" }
 
 fn waiting_fields(bank: Bank, body: Body) -> Text {
-  "{body_fields(body)} held={if bank.is_held(body) { "yes" } else { "no" }}"
+  fields = "{body_fields(body)} held={if bank.is_held(body) { "yes" } else { "no" }}"
+  if bank.is_pulled(body) { "{fields} pulled=yes" } else { fields }
 }
 
 fn body_fields(body: Body) -> Text {

@@ -14,6 +14,7 @@ pub type Command =
   | tick(cycles: Cycles)
   | hold(id: BodyId)
   | release(id: BodyId)
+  | pull(id: BodyId)
   | set_limit(limit: Limit)
   | remove_limit(option: OptionName)
   | set_layout(layout: Layout)
@@ -31,7 +32,7 @@ pub type Poll =
 
 const verbs: List<Text> = [
   "ARRIVE", "DEPART", "FORCE", "TICK", "HOLD", "RELEASE", "LIMIT", "UNLIMIT", "LAYOUT", "STATUS",
-  "LANES", "OVERDUE", "LIMITS", "WHERE", "SENT", "ORDERS", "CHANGES", "BAY",
+  "LANES", "OVERDUE", "LIMITS", "WHERE", "SENT", "ORDERS", "CHANGES", "BAY", "PULL",
 ]
 
 pub fn parse(line: [u8]) -> Request {
@@ -55,6 +56,7 @@ pub fn parse(line: [u8]) -> Request {
     ["TICK", cycles] => :command(:tick(parse_cycles(cycles)))
     ["HOLD", id] => :command(:hold(parse_name(id)))
     ["RELEASE", id] => :command(:release(parse_name(id)))
+    ["PULL", id] => :command(:pull(parse_name(id)))
     ["LIMIT", option, ratio] => :command(:set_limit(parse_limit(option, ratio)))
     ["UNLIMIT", option] => :command(:remove_limit(parse_name(option)))
     ["LAYOUT", lanes, depth, places, cycles] =>

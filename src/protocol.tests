@@ -28,6 +28,8 @@ test "malformed arguments are refused" {
     "LAYOUT 1 1 1 1 33",
     "LAYOUT 1 1 1 1 1 1",
     "BAY 1",
+    "PULL",
+    "PULL A B",
     "LIMIT sunroof 3",
     "LIMIT sunroof 0/3",
     "LIMIT sunroof 3/1",

@@ -45,7 +45,7 @@ pub type State {
   pub readonly changes: LimitChanges = store.Table(max_rows: max_changes),
 }
 
-// How many places in the bank, and records of departures, have a body with this id.
+// How many places in the bank or the bay, and records of departures, have a body with this id.
 spec fn State.whereabouts(self, id: Text) -> Int {
   @bank.copies(id) + @departures.sum(departure => Int(departure.body.id == id))
 }
@@ -55,7 +55,7 @@ pub spec fn State.instances(self, body: Body) -> Int {
   @bank.instances(body) + @departures.sum(departure => Int(departure.body == body))
 }
 
-// No body with this id is in the bank or on record.
+// No body with this id is in the bank, in the bay or on record.
 pub spec fn State.is_unused(self, id: Text) -> Bool {
   @bank.copies(id) == 0 and every car: Int { @departures.row(car)?.body.id != id }
 }
@@ -75,8 +75,11 @@ pub fn State.new() -> State { State {} }
 pub State is saved_state.Stored {
   // This runs after every change, and nothing is saved if a rule is broken.
   fn rules(before: State, after: State, edit tx: saved_state.Tx) {
-    adds_up = after.entered == after.bank.size() + after.departures.size()
-    tx.guard_rule("as many bodies have entered as are in the bank or have left", adds_up)
+    adds_up = after.entered == after.bank.size() + after.bank.bay.size + after.departures.size()
+    tx.guard_rule(
+      "as many bodies have entered as are in the bank or the bay, or have left",
+      adds_up,
+    )
 
     is_fixed = after.departures.all_old_rows(before.departures, _ => false)
     tx.guard_rule("a departure's record is never changed or removed", is_fixed)
@@ -176,6 +179,13 @@ pub fn State.set_hold(edit self, id: BodyId, is_held: Bool) {
   @bank.set_hold(id, is_held)
 }
 
+pub fn State.pull(edit self, id: BodyId) {
+  claim if old @is_consistent() { @is_consistent() }
+
+  if @departure_of(id) is not none { fail Rejection.left }
+  @bank.pull(id)
+}
+
 pub fn State.set_limit(edit self, take limit: Limit) {
   claim if old @is_consistent() { @is_consistent() }
   claim if old @bank.has_one_limit_each() {
@@ -239,11 +249,11 @@ pub spec fn is_stuck(body: Body, front: Body, bank: Bank) -> Bool {
     and not bank.allows(front)
 }
 
-// Lets time pass, and brings back the bodies that reach the end of the return lane.
+// Lets time pass. The bodies that reach the end of the return lane enter the bay or come back.
 pub fn State.tick(edit self, cycles: Cycles) {
   claim if old @is_consistent() { @is_consistent() }
   claim @bank.cycle == old @bank.cycle + cycles
-  claim has_only_joined(old @bank, @bank) and @bank.size() == old @bank.size()
+  claim has_only_joined(old @bank, @bank) and @bank.size() <= old @bank.size()
 
   // A body that comes back always finds a place.
   claim every planner.lane_for returned lane {
@@ -254,7 +264,12 @@ pub fn State.tick(edit self, cycles: Cycles) {
 
   @bank.pass_time(cycles)
   while @bank.has_body_back() {
-    invariant has_only_joined(old @bank, @bank) and @bank.size() == old @bank.size()
+    invariant has_only_joined(old @bank, @bank) and @bank.size() <= old @bank.size()
+
+    if @bank.can_enter_bay() {
+      @bank.enter_bay()
+      continue
+    }
 
     body = @bank.return_lane[0].body
     lane = planner.lane_for(@bank, body, @bank.is_held(body))
@@ -326,7 +341,10 @@ pub fn State.force(edit self, id: BodyId, take order: Order) -> Report {
 
   // An order is accepted for any body in the bank that isn't on hold, and for no other.
   claim succeeds
-    == (old @bank.copies(id) > 0 and not old @bank.holds.has(id) and old @departure_of(id) is none)
+    == (old @bank.copies(id) > 0
+      and not old @bank.is_in_bay(id)
+      and not old @bank.holds.has(id)
+      and old @departure_of(id) is none)
   claim if fails { identical(self, old self) } else { @bank.cycle == old @bank.cycle + 1 }
 
   // It stalls only if that body isn't at a front.
@@ -343,6 +361,7 @@ pub fn State.force(edit self, id: BodyId, take order: Order) -> Report {
 
   if @departure_of(id) is not none { fail Rejection.left }
   if not @bank.has(id) { fail Rejection.missing }
+  if @bank.is_in_bay(id) { fail Rejection.place }
   if @bank.holds.has(id) { fail Rejection.held }
 
   @tick(1)
@@ -350,6 +369,7 @@ pub fn State.force(edit self, id: BodyId, take order: Order) -> Report {
     :in_lane(lane, 0) => Report { outcome: :sent(@send(lane, order)) }
     :in_lane(lane, _) => Report { outcome: :stalled(:blocked), dug: @dig(lane) }
     :returning(_) => Report { outcome: :stalled(:blocked) }
+    :in_bay(_) => panic("only a body on hold enters the bay")
   }
 }
 
