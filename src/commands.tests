@@ -437,3 +437,56 @@ test "overdue bodies in the bay come last in a tie, in the bay's order" {
     "place=bay body=X options= due=2 held=yes",
   ]
 }
+
+test "a pulled body is dug for only while the bay has a place to spare" {
+  var state = after(["LAYOUT 2 2 2 3 1", "ARRIVE A", "ARRIVE B", "PULL B", "PULL A"])
+  expect ask(edit state, "DEPART") == "OK cycle=1 stall=held dug=A"
+  expect ask(edit state, "DEPART") == "OK cycle=2 stall=held"
+  expect ask(edit state, "TICK 2") == "OK cycle=4"
+  expect ask(edit state, "DEPART") == "OK cycle=5 stall=held"
+}
+
+// The lanes are A,D and B,E and C,F, and F is pulled.
+fn pulled_behind_others(details_of_e: Str = "") -> State {
+  after([
+    "LAYOUT 3 2 3 9",
+    "ARRIVE A due=1",
+    "ARRIVE B",
+    "ARRIVE C",
+    "ARRIVE D",
+    "ARRIVE E {details_of_e}",
+    "ARRIVE F",
+    "HOLD B",
+    "PULL F",
+  ])
+}
+
+test "digging for a pulled body comes before moving a hold out of the way" {
+  var state = pulled_behind_others()
+  expect ask(edit state, "HOLD C") == "OK"
+  expect ask(edit state, "DEPART") == "OK cycle=1 sent=A dug=C"
+  expect ask(edit state, "DEPART") == "OK cycle=2 sent=D dug=F"
+  expect ask(edit state, "DEPART") == "OK cycle=3 stall=blocked dug=B"
+}
+
+test "a front body that isn't on hold isn't dug for a pulled one" {
+  var state = pulled_behind_others()
+  expect ask(edit state, "DEPART") == "OK cycle=1 sent=A dug=B"
+}
+
+test "digging for a stuck body comes before digging for a pulled one" {
+  var state = pulled_behind_others("due=2")
+  expect ask(edit state, "HOLD C") == "OK"
+  expect ask(edit state, "TICK 20") == "OK cycle=20"
+  expect ask(edit state, "DEPART") == "OK cycle=21 sent=A dug=B"
+}
+
+test "a release ends the mark, and a new hold doesn't bring it back" {
+  var state = after(["LAYOUT 1 3 1 2", "ARRIVE A", "PULL A", "PULL A"])
+  expect ask(edit state, "DEPART") == "OK cycle=1 stall=held dug=A"
+  for line in ["RELEASE A", "HOLD A"] { expect ask(edit state, line) == "OK" }
+  expect ask(edit state, "TICK 2") == "OK cycle=3"
+  expect ask(edit state, "BAY") == "OK 0"
+  expect ask(edit state, "WHERE A")
+    == "OK place=lane lane=1 position=1 body=A options= due=6 held=yes"
+}

@@ -233,6 +233,34 @@ fn Observer.blocker_to_dig(self, lanes: [List<Text>]) -> Text? {
   blocker
 }
 
+// Returns the held front body that has a pulled one nearest behind it, or is pulled itself, if the
+// return lane has room and the bay has a place to spare.
+fn Observer.front_to_dig_for_bay(self, lanes: [List<Text>]) -> Text? {
+  returning = lanes[lanes.size - 1]
+  if returning.size == @return_places { return none }
+  if @bay_places - @bay.size <= returning.count(id => @pulled.has(id)) { return none }
+
+  for position in 0..@depth {
+    for lane in lanes[..lanes.size - 1] {
+      if lane.get(position) is some(id) and @pulled.has(id) and @held.has(lane[0]) {
+        return lane[0]
+      }
+    }
+  }
+
+  none
+}
+
+// Checks a dig that wasn't for a body that may go.
+fn Observer.check_other_dig(self, dug: Text?, lanes: [List<Text>]) {
+  if @front_to_dig_for_bay(lanes) is some(front) {
+    expect dug == front
+  } else if dug is some(id) {
+    expect @held.has(id)
+    expect lanes.any(lane => lane.first() == id and lane.any(other => not @held.has(other)))
+  }
+}
+
 // Returns whether a body was sent.
 fn Observer.depart(edit self) -> Bool {
   // A TICK on a copy shows where the bodies stand once the returning ones are back.
@@ -241,15 +269,23 @@ fn Observer.depart(edit self) -> Bool {
 
   reply = @run("DEPART", cycles: 1)
   expect @blocker_to_dig(@lanes()) is none
-  if field(reply, "sent") is some(sent) {
-    dug = field(reply, "dug")
-    if @blocker_to_dig(ahead.lanes().map(lane => lane.filter(id => id != sent))) is some(blocker) {
+  (sent, dug) = (field(reply, "sent"), field(reply, "dug"))
+  lanes = ahead.lanes().map(lane => lane.filter(id => id != sent))
+  if sent is not none {
+    if @blocker_to_dig(lanes) is some(blocker) {
       expect dug == blocker
     } else {
-      expect dug is not some(id) or @held.has(id)
+      @check_other_dig(dug, lanes)
     }
 
     return true
+  }
+
+  wanted = lanes[..@lane_count].filter(lane => lane.any(id => @may_go(id)))
+  if wanted.is_empty() {
+    @check_other_dig(dug, lanes)
+  } else {
+    expect dug is none or wanted.any(lane => lane[0] == dug)
   }
 
   stall = field(reply, "stall") else panic("DEPART gave {reply}")
@@ -405,6 +441,38 @@ test "the right body is dug in a bank that's running late" (
   observer.take_step(:limit(:sunroof, 1, 3))
   observer.take_step(:limit(:tow, 1, 2))
   _ = observer.run("TICK {2 * lanes * depth}", 2 * lanes * depth)
+  observer.drain()
+  observer.check_books()
+}
+
+// These steps mostly name a body that's still there, which the steps above seldom do for long.
+test "the rules hold while many bodies are pulled" (
+  lanes: Small,
+  depth: Window,
+  return_places: Small,
+  return_cycles: Small,
+  bay_places: Small,
+  seed: u64,
+) {
+  set_time_limit(120s)
+  var observer = Observer {}, rng = random.new(seed)
+  observer.set_layout(lanes, depth, return_places, return_cycles, bay_places)
+  observer.take_step(:limit(:sunroof, 1, 2))
+  for _ in 0..40 {
+    observer.arrive(rng.below(3) == 0, false, 1 + rng.below(4), is_held: rng.below(5) == 0)
+    present = observer.waiting() + observer.bay
+    id = present[rng.below(present.size)]
+    match rng.below(8) {
+      0..=2 => observer.pull(id)
+      3 => observer.release(id)
+      4 => _ = observer.force(id)
+      else => {}
+    }
+
+    _ = observer.depart()
+    observer.check_books()
+  }
+
   observer.drain()
   observer.check_books()
 }

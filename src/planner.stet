@@ -153,12 +153,26 @@ pub fn lane_to_unstick(bank: Bank) -> Size? {
   (try found.min()).1
 }
 
+// Of the lanes whose front body is on hold, picks the one with a pulled body nearest the front,
+// if the bay has a place to spare for it.
+pub fn lane_to_pull(bank: Bank) -> Size? {
+  claim if result is some(lane) { is_blocked(bank, lane) }
+
+  on_their_way = bank.return_lane.count(trip => bank.is_pulled(trip.body))
+  if bank.pulled.is_empty() or bank.free_bay_places() <= on_their_way { return none }
+  shallowest(bank, held_lanes(bank), body => bank.is_pulled(body))
+}
+
 // Picks a lane whose front body is on hold and in the way of one that isn't.
 pub fn lane_to_clear(bank: Bank) -> Size? {
   claim if result is some(lane) { is_blocked(bank, lane) }
 
-  held = lane_numbers(bank).filter(lane => front(bank, lane) is some(body) and bank.is_held(body))
-  shallowest(bank, held, body => not bank.is_held(body))
+  shallowest(bank, held_lanes(bank), body => not bank.is_held(body))
+}
+
+// The lanes whose front body is on hold.
+fn held_lanes(bank: Bank) -> List<Size> {
+  lane_numbers(bank).filter(lane => front(bank, lane) is some(body) and bank.is_held(body))
 }
 
 // Of these lanes, returns the one that has a wanted body nearest its front.

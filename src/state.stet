@@ -324,12 +324,19 @@ pub fn State.depart(edit self) -> Report {
   @tick(1)
   if planner.lane_to_send(@bank) is some(lane) {
     outcome = Outcome.sent(@send(lane, none))
-    dug = @dig(planner.lane_to_unstick(@bank) else planner.lane_to_clear(@bank))
+    dug = @dig(
+      planner.lane_to_unstick(@bank)
+        else planner.lane_to_pull(@bank)
+        else planner.lane_to_clear(@bank)
+    )
     return Report { outcome, dug }
   }
 
   outcome = Outcome.stalled(planner.stall(@bank))
-  Report { outcome, dug: @dig(planner.lane_to_dig(@bank) else planner.lane_to_clear(@bank)) }
+  dug = @dig(
+    planner.lane_to_dig(@bank) else planner.lane_to_pull(@bank) else planner.lane_to_clear(@bank)
+  )
+  Report { outcome, dug }
 }
 
 // Runs one cycle in which the assembly line asks for this body, whatever the spacing limits say. If
