@@ -177,7 +177,7 @@ pub fn Bank.place_of(self, id: BodyId) -> Place? {
     }
   }
 
-  if @bay_position(id) is some(position) { return :in_bay(position) }
+  if @bay.find_where(body => body.id == id) is some(position) { return :in_bay(position) }
   :returning(try @return_lane.find_where(trip => trip.body.id == id))
 }
 
@@ -195,11 +195,20 @@ pub fn Bank.has(self, id: BodyId) -> Bool {
   @place_of(id) is not none
 }
 
-fn Bank.bay_position(self, id: BodyId) -> Size? { @bay.find_where(body => body.id == id) }
-
 pub fn Bank.is_in_bay(self, id: BodyId) -> Bool { @bay.any(body => body.id == id) }
 
+// Returns the position of a body that has to be in the bay.
+pub fn Bank.find_in_bay(self, id: BodyId) -> Size {
+  if not @has(id) { fail Rejection.missing }
+  @bay.find_where(body => body.id == id) else fail Rejection.place
+}
+
 pub fn Bank.has_room_in(self, lane: Size) -> Bool { @lanes[lane].size < @layout.depth }
+
+// Bodies on the return lane count, so that they always have a place to come back to.
+fn Bank.can_take_in(self, lane: Size) -> Bool {
+  @size() < @layout.capacity() and @has_room_in(lane)
+}
 
 // Puts a new body at the back of a lane.
 pub fn Bank.admit(edit self, take body: Body, lane: Size) {
@@ -211,9 +220,7 @@ pub fn Bank.admit(edit self, take body: Body, lane: Size) {
   }
 
   if @has(body.id) { fail Rejection.duplicate }
-
-  // Bodies on the return lane count, so that they always have a place to come back to.
-  if @size() >= @layout.capacity() or not @has_room_in(lane) { fail Rejection.full }
+  if not @can_take_in(lane) { fail Rejection.full }
   @lanes[lane].push(body)
 }
 
@@ -272,6 +279,15 @@ pub fn Bank.enter_bay(edit self) {
   trip = @return_lane.remove(0)
   @pulled.swap_remove(trip.body.id)
   @bay.push(trip.body)
+}
+
+// Moves a body from the bay to the back of a lane.
+pub fn Bank.rejoin(edit self, position: Size, lane: Size) {
+  require position < @bay.size and lane < @lanes.size
+
+  if not @can_take_in(lane) { fail Rejection.full }
+  body = @bay.remove(position)
+  @lanes[lane].push(body)
 }
 
 pub fn Bank.is_held(self, body: Body) -> Bool { @holds.has(body.id) }

@@ -155,6 +155,7 @@ pub fn run(edit state: State, command: Command) -> Text {
       state.pull(id)
       "OK"
     }
+    :rejoin(id) => "OK lane={state.rejoin(id) + 1}"
     :set_limit(limit) => {
       state.set_limit(limit)
       "OK"
@@ -181,6 +182,8 @@ spec fn is_acceptable(command: Command, state: State) -> Bool {
     :force(id, _) => is_in_bank(id, bank) and not bank.holds.has(id)
     :hold(id) | :release(id) => bank.copies(id) > 0
     :pull(id) => is_in_bank(id, bank)
+    :rejoin(id) =>
+      bank.bay.any(body => body.id == id) and bank.size() < bank.layout.lanes * bank.layout.depth
     :set_limit(given) => (bank.limits.size < 64
         or bank.limits.any(limit => limit.option == given.option))
       and (can_record_change or bank.limits.has(given))

@@ -388,6 +388,7 @@ test "a pulled body enters the bay, which is outside the bank" {
   expect ask(edit state, "TICK 2") == "OK cycle=3"
   expect ask(edit state, "BAY") == "OK 1\nplace=bay body=B options= due=6 held=yes"
   expect ask(edit state, "ARRIVE E") == "OK lane=1"
+  expect ask(edit state, "REJOIN B") == "ERR full"
 
   expect ask(edit state, "ARRIVE B") == "ERR duplicate"
   expect ask(edit state, "PULL A") == "ERR left"
@@ -489,4 +490,50 @@ test "a release ends the mark, and a new hold doesn't bring it back" {
   expect ask(edit state, "BAY") == "OK 0"
   expect ask(edit state, "WHERE A")
     == "OK place=lane lane=1 position=1 body=A options= due=6 held=yes"
+}
+
+test "a repaired body rejoins with its options, its due cycle and its hold" {
+  var state = after([
+    "LAYOUT 1 3 1 2",
+    "LIMIT sunroof 1/2",
+    "ARRIVE A options=sunroof",
+    "ARRIVE B options=sunroof due=2",
+    "PULL B",
+  ])
+  expect ask(edit state, "DEPART") == "OK cycle=1 sent=A dug=B"
+  expect ask(edit state, "DEPART") == "OK cycle=2 stall=held"
+  expect ask(edit state, "DEPART") == "OK cycle=3 stall=empty"
+  expect ask(edit state, "OVERDUE") == "OK 1\nplace=bay body=B options=sunroof due=2 held=yes"
+  expect ask(edit state, "STATUS")
+    == "OK cycle=3 entered=2 waiting=0 sent=1 held=1 overdue=1 lanes=1 depth=3 return_places=1 return_cycles=2 bay=1 bay_places=8"
+  expect ask(edit state, "LAYOUT 2 2 1 1") == "ERR occupied"
+  expect ask(edit state, "FORCE B ann now") == "ERR place"
+
+  expect ask(edit state, "REJOIN B") == "OK lane=1"
+  expect ask(edit state, "WHERE B")
+    == "OK place=lane lane=1 position=1 body=B options=sunroof due=2 held=yes"
+  expect ask(edit state, "DEPART") == "OK cycle=4 stall=held"
+  expect ask(edit state, "RELEASE B") == "OK"
+  expect ask(edit state, "DEPART") == "OK cycle=5 stall=spacing"
+}
+
+test "a body rejoins the lane that a like arrival would get" {
+  (verb, lane) = each(("HOLD", 1), ("RELEASE", 3))
+  var state = after(["LAYOUT 3 2 1 1", "ARRIVE A options=tow", "PULL A", "DEPART", "TICK"])
+  for line in ["LIMIT tow 1/2", "ARRIVE B options=tow held", "ARRIVE C", "ARRIVE D options=tow"] {
+    expect ask(edit state, line).starts_with("OK")
+  }
+
+  expect ask(edit state, "{verb} A") == "OK"
+  expect ask(edit state, "REJOIN A") == "OK lane={lane}"
+}
+
+test "only a body in the bay can rejoin, and not in the place of one on the return lane" {
+  var state = after(["LAYOUT 1 2 1 2", "ARRIVE first", "ARRIVE A", "PULL A", "DEPART", "TICK 2"])
+  for line in ["ARRIVE B held", "ARRIVE C"] { expect ask(edit state, line) == "OK lane=1" }
+  expect ask(edit state, "DEPART") == "OK cycle=4 stall=blocked dug=B"
+  expect ask(edit state, "REJOIN A") == "ERR full"
+  expect ask(edit state, each("REJOIN B", "REJOIN C")) == "ERR place"
+  expect ask(edit state, "REJOIN first") == "ERR left"
+  expect ask(edit state, "REJOIN Z") == "ERR missing"
 }

@@ -17,6 +17,7 @@ type Step =
   | hold(body: u8)
   | release(body: u8)
   | pull(body: u8)
+  | rejoin(body: u8)
   | limit(feature: Feature, most: Small, window: Window)
   | unlimit(feature: Feature)
   | tick(cycles: Small)
@@ -327,6 +328,19 @@ fn Observer.pull(edit self, id: Str) {
   }
 }
 
+fn Observer.rejoin(edit self, id: Str) {
+  reply = @run("REJOIN {id}")
+  if not @bay.has(id) {
+    expect reply == @misplaced(id)
+  } else if @has_room() {
+    lane = @lanes().find_where(lane => lane.last() == id) else panic("{id} is at no lane's back")
+    expect reply == "OK lane={lane + 1}"
+    @bay.retain(other => other != id)
+  } else {
+    expect reply == "ERR full"
+  }
+}
+
 fn Observer.pick(self, body: u8) -> Text { "B{Int(body) % max(@features.size, 1)}" }
 
 fn Observer.ratio(self, feature: Feature) -> Text {
@@ -356,6 +370,7 @@ fn Observer.take_step(edit self, step: Step) {
     :hold(body) => if @run("HOLD {@pick(body)}") == "OK" { @held.add(@pick(body)) }
     :release(body) => @release(@pick(body))
     :pull(body) => @pull(@pick(body))
+    :rejoin(body) => @rejoin(@pick(body))
     :limit(feature, most, window) => {
       if @run("LIMIT {feature.name} {most}/{window}") == "OK" {
         @note_limit(feature, (most, window))
@@ -466,6 +481,7 @@ test "the rules hold while many bodies are pulled" (
       0..=2 => observer.pull(id)
       3 => observer.release(id)
       4 => _ = observer.force(id)
+      5 => observer.rejoin(id)
       else => {}
     }
 

@@ -15,6 +15,7 @@ pub type Command =
   | hold(id: BodyId)
   | release(id: BodyId)
   | pull(id: BodyId)
+  | rejoin(id: BodyId)
   | set_limit(limit: Limit)
   | remove_limit(option: OptionName)
   | set_layout(layout: Layout)
@@ -32,7 +33,7 @@ pub type Poll =
 
 const verbs: List<Text> = [
   "ARRIVE", "DEPART", "FORCE", "TICK", "HOLD", "RELEASE", "LIMIT", "UNLIMIT", "LAYOUT", "STATUS",
-  "LANES", "OVERDUE", "LIMITS", "WHERE", "SENT", "ORDERS", "CHANGES", "BAY", "PULL",
+  "LANES", "OVERDUE", "LIMITS", "WHERE", "SENT", "ORDERS", "CHANGES", "BAY", "PULL", "REJOIN",
 ]
 
 pub fn parse(line: [u8]) -> Request {
@@ -57,6 +58,7 @@ pub fn parse(line: [u8]) -> Request {
     ["HOLD", id] => :command(:hold(parse_name(id)))
     ["RELEASE", id] => :command(:release(parse_name(id)))
     ["PULL", id] => :command(:pull(parse_name(id)))
+    ["REJOIN", id] => :command(:rejoin(parse_name(id)))
     ["LIMIT", option, ratio] => :command(:set_limit(parse_limit(option, ratio)))
     ["UNLIMIT", option] => :command(:remove_limit(parse_name(option)))
     ["LAYOUT", lanes, depth, places, cycles] =>

@@ -30,6 +30,8 @@ test "malformed arguments are refused" {
     "BAY 1",
     "PULL",
     "PULL A B",
+    "REJOIN",
+    "REJOIN A 1",
     "LIMIT sunroof 3",
     "LIMIT sunroof 0/3",
     "LIMIT sunroof 3/1",

@@ -186,6 +186,18 @@ pub fn State.pull(edit self, id: BodyId) {
   @bank.pull(id)
 }
 
+// Returns the lane that the body went into.
+pub fn State.rejoin(edit self, id: BodyId) -> Size {
+  claim if old @is_consistent() { @is_consistent() }
+
+  if @departure_of(id) is not none { fail Rejection.left }
+  position = @bank.find_in_bay(id)
+  body = @bank.bay[position]
+  lane = planner.lane_for(@bank, body, @bank.is_held(body)) else fail Rejection.full
+  @bank.rejoin(position, lane)
+  lane
+}
+
 pub fn State.set_limit(edit self, take limit: Limit) {
   claim if old @is_consistent() { @is_consistent() }
   claim if old @bank.has_one_limit_each() {
