@@ -29,7 +29,7 @@ pub data Trip { body: Body, ends_at: Int }
 pub type Reason = Text
   where 1 <= it.size <= 200 and not it.char_list().any(c => c.is_unsafe_to_print())
 
-// An explicit order to send a body, whatever the spacing limits say.
+// An explicit order to scrap a body, or to send one whatever the spacing limits say.
 pub data Order { by: Name, reason: Reason }
 
 // The record of a body that went to assembly.
@@ -39,6 +39,9 @@ pub data Departure {
   order: Order?,
   broken: List<Limit>,  // The limits that it broke, as they stood then.
 }
+
+// The record of a body that was scrapped.
+pub data Scrap { body: Body, cycle: Int, order: Order }
 
 pub type Bank {
   pub readonly cycle: Int = 0,  // The time, in cycles of the assembly line.
@@ -71,16 +74,16 @@ pub type Bank {
     if (old self).has_one_limit_each() { @has_one_limit_each() }
   }
 
-  // Bodies enter only by `admit`, and leave only by `send`.
-  claim every method except [admit, send] {
+  // Bodies enter only by `admit`, and leave only by `send` or `scrap`.
+  claim every method except [admit, send, scrap] {
     every id: Text { @copies(id) == (old self).copies(id) }
   }
-  claim every method except [admit, send] {
+  claim every method except [admit, send, scrap] {
     @size() + @bay.size == (old self).size() + (old self).bay.size
   }
 
   // No move alters a body's options or its due cycle.
-  claim every method except [admit, send] {
+  claim every method except [admit, send, scrap] {
     every body: Body { @instances(body) == (old self).instances(body) }
   }
 
@@ -91,8 +94,8 @@ pub type Bank {
   }
   claim every method { is_queue_step((old self).return_lane, @return_lane) }
 
-  // No move lifts a hold, changes a limit or forgets a car.
-  claim every method except [set_hold, pull] { identical(@holds, (old self).holds) }
+  // No move lifts a hold, changes a limit or forgets a car. A scrapped body takes its hold with it.
+  claim every method except [set_hold, pull, scrap] { identical(@holds, (old self).holds) }
   claim every method except [set_limit, remove_limit] { @limits == (old self).limits }
   claim every method except [send] { @recent == (old self).recent }
 
@@ -288,6 +291,16 @@ pub fn Bank.rejoin(edit self, position: Size, lane: Size) {
   if not @can_take_in(lane) { fail Rejection.full }
   body = @bay.remove(position)
   @lanes[lane].push(body)
+}
+
+// Takes a body in the bay out for good.
+pub fn Bank.scrap(edit self, position: Size, take order: Order) -> Scrap {
+  require position < @bay.size
+
+  body = @bay.remove(position)
+  @pulled.swap_remove(body.id)
+  @holds.swap_remove(body.id)
+  Scrap { body, cycle: @cycle, order }
 }
 
 pub fn Bank.is_held(self, body: Body) -> Bool { @holds.has(body.id) }

@@ -65,13 +65,13 @@ pub fn run(edit state: State, command: Command) -> Text {
     }
   }
 
-  // Only RELEASE lifts a hold, and only from the body that it names.
+  // Only RELEASE lifts a hold, and only from the body that it names. A scrapped body has none.
   claim every id: BodyId {
     if succeeds {
       state.bank.holds.has(id) == match command {
         :hold(named) | :pull(named) if named == id => true
         :arrive(arrival) if arrival.id == id and arrival.is_held => true
-        :release(named) if named == id => false
+        :release(named) | :scrap(named, _) if named == id => false
         else => old state.bank.holds.has(id)
       }
     }
@@ -156,6 +156,10 @@ pub fn run(edit state: State, command: Command) -> Text {
       "OK"
     }
     :rejoin(id) => "OK lane={state.rejoin(id) + 1}"
+    :scrap(id, order) => {
+      state.scrap(id, order)
+      "OK"
+    }
     :set_limit(limit) => {
       state.set_limit(limit)
       "OK"
@@ -184,6 +188,7 @@ spec fn is_acceptable(command: Command, state: State) -> Bool {
     :pull(id) => is_in_bank(id, bank)
     :rejoin(id) =>
       bank.bay.any(body => body.id == id) and bank.size() < bank.layout.lanes * bank.layout.depth
+    :scrap(id, _) => bank.bay.any(body => body.id == id)
     :set_limit(given) => (bank.limits.size < 64
         or bank.limits.any(limit => limit.option == given.option))
       and (can_record_change or bank.limits.has(given))

@@ -170,7 +170,7 @@ test "a new layout keeps the clock, the limits, the records and the cars on the 
   var state = after(["LIMIT tow 1/2", "TICK 40", "ARRIVE A options=tow", "FORCE A ann urgent"])
   expect ask(edit state, "LAYOUT 2 3 4 5") == "OK"
   expect ask(edit state, "STATUS")
-    == "OK cycle=41 entered=1 waiting=0 sent=1 held=0 overdue=0 lanes=2 depth=3 return_places=4 return_cycles=5 bay=0 bay_places=8"
+    == "OK cycle=41 entered=1 waiting=0 sent=1 held=0 overdue=0 lanes=2 depth=3 return_places=4 return_cycles=5 bay=0 scrapped=0 bay_places=8"
   expect ask(edit state, "LIMITS") == "OK 1\noption=tow limit=1/2"
   expect ask(edit state, "ORDERS")
     == "OK 1\ncar=1 cycle=41 body=A options=tow due=280 broke= by=ann reason=urgent"
@@ -373,7 +373,7 @@ test "a body is overdue once its cycle has passed, wherever it is in the bank" {
 
   expect ask(edit state, "DEPART") == "OK cycle=15 sent=B"
   expect ask(edit state, "STATUS")
-    == "OK cycle=15 entered=2 waiting=1 sent=1 held=1 overdue=1 lanes=1 depth=3 return_places=1 return_cycles=50 bay=0 bay_places=8"
+    == "OK cycle=15 entered=2 waiting=1 sent=1 held=1 overdue=1 lanes=1 depth=3 return_places=1 return_cycles=50 bay=0 scrapped=0 bay_places=8"
 }
 
 test "a pulled body enters the bay, which is outside the bank" {
@@ -385,6 +385,7 @@ test "a pulled body enters the bay, which is outside the bank" {
     == "OK place=return position=1 back=3 body=B options= due=6 held=yes pulled=yes"
   expect ask(edit state, "ARRIVE D") == "OK lane=1"
   expect ask(edit state, "ARRIVE E") == "ERR full"
+  expect ask(edit state, "SCRAP B ann dented roof") == "ERR place"
   expect ask(edit state, "TICK 2") == "OK cycle=3"
   expect ask(edit state, "BAY") == "OK 1\nplace=bay body=B options= due=6 held=yes"
   expect ask(edit state, "ARRIVE E") == "OK lane=1"
@@ -393,6 +394,9 @@ test "a pulled body enters the bay, which is outside the bank" {
   expect ask(edit state, "ARRIVE B") == "ERR duplicate"
   expect ask(edit state, "PULL A") == "ERR left"
   expect ask(edit state, "PULL Z") == "ERR missing"
+  expect ask(edit state, "SCRAP A ann dented roof") == "ERR left"
+  expect ask(edit state, "SCRAP Z ann dented roof") == "ERR missing"
+  expect ask(edit state, "SCRAP B ann dented roof") == "OK"
 }
 
 test "a pulled body that finds the bay full goes round" {
@@ -445,6 +449,9 @@ test "a pulled body is dug for only while the bay has a place to spare" {
   expect ask(edit state, "DEPART") == "OK cycle=2 stall=held"
   expect ask(edit state, "TICK 2") == "OK cycle=4"
   expect ask(edit state, "DEPART") == "OK cycle=5 stall=held"
+  expect ask(edit state, "RELEASE A") == "OK"
+  expect ask(edit state, "SCRAP A bob bent sill") == "OK"
+  expect ask(edit state, "DEPART") == "OK cycle=6 stall=held dug=B"
 }
 
 // The lanes are A,D and B,E and C,F, and F is pulled.
@@ -505,7 +512,7 @@ test "a repaired body rejoins with its options, its due cycle and its hold" {
   expect ask(edit state, "DEPART") == "OK cycle=3 stall=empty"
   expect ask(edit state, "OVERDUE") == "OK 1\nplace=bay body=B options=sunroof due=2 held=yes"
   expect ask(edit state, "STATUS")
-    == "OK cycle=3 entered=2 waiting=0 sent=1 held=1 overdue=1 lanes=1 depth=3 return_places=1 return_cycles=2 bay=1 bay_places=8"
+    == "OK cycle=3 entered=2 waiting=0 sent=1 held=1 overdue=1 lanes=1 depth=3 return_places=1 return_cycles=2 bay=1 scrapped=0 bay_places=8"
   expect ask(edit state, "LAYOUT 2 2 1 1") == "ERR occupied"
   expect ask(edit state, "FORCE B ann now") == "ERR place"
 
@@ -536,4 +543,41 @@ test "only a body in the bay can rejoin, and not in the place of one on the retu
   expect ask(edit state, each("REJOIN B", "REJOIN C")) == "ERR place"
   expect ask(edit state, "REJOIN first") == "ERR left"
   expect ask(edit state, "REJOIN Z") == "ERR missing"
+}
+
+test "a scrapped body isn't a car, and its record outlives a new layout" {
+  var state = after(["LAYOUT 1 3 1 1", "LIMIT tow 1/2", "ARRIVE A options=tow", "ARRIVE B due=1"])
+  for line in ["PULL B", "DEPART", "TICK", "SCRAP B ann dented", "LAYOUT 1 2 1 1 3"] {
+    expect ask(edit state, line).starts_with("OK")
+  }
+
+  expect ask(edit state, "SCRAPS")
+    == "OK 1\nscrap=1 cycle=2 body=B options= due=1 by=ann reason=dented"
+  expect ask(edit state, "STATUS")
+    == "OK cycle=2 entered=2 waiting=0 sent=1 held=0 overdue=0 lanes=1 depth=2 return_places=1 return_cycles=1 bay=0 scrapped=1 bay_places=3"
+  expect ask(edit state, "SENT 1") == "OK 0"
+  expect ask(edit state, "ORDERS") == "OK 0"
+  expect ask(edit state, "ARRIVE B") == "ERR duplicate"
+
+  // Nor has it made room for the next tow bar.
+  expect ask(edit state, "ARRIVE C options=tow") == "OK lane=1"
+  expect ask(edit state, "DEPART") == "OK cycle=3 stall=spacing"
+}
+
+test "the records of scrapping come in pages, which leave none out" {
+  var state = after(["LAYOUT 1 1 1 1 1"])
+  for n in 1..=501 {
+    for line in ["ARRIVE B{n}", "PULL B{n}", "DEPART", "TICK", "SCRAP B{n} ann dented"] {
+      expect ask(edit state, line).starts_with("OK")
+    }
+  }
+
+  page = ask(edit state, "SCRAPS").lines()
+  expect page[0] == "OK 500" and page.size == 501
+  for n in 1..=500 {
+    expect page[n].starts_with("scrap={n} cycle={2 * n} body=B{n} ")
+  }
+
+  expect ask(edit state, "SCRAPS 500").starts_with("OK 1\nscrap=501 cycle=1002 body=B501 ")
+  expect ask(edit state, "SCRAPS {Int.max_value()}") == "OK 0"
 }

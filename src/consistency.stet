@@ -17,7 +17,7 @@ pub spec fn State.is_consistent(self) -> Bool {
 
 // The bank has a place for each of its bodies, even those on the return lane.
 spec fn State.counts_add_up(self) -> Bool {
-  @entered == @bank.size() + @bank.bay.size + @departures.size()
+  @entered == @bank.size() + @bank.bay.size + @departures.size() + @scraps.size()
     and @bank.size() <= @bank.layout.capacity()
 }
 

@@ -160,6 +160,45 @@ test "when changes of limit race a departure, the record has the order in which 
   })
 }
 
+test "a scrapped body is gone for good, even after a restart" {
+  outage = each(Outage.all)
+  with_server(() => {
+    for request in [
+      "LAYOUT 1 3 1 2",
+      "ARRIVE A",
+      "ARRIVE B",
+      "ARRIVE C",
+      "PULL B",
+      "DEPART",
+      "ARRIVE D",
+      "TICK 2",
+      "ARRIVE E",
+      "SCRAP B ann dented roof",
+    ] {
+      expect send("client", request).starts_with("OK")
+    }
+
+    restart_after(outage)
+    for request in [
+      "HOLD B", "RELEASE B", "PULL B", "REJOIN B", "FORCE B ann now", "SCRAP B ann again",
+    ] {
+      expect send("client", request).starts_with("ERR scrapped ")
+    }
+
+    expect send("client", "ARRIVE B").starts_with("ERR duplicate ")
+    expect send("client", "PULL A").starts_with("ERR left ")
+    expect send("client", "REJOIN Z").starts_with("ERR missing ")
+    expect send("client", "SCRAP C ann").starts_with("ERR syntax ")
+
+    record = "scrap=1 cycle=3 body=B options= due=6 by=ann reason=dented roof"
+    expect send("client", "SCRAPS") == "OK 1\n{record}"
+    expect send("client", "SCRAPS 1") == "OK 0"
+    expect send("client", "WHERE B") == "OK place=scrap {record}"
+    expect send("client", "STATUS")
+      == "OK cycle=3 entered=5 waiting=3 sent=1 held=0 overdue=0 lanes=1 depth=3 return_places=1 return_cycles=2 bay=0 scrapped=1 bay_places=8"
+  })
+}
+
 test "a last line without its newline isn't run" {
   with_server(() => {
     expect send("client", "ARRIVE A held\nARRIVE A1 held") == "OK lane=1\nOK lane=2"

@@ -18,6 +18,7 @@ type Step =
   | release(body: u8)
   | pull(body: u8)
   | rejoin(body: u8)
+  | scrap(body: u8)
   | limit(feature: Feature, most: Small, window: Window)
   | unlimit(feature: Feature)
   | tick(cycles: Small)
@@ -46,8 +47,9 @@ type Observer {
   limits: Map<Feature, (Int, Int)> = Map(),
   returning: List<(Text, Int)> = [],  // Each with the cycle in which it's back.
   sent: List<Text> = [],
-  records: List<Text> = [],  // The line that SENT should show for each car.
-  changes: List<Text> = [],  // The lines that CHANGES should show.
+  scrapped: Map<Text, Text> = Map(),  // Each with the line that SCRAPS should show.
+  records: List<Text> = [],           // The line that SENT should show for each car.
+  changes: List<Text> = [],           // The lines that CHANGES should show.
 }
 
 fn field(line: Str, key: Str) -> Text? {
@@ -73,11 +75,11 @@ fn Observer.lanes(edit self) -> List<List<Text>> {
 
 fn Observer.waiting(self) -> List<Text> {
   sent = Set.of(@sent)
-  @features.keys().filter(id => not sent.has(id) and not @bay.has(id))
+  @features.keys().filter(id => not sent.has(id) and not @bay.has(id) and not @scrapped.has(id))
 }
 
 fn Observer.has_room(self) -> Bool {
-  @features.size - @sent.size - @bay.size < @lane_count * @depth
+  @features.size - @sent.size - @bay.size - @scrapped.size < @lane_count * @depth
 }
 
 // Returns the limits that this body would break if it went next, as a reply lists them.
@@ -161,7 +163,7 @@ fn Observer.check_books(edit self) {
   in_bank = @lanes().flat_map(lane => lane)
   overdue = (in_bank + @bay).filter(id => @due[id] < @cycle)
   expect @lanes().size == @lane_count + 1
-  expect (in_bank + @bay + @sent).sorted() == @features.keys().sorted()
+  expect (in_bank + @bay + @sent + @scrapped.keys()).sorted() == @features.keys().sorted()
   expect @column("LANES", "held").flat_map(ids => split_ids(ids)).sorted()
     == waiting.filter(id => @held.has(id)).sorted()
   expect @listing("BAY") == @bay.map(id => "place=bay {@fields(id)}")
@@ -169,6 +171,7 @@ fn Observer.check_books(edit self) {
 
   expect @listing("SENT") == @records.first_items(500)
   expect @listing("ORDERS") == @records.filter(record => record.contains(" by="))
+  expect @listing("SCRAPS") == @scrapped.values().first_items(500)
   expect @listing("CHANGES") == @changes.first_items(500)
   expect @column("OVERDUE", "body") == overdue.sorted_by(id => @due[id])
   expect @listing("LIMITS")
@@ -178,7 +181,7 @@ fn Observer.check_books(edit self) {
       "OK cycle={@cycle} entered={@features.size} waiting={waiting.size} sent={@sent.size}",
       "held={@held.size} overdue={overdue.size} lanes={@lane_count} depth={@depth}",
       "return_places={@return_places} return_cycles={@return_cycles}",
-      "bay={@bay.size} bay_places={@bay_places}",
+      "bay={@bay.size} scrapped={@scrapped.size} bay_places={@bay_places}",
     ].join(" ")
 }
 
@@ -316,6 +319,7 @@ fn Observer.release(edit self, id: Str) {
 // Returns the refusal that's due if the body isn't where a command needs it.
 fn Observer.misplaced(self, id: Str) -> Text {
   if not @features.has(id) { return "ERR missing" }
+  if @scrapped.has(id) { return "ERR scrapped" }
   if @sent.has(id) { "ERR left" } else { "ERR place" }
 }
 
@@ -339,6 +343,18 @@ fn Observer.rejoin(edit self, id: Str) {
   } else {
     expect reply == "ERR full"
   }
+}
+
+fn Observer.scrap(edit self, id: Str) {
+  reply = @run("SCRAP {id} inspector{@cycle} {id} is bent")
+  expect reply == if @bay.has(id) { "OK" } else { @misplaced(id) }
+  if reply != "OK" { return }
+
+  @bay.retain(other => other != id)
+  @held.swap_remove(id)
+  when = "scrap={@scrapped.size + 1} cycle={@cycle}"
+  body = "body={id} options={names(@features[id])} due={@due[id]}"
+  @scrapped[id] = "{when} {body} by=inspector{@cycle} reason={id} is bent"
 }
 
 fn Observer.pick(self, body: u8) -> Text { "B{Int(body) % max(@features.size, 1)}" }
@@ -371,6 +387,7 @@ fn Observer.take_step(edit self, step: Step) {
     :release(body) => @release(@pick(body))
     :pull(body) => @pull(@pick(body))
     :rejoin(body) => @rejoin(@pick(body))
+    :scrap(body) => @scrap(@pick(body))
     :limit(feature, most, window) => {
       if @run("LIMIT {feature.name} {most}/{window}") == "OK" {
         @note_limit(feature, (most, window))
@@ -381,6 +398,7 @@ fn Observer.take_step(edit self, step: Step) {
     :layout(lanes, depth, places, cycles, bay) => @set_layout(lanes, depth, places, cycles, bay)
     :empty_bank => {
       for id in @held.keys() { @release(id) }
+      for id in copy @bay { @scrap(id) }
       @drain()
     }
   }
@@ -482,7 +500,7 @@ test "the rules hold while many bodies are pulled" (
       3 => observer.release(id)
       4 => _ = observer.force(id)
       5 => observer.rejoin(id)
-      else => {}
+      else => observer.scrap(id)
     }
 
     _ = observer.depart()

@@ -1,5 +1,5 @@
 // Answers the requests that change nothing. Clients number the lanes from 1.
-import ./bank { Bank, Departure }
+import ./bank { Bank, Departure, Order, Scrap }
 import ./body { Body, BodyId }
 import ./rejection { Rejection }
 import ./protocol { Poll }
@@ -29,6 +29,10 @@ pub fn answer(state: State, poll: Poll) -> Text {
       page = state.changes.all().after(after).limit(page_size).to_list()
       listing(page.map(((number, change)) => change_line(number, change)))
     }
+    :scraps(after) => {
+      page = state.scraps.all().after(after).limit(page_size).to_list()
+      listing(page.map(((number, scrap)) => scrap_line(number, scrap)))
+    }
   }
 }
 
@@ -47,7 +51,7 @@ fn status(state: State) -> Text {
     "held={bank.holds.size} overdue={overdue(bank).size}",
     "lanes={layout.lanes} depth={layout.depth}",
     "return_places={layout.return_places} return_cycles={layout.return_cycles}",
-    "bay={bank.bay.size} bay_places={layout.bay_places}",
+    "bay={bank.bay.size} scrapped={state.scraps.size()} bay_places={layout.bay_places}",
   ].join(" ")
 }
 
@@ -76,6 +80,10 @@ fn locate(state: State, id: BodyId) -> Text {
     return "place=assembly {departure_line(car, departure)}"
   }
 
+  if state.scrap_of(id) is some((number, scrap)) {
+    return "place=scrap {scrap_line(number, scrap)}"
+  }
+
   place_in_bank(state.bank, id)
 }
 
@@ -98,10 +106,15 @@ fn bay_line(bank: Bank, body: Body) -> Text { "place=bay {waiting_fields(bank, b
 fn departure_line(car: Int, departure: Departure) -> Text {
   line = "car={car} cycle={departure.cycle} {body_fields(departure.body)}"
   order = departure.order else return line
-
-  // The reason may have spaces, so it has to come last.
-  "{line} broke={spacing.describe(departure.broken)} by={order.by} reason={order.reason}"
+  "{line} broke={spacing.describe(departure.broken)} {order_fields(order)}"
 }
+
+fn scrap_line(number: Int, scrap: Scrap) -> Text {
+  "scrap={number} cycle={scrap.cycle} {body_fields(scrap.body)} {order_fields(scrap.order)}"
+}
+
+// The reason may have spaces, so these have to come last in a line.
+fn order_fields(order: Order) -> Text { "by={order.by} reason={order.reason}" }
 
 fn change_line(number: Int, change: LimitChange) -> Text {
   limits = "from={ratio_or_none(change.from)} to={ratio_or_none(change.to)}"

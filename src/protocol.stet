@@ -16,6 +16,7 @@ pub type Command =
   | release(id: BodyId)
   | pull(id: BodyId)
   | rejoin(id: BodyId)
+  | scrap(id: BodyId, order: Order)
   | set_limit(limit: Limit)
   | remove_limit(option: OptionName)
   | set_layout(layout: Layout)
@@ -30,17 +31,23 @@ pub type Poll =
   | sent(after: Int)
   | orders(after: Int)
   | changes(after: Int)
+  | scraps(after: Int)
 
 const verbs: List<Text> = [
   "ARRIVE", "DEPART", "FORCE", "TICK", "HOLD", "RELEASE", "LIMIT", "UNLIMIT", "LAYOUT", "STATUS",
   "LANES", "OVERDUE", "LIMITS", "WHERE", "SENT", "ORDERS", "CHANGES", "BAY", "PULL", "REJOIN",
+  "SCRAP", "SCRAPS",
 ]
 
 pub fn parse(line: [u8]) -> Request {
-  // No line gives an order, or lifts a hold, unless it says so and names the body.
+  // No line gives an order, scraps a body or lifts a hold, unless it says so and names the body.
   spec said = line.word_list()
   claim if succeeds and result is :command(:force(id, order)) {
     said.size >= 3 and said[0] == "FORCE" and said[1] == id and said[2] == order.by
+  }
+
+  claim if succeeds and result is :command(:scrap(id, order)) {
+    said.size >= 3 and said[0] == "SCRAP" and said[1] == id and said[2] == order.by
   }
 
   claim if succeeds and result is :command(:release(id)) {
@@ -59,6 +66,7 @@ pub fn parse(line: [u8]) -> Request {
     ["RELEASE", id] => :command(:release(parse_name(id)))
     ["PULL", id] => :command(:pull(parse_name(id)))
     ["REJOIN", id] => :command(:rejoin(parse_name(id)))
+    ["SCRAP", id, by, ..] => :command(:scrap(parse_name(id), parse_order(by, words[3..])))
     ["LIMIT", option, ratio] => :command(:set_limit(parse_limit(option, ratio)))
     ["UNLIMIT", option] => :command(:remove_limit(parse_name(option)))
     ["LAYOUT", lanes, depth, places, cycles] =>
@@ -79,6 +87,8 @@ pub fn parse(line: [u8]) -> Request {
     ["ORDERS", after] => :poll(:orders(parse_number(after)))
     ["CHANGES"] => :poll(:changes(0))
     ["CHANGES", after] => :poll(:changes(parse_number(after)))
+    ["SCRAPS"] => :poll(:scraps(0))
+    ["SCRAPS", after] => :poll(:scraps(parse_number(after)))
     else => fail why_unreadable(line)
   }
 }

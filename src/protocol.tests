@@ -32,6 +32,12 @@ test "malformed arguments are refused" {
     "PULL A B",
     "REJOIN",
     "REJOIN A 1",
+    "SCRAP A",
+    "SCRAP A ann",
+    "SCRAP A ann {"x".repeat(201)}",
+    "SCRAP A ann clear {Char(27)}[2J",
+    "SCRAPS x",
+    "SCRAPS -1",
     "LIMIT sunroof 3",
     "LIMIT sunroof 0/3",
     "LIMIT sunroof 3/1",

@@ -7,6 +7,7 @@ pub table Rejection | explanation: Str {
   full              | "there is no room for another body"
   missing           | "no body with that id has entered"
   left              | "that body has already gone to assembly"
+  scrapped          | "that body has been scrapped"
   place             | "that body is in the wrong place for this command"
   held              | "that body is on quality hold"
   spacing           | "that body would break a spacing limit"

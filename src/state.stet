@@ -3,7 +3,7 @@ part consistency
 
 import server/saved_state
 import server/store
-import ./bank { Bank, Cycles, Departure, Layout, Order }
+import ./bank { Bank, Cycles, Departure, Layout, Order, Scrap }
 import ./body { Body, BodyId, OptionList, OptionName }
 import ./planner { Stall }
 import ./rejection { Rejection }
@@ -38,26 +38,43 @@ pub data LimitChange {
 // The key is the change's number, which counts from 1.
 type LimitChanges = store.Table<Int, LimitChange>
 
+data ScrapIndexes { body: store.Index<Text> }
+
+ScrapIndexes is store.Indexes<Int, Scrap> {
+  fn add_keys(edit self, _number: Int, scrap: Scrap) { @body.add_unique(scrap.body.id) }
+}
+
+// The key is the record's number, which counts from 1.
+type Scraps = store.Table<Int, Scrap, store.InMemory, ScrapIndexes>
+
 pub type State {
   pub readonly bank: Bank = Bank(),
   pub readonly entered: Int = 0,  // How many bodies have ever entered.
   pub readonly departures: Departures = store.Table(max_rows: max_bodies),
   pub readonly changes: LimitChanges = store.Table(max_rows: max_changes),
+  pub readonly scraps: Scraps = store.Table(max_rows: max_bodies),
 }
 
-// How many places in the bank or the bay, and records of departures, have a body with this id.
+// How many places in the bank or the bay, and records of departure or scrapping, have a body with
+// this id.
 spec fn State.whereabouts(self, id: Text) -> Int {
-  @bank.copies(id) + @departures.sum(departure => Int(departure.body.id == id))
+  @bank.copies(id)
+    + @departures.sum(departure => Int(departure.body.id == id))
+    + @scraps.sum(scrap => Int(scrap.body.id == id))
 }
 
 // How many of them have a body that's the same as this one in every way.
 pub spec fn State.instances(self, body: Body) -> Int {
-  @bank.instances(body) + @departures.sum(departure => Int(departure.body == body))
+  @bank.instances(body)
+    + @departures.sum(departure => Int(departure.body == body))
+    + @scraps.sum(scrap => Int(scrap.body == body))
 }
 
 // No body with this id is in the bank, in the bay or on record.
 pub spec fn State.is_unused(self, id: Text) -> Bool {
-  @bank.copies(id) == 0 and every car: Int { @departures.row(car)?.body.id != id }
+  @bank.copies(id) == 0
+    and (every car: Int { @departures.row(car)?.body.id != id })
+    and every number: Int { @scraps.row(number)?.body.id != id }
 }
 
 // No body has been lost, doubled or altered, and none has appeared.
@@ -75,11 +92,9 @@ pub fn State.new() -> State { State {} }
 pub State is saved_state.Stored {
   // This runs after every change, and nothing is saved if a rule is broken.
   fn rules(before: State, after: State, edit tx: saved_state.Tx) {
-    adds_up = after.entered == after.bank.size() + after.bank.bay.size + after.departures.size()
-    tx.guard_rule(
-      "as many bodies have entered as are in the bank or the bay, or have left",
-      adds_up,
-    )
+    gone = after.departures.size() + after.scraps.size()
+    adds_up = after.entered == after.bank.size() + after.bank.bay.size + gone
+    tx.guard_rule("as many bodies have entered as are in the bank or the bay, or are gone", adds_up)
 
     is_fixed = after.departures.all_old_rows(before.departures, _ => false)
     tx.guard_rule("a departure's record is never changed or removed", is_fixed)
@@ -130,6 +145,14 @@ pub fn State.departure_of(self, id: BodyId) -> (Int, Departure)? {
   @departures.find(it => it.body, id)
 }
 
+// Returns the number of the body's record and that record, if it has been scrapped.
+pub fn State.scrap_of(self, id: BodyId) -> (Int, Scrap)? { @scraps.find(it => it.body, id) }
+
+fn State.refuse_if_gone(self, id: BodyId) {
+  if @departure_of(id) is not none { fail Rejection.left }
+  if @scrap_of(id) is not none { fail Rejection.scrapped }
+}
+
 // A body as the paint shop announces it. `due_in` counts cycles from now.
 pub data Arrival {
   id: BodyId,
@@ -156,12 +179,17 @@ pub fn State.arrive(edit self, arrival: Arrival) -> Size {
     if succeeds and old @departures.row(car) is some(departure) { departure.body.id != arrival.id }
   }
 
+  claim every number: Int {
+    if succeeds and old @scraps.row(number) is some(scrap) { scrap.body.id != arrival.id }
+  }
+
   claim if succeeds and arrival.is_held { @bank.holds.has(arrival.id) }
 
   // By default, a body has twice the time that it would take to queue through a full bank.
   due_in: Int = arrival.due_in else (2 * @bank.layout.capacity())
   body = Body { id: arrival.id, options: arrival.options, due: @bank.cycle + due_in }
-  if @bank.has(body.id) or @departure_of(body.id) is not none { fail Rejection.duplicate }
+  is_gone = @departure_of(body.id) is not none or @scrap_of(body.id) is not none
+  if @bank.has(body.id) or is_gone { fail Rejection.duplicate }
 
   // The quota applies here and not at a departure, so that a body that's in can always leave.
   if @entered >= @departures.max_rows { fail Rejection.spent }
@@ -175,14 +203,14 @@ pub fn State.arrive(edit self, arrival: Arrival) -> Size {
 pub fn State.set_hold(edit self, id: BodyId, is_held: Bool) {
   claim if old @is_consistent() { @is_consistent() }
 
-  if @departure_of(id) is not none { fail Rejection.left }
+  @refuse_if_gone(id)
   @bank.set_hold(id, is_held)
 }
 
 pub fn State.pull(edit self, id: BodyId) {
   claim if old @is_consistent() { @is_consistent() }
 
-  if @departure_of(id) is not none { fail Rejection.left }
+  @refuse_if_gone(id)
   @bank.pull(id)
 }
 
@@ -190,12 +218,20 @@ pub fn State.pull(edit self, id: BodyId) {
 pub fn State.rejoin(edit self, id: BodyId) -> Size {
   claim if old @is_consistent() { @is_consistent() }
 
-  if @departure_of(id) is not none { fail Rejection.left }
+  @refuse_if_gone(id)
   position = @bank.find_in_bay(id)
   body = @bank.bay[position]
   lane = planner.lane_for(@bank, body, @bank.is_held(body)) else fail Rejection.full
   @bank.rejoin(position, lane)
   lane
+}
+
+pub fn State.scrap(edit self, id: BodyId, take order: Order) {
+  claim if old @is_consistent() { @is_consistent() }
+
+  @refuse_if_gone(id)
+  position = @bank.find_in_bay(id)
+  @scraps.insert(@scraps.size() + 1, @bank.scrap(position, order))
 }
 
 pub fn State.set_limit(edit self, take limit: Limit) {
@@ -363,7 +399,8 @@ pub fn State.force(edit self, id: BodyId, take order: Order) -> Report {
     == (old @bank.copies(id) > 0
       and not old @bank.is_in_bay(id)
       and not old @bank.holds.has(id)
-      and old @departure_of(id) is none)
+      and old @departure_of(id) is none
+      and old @scrap_of(id) is none)
   claim if fails { identical(self, old self) } else { @bank.cycle == old @bank.cycle + 1 }
 
   // It stalls only if that body isn't at a front.
@@ -378,7 +415,7 @@ pub fn State.force(edit self, id: BodyId, take order: Order) -> Report {
     departure.body.id == id and departure.order == order
   }
 
-  if @departure_of(id) is not none { fail Rejection.left }
+  @refuse_if_gone(id)
   if not @bank.has(id) { fail Rejection.missing }
   if @bank.is_in_bay(id) { fail Rejection.place }
   if @bank.holds.has(id) { fail Rejection.held }
