@@ -43,7 +43,7 @@ fn restart_after(outage: Outage) {
 }
 
 fn poll_everything() -> Text {
-  send("client", "STATUS\nLANES\nOVERDUE\nLIMITS\nSENT\nORDERS\nCHANGES")
+  send("client", "STATUS\nLANES\nOVERDUE\nLIMITS\nSENT\nORDERS\nCHANGES\nBAY\nSCRAPS")
 }
 
 test "a hold, a limit and a trip on the return lane govern each departure after a restart" {
@@ -196,6 +196,82 @@ test "a scrapped body is gone for good, even after a restart" {
     expect send("client", "WHERE B") == "OK place=scrap {record}"
     expect send("client", "STATUS")
       == "OK cycle=3 entered=5 waiting=3 sent=1 held=0 overdue=0 lanes=1 depth=3 return_places=1 return_cycles=2 bay=0 scrapped=1 bay_places=8"
+  })
+}
+
+test "the marks and the bay govern each command after a restart" {
+  outage = each(Outage.all)
+  with_server(() => {
+    for (request, reply) in [
+      ("LAYOUT 2 2 2 2 1", "OK"),
+      ("ARRIVE A", "OK lane=1"),
+      ("ARRIVE B", "OK lane=2"),
+      ("PULL B", "OK"),
+      ("PULL A", "OK"),
+      ("DEPART", "OK cycle=1 stall=held dug=A"),
+      ("DEPART", "OK cycle=2 stall=held"),
+      ("DEPART", "OK cycle=3 stall=held"),
+      ("RELEASE A", "OK"),
+      ("REJOIN A", "OK lane=1"),
+      ("DEPART", "OK cycle=4 sent=A dug=B"),
+      ("TICK 2", "OK cycle=6"),
+      ("LAYOUT 1 1 1 1", "ERR occupied the layout can change only while the repair bay is empty"),
+      ("SCRAP B ann dented", "OK"),
+      ("LAYOUT 1 1 1 1", "OK"),
+    ] {
+      expect send("client", request) == reply
+      before = poll_everything()
+      restart_after(outage)
+      expect poll_everything() == before
+    }
+  })
+}
+
+fn put_in_bay(id: Str) {
+  for request in ["ARRIVE {id}", "PULL {id}", "DEPART", "TICK 8"] {
+    expect send("paint", request).starts_with("OK")
+  }
+}
+
+test "whatever fails, a body is either still in the bay or where it was told to go" {
+  (request, poll, entry) =
+    each(("SCRAP A ann dented", "SCRAPS", "body=A"), ("REJOIN A", "LANES", "bodies=A"))
+  with_server(() => {
+    put_in_bay("A")
+    reply = simulate(() => send("quality", request))
+
+    is_in_bay = send("viewer", "BAY").contains("body=A")
+    has_moved = send("viewer", poll).contains(entry)
+    expect is_in_bay != has_moved
+    expect has_moved or not reply.starts_with("OK")
+  })
+}
+
+test "when two scrappings and a rejoining race for a body, just the winner's is kept" {
+  with_server(() => {
+    put_in_bay("A")
+    requests = ["SCRAP A ann dented", "SCRAP A bo bent", "REJOIN A"]
+    replies = simulate(only: [], () => tasks.map_index(3, i => send("client-{i}", requests[i])))
+
+    winner = replies.find_where(reply => reply.starts_with("OK")) else panic("one was accepted")
+    (refusal, ending) = [
+      ("ERR scrapped", "by=ann reason=dented"),
+      ("ERR scrapped", "by=bo reason=bent"),
+      ("ERR place", "held=yes"),
+    ][winner]
+    expect replies.count(reply => reply.starts_with(refusal)) == 2
+    expect send("viewer", "WHERE A").ends_with(ending)
+    expect send("viewer", "BAY") == "OK 0"
+  })
+}
+
+test "when a rejoining races an arrival for the last place, one of them gets it" {
+  with_server(() => {
+    expect send("paint", "LAYOUT 1 1 1 8") == "OK"
+    put_in_bay("A")
+    requests = ["REJOIN A", "ARRIVE B"]
+    replies = simulate(only: [], () => tasks.map_index(2, i => send("client-{i}", requests[i])))
+    expect replies.sorted() == ["ERR full there is no room for another body", "OK lane=1"]
   })
 }
 

@@ -122,6 +122,20 @@ pub State is saved_state.Stored {
       has_new_record == has_new_limits,
     )
 
+    were_pulled =
+      after.bank.bay.all(body => before.bank.bay.has(body) or before.bank.is_pulled(body))
+    tx.guard_rule("only a pulled body enters the bay", were_pulled)
+
+    were_in_bay = after.scraps.all_new_values(
+      before.scraps,
+      scrap => scrap.body,
+      body => before.bank.bay.has(body),
+    )
+    tx.guard_rule("a body is scrapped only from the bay", were_in_bay)
+
+    are_scraps_fixed = after.scraps.all_old_rows(before.scraps, _ => false)
+    tx.guard_rule("the record of a scrapping is never altered or removed", are_scraps_fixed)
+
     if not tx.skips_proof {
       proved require if before.is_consistent() { after.is_consistent() }
     }

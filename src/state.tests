@@ -8,6 +8,10 @@ fn is_allowed(make_edit: fn(edit State) fails Rejection) -> Bool {
   _ = before.arrive(Arrival { id: "B", options: ["sunroof"] })
   _ = before.arrive(Arrival { id: "C", is_held: true })
 
+  is_allowed_from(before, make_edit)
+}
+
+fn is_allowed_from(before: State, make_edit: fn(edit State) fails Rejection) -> Bool {
   var after = copy before, tx = saved_state.fake_tx("", Moment.epoch())
   make_edit(edit after)
   saved_state.run_rules(before, after, edit tx)
@@ -59,6 +63,58 @@ test "the record of a change can't be altered or removed" {
   })
 
   expect not is_allowed(state => { state.changes.remove(1) })
+}
+
+const dented: Order = Order { by: "ann", reason: "dented" }
+
+// Takes a new body through an empty bank and into the bay.
+fn State.put_in_bay(edit self, id: BodyId) {
+  _ = @arrive(Arrival { id })
+  @pull(id)
+  _ = @depart()
+  @tick(8)
+}
+
+test "a body that wasn't pulled can't enter the bay" {
+  expect not is_allowed_from(State(), state => state.put_in_bay("A"))
+
+  var before = State()
+  _ = before.arrive(Arrival { id: "A" })
+  before.pull("A")
+  _ = before.depart()
+  expect is_allowed_from(before, state => state.tick(8))
+}
+
+test "a body that wasn't in the bay can't be scrapped, and a scrapping's record can't be changed" {
+  expect not is_allowed_from(State(), state => {
+    state.put_in_bay("A")
+    state.scrap("A", dented)
+  })
+
+  var before = State()
+  before.put_in_bay("A")
+  expect is_allowed_from(before, state => state.scrap("A", dented))
+
+  before.scrap("A", dented)
+  expect not is_allowed_from(before, state => {
+    _ = state.scraps.update(1, row => { row.cycle = 1 })
+  })
+
+  expect not is_allowed_from(before, state => {
+    state.scraps.remove(1)
+    state.entered -= 1
+  })
+}
+
+// So there's a record for any body that entered.
+expect State().scraps.max_rows == State().departures.max_rows
+
+test "a scrapped body counts toward the quota, which stops no body from leaving the bay" {
+  var state = State { departures: store.Table(max_rows: 2), scraps: store.Table(max_rows: 2) }
+  for id in ["A", "B"] { state.put_in_bay(id) }
+  state.scrap("A", dented)
+  expect state.arrive(Arrival { id: "C" }) fails :spent
+  expect state.rejoin("B") == 0
 }
 
 test "once the quota is used up, the bodies that are in can still leave" {
