@@ -1,5 +1,6 @@
 // Runs every command on the built server at its largest sizes, and then has many clients empty the
-// bank at once. The test runner sets PROGRAM and PORT.
+// bank at once. Then it fills the bank again, and scraps every body. The test runner sets PROGRAM
+// and PORT.
 import exec
 import net
 import settings
@@ -7,6 +8,7 @@ import tasks
 import server/listener
 
 const places = 32 * 32
+const bay_places = 32
 const clients = 64
 
 fn long_name(prefix: Str, number: Int) -> Text { "{prefix}{number.zero_pad(31)}" }
@@ -25,6 +27,11 @@ fn expect_listing(edit connection: listener.Connection, request: Str, lines: Int
   for _ in 0..lines { _ = connection.read_line(4_096) }
 }
 
+fn arrive(edit connection: listener.Connection, prefix: Str, body: Int) {
+  options = List.filled_by(16, n => long_name("o", (body * 7 + n * 3) % 64)).join(",")
+  _ = ask(edit connection, "ARRIVE {long_name(prefix, body)} due=1 options={options}")
+}
+
 fn fill(edit connection: listener.Connection) {
   _ = ask(edit connection, "LAYOUT 32 32 32 1000000")
   for most in 93..=100 {
@@ -33,10 +40,7 @@ fn fill(edit connection: listener.Connection) {
     }
   }
 
-  for body in 0..places {
-    options = List.filled_by(16, n => long_name("o", (body * 7 + n * 3) % 64)).join(",")
-    _ = ask(edit connection, "ARRIVE {long_name("b", body)} due=1 options={options}")
-  }
+  for body in 0..places { arrive(edit connection, "b", body) }
 
   _ = ask(edit connection, "TICK 1000000")
   _ = ask(edit connection, "STATUS")
@@ -58,6 +62,57 @@ fn take_share(port: net.Port) -> List<Text> {
   }
 
   ids
+}
+
+// Returns the ids of the pulled bodies that were dug to fill the empty bay.
+fn fill_bay(edit connection: listener.Connection) -> List<Text> {
+  var ids = List<Text>()
+  for _ in 0..bay_places {
+    reply = ask(edit connection, "DEPART")
+    (_, some(id)) = reply.cut_text("dug=") else panic("DEPART gave {reply}")
+    ids.push(id)
+  }
+
+  _ = ask(edit connection, "TICK 1000000")
+  expect_listing(edit connection, "BAY", bay_places)
+  ids
+}
+
+fn arrive_and_pull(edit connection: listener.Connection, body: Int) {
+  arrive(edit connection, "r", body)
+  _ = ask(edit connection, "PULL {long_name("r", body)}")
+}
+
+fn scrap_all(edit connection: listener.Connection, ids: [Text]) {
+  for id in ids {
+    _ = ask(edit connection, "SCRAP {id} {long_name("e", 0)} {"x".repeat(200)}")
+  }
+}
+
+fn scrap_a_bankful(edit connection: listener.Connection) {
+  _ = ask(edit connection, "LAYOUT 32 32 32 1000000 {bay_places}")
+  for body in 0..places { arrive_and_pull(edit connection, body) }
+  for id in fill_bay(edit connection) {
+    _ = ask(edit connection, "REJOIN {id}")
+    _ = ask(edit connection, "PULL {id}")
+  }
+
+  // Both the bay and the bank are full for these polls.
+  in_bay = fill_bay(edit connection)
+  for body in places..places + bay_places { arrive_and_pull(edit connection, body) }
+  _ = ask(edit connection, "TICK 2")
+  _ = ask(edit connection, "STATUS")
+  expect_listing(edit connection, "OVERDUE", places + bay_places)
+
+  scrap_all(edit connection, in_bay)
+  for _ in 0..places / bay_places {
+    ids = fill_bay(edit connection)
+    scrap_all(edit connection, ids)
+  }
+
+  _ = ask(edit connection, "WHERE {long_name("r", 0)}")
+  expect_listing(edit connection, "SCRAPS", 500)
+  expect_listing(edit connection, "SCRAPS {places}", bay_places)
 }
 
 fn main() {
@@ -83,5 +138,6 @@ fn main() {
 
   expect_listing(edit connection, "SENT", 500)
   expect_listing(edit connection, "ORDERS", 1)
+  scrap_a_bankful(edit connection)
   if exec.stop(server, :term, 10s) is not :exited(0) { panic("the server didn't stop cleanly") }
 }

@@ -68,3 +68,26 @@ check_listing 'CHANGES' 'change=1 cycle=0 cars=0 option=sunroof from=1/3 to=1/2'
 
 kill "$server"
 wait "$server"
+
+# The last build without a repair bay wrote this folder, when it was sent ARRIVE A held.
+rm -r bank
+tar -xzf "$(dirname "$0")/data/before-bay.tar.gz"
+start
+check 'BAY' 'OK 0'
+check 'SCRAPS' 'OK 0'
+check 'STATUS' 'OK cycle=0 entered=1 waiting=1 sent=0 held=1 '
+[[ "$reply" == *' bay=0 scrapped=0 bay_places=8' ]] || { echo "STATUS gave: $reply"; exit 1; }
+check 'PULL A' 'OK'
+check 'DEPART' 'OK cycle=1 stall=held dug=A'
+check 'TICK 8' 'OK cycle=9'
+check 'WHERE A' 'OK place=bay body=A options= due=240 held=yes'
+check 'SCRAP A ann dented roof' 'OK'
+
+kill -9 "$server"
+wait "$server" 2> /dev/null || true
+start
+check 'REJOIN A' 'ERR scrapped'
+check_listing 'SCRAPS' 'scrap=1 cycle=9 body=A options= due=240 by=ann reason=dented roof'
+
+kill "$server"
+wait "$server"
