@@ -61,8 +61,9 @@ pub type Bank {
   claim every lane in @lanes { lane.size <= @layout.depth }
   claim @bay.size <= @layout.bay_places
 
-  // A pulled body is on hold.
+  // A pulled body is on hold, and hasn't reached the bay.
   claim every id in @pulled { @holds.has(id) }
+  claim every body in @bay { not @pulled.has(body.id) }
 
   // No body is ever in two places.
   claim every method {
@@ -298,7 +299,6 @@ pub fn Bank.scrap(edit self, position: Size, take order: Order) -> Scrap {
   require position < @bay.size
 
   body = @bay.remove(position)
-  @pulled.swap_remove(body.id)
   @holds.swap_remove(body.id)
   Scrap { body, cycle: @cycle, order }
 }

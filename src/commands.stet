@@ -77,6 +77,64 @@ pub fn run(edit state: State, command: Command) -> Text {
     }
   }
 
+  // Only PULL marks a body, and the mark lasts until the body is released or enters the bay.
+  claim every id: BodyId {
+    if succeeds {
+      state.bank.pulled.has(id) == match command {
+        :pull(named) if named == id => true
+        :release(named) if named == id => false
+        else => old state.bank.pulled.has(id) and not state.bank.bay.any(body => body.id == id)
+      }
+    }
+  }
+
+  // Only a pulled body enters the bay, and it's still on hold.
+  claim every body in state.bank.bay {
+    old state.bank.bay.has(body)
+      or (old state.bank.pulled.has(body.id) and state.bank.holds.has(body.id))
+  }
+
+  // A body stays in the bay until a REJOIN or a SCRAP names it.
+  claim every body in old state.bank.bay {
+    if succeeds and old state.is_consistent() {
+      state.bank.bay.has(body) == match command {
+        :rejoin(id) | :scrap(id, _) => id != body.id
+        else => true
+      }
+    }
+  }
+
+  // No record of a scrapping is altered or lost. The only new one has the next number, and is of a
+  // body in the bay, which this command named.
+  claim every number: Int {
+    if state.scraps.row(number) != old state.scraps.row(number) {
+      number == old state.scraps.size() + 1
+        and old state.scraps.row(number) is none
+        and state.scraps.row(number) is some(scrap)
+        and command is :scrap(id, order)
+        and scrap.body.id == id
+        and scrap.order == order
+        and scrap.cycle == state.bank.cycle
+        and old state.bank.bay.has(scrap.body)
+    }
+  }
+
+  claim if succeeds and command is :scrap(_, _) {
+    state.scraps.size() == old state.scraps.size() + 1
+  }
+
+  // DEPART never leaves the return lane idle while the bay has room, and a pulled body is in a lane
+  // whose front is on hold.
+  claim every lane in state.bank.lanes {
+    if command is :depart
+        and state.bank.return_lane.is_empty()
+        and state.bank.bay.size < state.bank.layout.bay_places {
+      every body in lane {
+        not (state.bank.pulled.has(body.id) and state.bank.holds.has(lane[0].id))
+      }
+    }
+  }
+
   // A limit stays until LIMIT replaces it or UNLIMIT lifts it.
   claim every limit: Limit {
     if succeeds and old state.bank.has_one_limit_each() {

@@ -10,6 +10,7 @@ pub spec fn cars(records: [Departure]) -> [Body] { records.map(record => record.
 pub spec fn State.is_consistent(self) -> Bool {
   @counts_add_up()
     and @has_no_doubles()
+    and @scrapped_stay_out()
     and @has_no_gaps()
     and @remembers_the_line()
     and @bank.has_one_limit_each()
@@ -38,11 +39,27 @@ spec fn State.has_no_doubles(self) -> Bool {
   @bank.has_no_doubles() and has_left_the_bank and has_left_once
 }
 
-// The cars are numbered 1, 2, 3 and so on.
-spec fn State.has_no_gaps(self) -> Bool {
-  every car: Int {
-    (@departures.row(car) is not none) == (1 <= car <= @departures.size())
+// A scrapped body's id isn't in the bank or the bay, on a car, or in another record of scrapping.
+spec fn State.scrapped_stay_out(self) -> Bool {
+  every number: Int {
+    if @scraps.row(number) is some(scrap) {
+      @bank.copies(scrap.body.id) == 0
+        and (every car: Int { @departures.row(car)?.body.id != scrap.body.id })
+        and every other: Int {
+          other == number or @scraps.row(other)?.body.id != scrap.body.id
+        }
+    }
   }
+}
+
+// The cars are numbered 1, 2, 3 and so on, and so are the records of scrapping.
+spec fn State.has_no_gaps(self) -> Bool {
+  (every car: Int {
+    (@departures.row(car) is not none) == (1 <= car <= @departures.size())
+  })
+    and every number: Int {
+      (@scraps.row(number) is not none) == (1 <= number <= @scraps.size())
+    }
 }
 
 // The cars that the Bank judges by are the last ones in the records.

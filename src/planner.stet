@@ -157,6 +157,13 @@ pub fn lane_to_unstick(bank: Bank) -> Size? {
 // if the bay has a place to spare for it.
 pub fn lane_to_pull(bank: Bank) -> Size? {
   claim if result is some(lane) { is_blocked(bank, lane) }
+  claim every lane in bank.lanes {
+    if result is none and bank.return_lane.is_empty() and bank.bay.size < bank.layout.bay_places {
+      every body in lane {
+        not (bank.pulled.has(body.id) and bank.holds.has(lane[0].id))
+      }
+    }
+  }
 
   on_their_way = bank.return_lane.count(trip => bank.is_pulled(trip.body))
   if bank.pulled.is_empty() or bank.free_bay_places() <= on_their_way { return none }

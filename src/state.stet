@@ -182,9 +182,16 @@ pub spec fn Arrival.announces(self, body: Body, bank: Bank) -> Bool {
 
 // Returns the lane that the body went into.
 pub fn State.arrive(edit self, arrival: Arrival) -> Size {
+  claim if fails { identical(self, old self) }
   claim every id: Text {
     @whereabouts(id) == old @whereabouts(id) + Int(succeeds and id == arrival.id)
   }
+
+  claim if old @is_consistent() { @is_consistent() }
+  claim succeeds
+    == (old @is_unused(arrival.id)
+      and old @bank.size() < old @bank.layout.capacity()
+      and old @entered < @departures.max_rows)
 
   // An id enters only once.
   claim if succeeds { old @bank.copies(arrival.id) == 0 }
@@ -215,14 +222,18 @@ pub fn State.arrive(edit self, arrival: Arrival) -> Size {
 }
 
 pub fn State.set_hold(edit self, id: BodyId, is_held: Bool) {
-  claim if old @is_consistent() { @is_consistent() }
+  claim if fails { identical(self, old self) }
+  claim if old @is_consistent() { @is_consistent() and succeeds == (old @bank.copies(id) > 0) }
 
   @refuse_if_gone(id)
   @bank.set_hold(id, is_held)
 }
 
 pub fn State.pull(edit self, id: BodyId) {
-  claim if old @is_consistent() { @is_consistent() }
+  claim if fails { identical(self, old self) }
+  claim if old @is_consistent() {
+    @is_consistent() and succeeds == (old @bank.copies(id) > 0 and not old @bank.is_in_bay(id))
+  }
 
   @refuse_if_gone(id)
   @bank.pull(id)
@@ -230,18 +241,31 @@ pub fn State.pull(edit self, id: BodyId) {
 
 // Returns the lane that the body went into.
 pub fn State.rejoin(edit self, id: BodyId) -> Size {
+  claim if fails { identical(self, old self) }
   claim if old @is_consistent() { @is_consistent() }
+  claim if old @is_consistent() {
+    succeeds == (old @bank.is_in_bay(id) and old @bank.size() < old @bank.layout.capacity())
+  }
+
+  claim if succeeds and old @is_consistent() { has_left_bay(id, old @bank, @bank) }
 
   @refuse_if_gone(id)
   position = @bank.find_in_bay(id)
   body = @bank.bay[position]
   lane = planner.lane_for(@bank, body, @bank.is_held(body)) else fail Rejection.full
+  prove if old @is_consistent() {
+    @bank.copies(id) <= 1 and @bank.bay.count(other => other.id == id) == 1
+  }
+
   @bank.rejoin(position, lane)
+  prove if old @is_consistent() { @bank.bay.count(other => other.id == id) == 0 }
   lane
 }
 
 pub fn State.scrap(edit self, id: BodyId, take order: Order) {
-  claim if old @is_consistent() { @is_consistent() }
+  claim if fails { identical(self, old self) }
+  claim if old @is_consistent() { @is_consistent() and succeeds == old @bank.is_in_bay(id) }
+  claim if succeeds and old @is_consistent() { has_left_bay(id, old @bank, @bank) }
 
   @refuse_if_gone(id)
   position = @bank.find_in_bay(id)
@@ -249,6 +273,7 @@ pub fn State.scrap(edit self, id: BodyId, take order: Order) {
 }
 
 pub fn State.set_limit(edit self, take limit: Limit) {
+  claim if fails { identical(self, old self) }
   claim if old @is_consistent() { @is_consistent() }
   claim if old @bank.has_one_limit_each() {
     succeeds
@@ -266,6 +291,7 @@ pub fn State.set_limit(edit self, take limit: Limit) {
 }
 
 pub fn State.remove_limit(edit self, option: OptionName) {
+  claim if fails { identical(self, old self) }
   claim if old @is_consistent() { @is_consistent() }
 
   from = @bank.limit_on(option) else fail Rejection.unlimited
@@ -304,6 +330,22 @@ spec fn has_only_joined(before: Bank, after: Bank) -> Bool {
     and every lane in 0..before.lanes.size { before.lanes[lane].is_prefix_of(after.lanes[lane]) }
 }
 
+// The bay has kept its bodies, any new ones in it were pulled, and just those have lost their mark.
+spec fn has_only_filled_bay(before: Bank, after: Bank) -> Bool {
+  (every body in before.bay { after.bay.has(body) })
+    and (every body in after.bay { before.bay.has(body) or before.pulled.has(body.id) })
+    and every id: Text {
+      after.pulled.has(id) == (before.pulled.has(id) and not after.bay.any(body => body.id == id))
+    }
+}
+
+// The body with this id has left the bay, and the others are still there.
+spec fn has_left_bay(id: Text, before: Bank, after: Bank) -> Bool {
+  every body: Body {
+    after.bay.has(body) == (before.bay.has(body) and body.id != id)
+  }
+}
+
 // The body is long overdue and may go, but the front body of its lane may not.
 pub spec fn is_stuck(body: Body, front: Body, bank: Bank) -> Bool {
   bank.cycle - body.due > 2 * bank.layout.lanes * bank.layout.depth
@@ -316,6 +358,7 @@ pub fn State.tick(edit self, cycles: Cycles) {
   claim if old @is_consistent() { @is_consistent() }
   claim @bank.cycle == old @bank.cycle + cycles
   claim has_only_joined(old @bank, @bank) and @bank.size() <= old @bank.size()
+  claim has_only_filled_bay(old @bank, @bank)
 
   // A body that comes back always finds a place.
   claim every planner.lane_for returned lane {
@@ -327,6 +370,7 @@ pub fn State.tick(edit self, cycles: Cycles) {
   @bank.pass_time(cycles)
   while @bank.has_body_back() {
     invariant has_only_joined(old @bank, @bank) and @bank.size() <= old @bank.size()
+    invariant has_only_filled_bay(old @bank, @bank)
 
     if @bank.can_enter_bay() {
       @bank.enter_bay()
@@ -345,6 +389,8 @@ pub fn State.depart(edit self) -> Report {
   claim if old @is_consistent() { @is_consistent() }
   claim succeeds and is_recorded(result, old @departures, @departures)
   claim @bank.cycle == old @bank.cycle + 1
+  claim has_only_filled_bay(old @bank, @bank)
+  claim if old @is_consistent() { @is_spaced_step_from(old self) }
   claim has_same_bodies(old self, self)
 
   // It stalls only if no front body may go.
@@ -378,6 +424,15 @@ pub fn State.depart(edit self) -> Report {
     }
   }
 
+  // Nor while the bay has room, and a pulled body is in a lane whose front is on hold.
+  claim every lane in @bank.lanes {
+    if @bank.return_lane.is_empty() and @bank.bay.size < @bank.layout.bay_places {
+      every body in lane {
+        not (@bank.pulled.has(body.id) and @bank.holds.has(lane[0].id))
+      }
+    }
+  }
+
   // Digging never sets back a body that could have been the next car.
   claim if succeeds and result.dug is some(id) {
     @bank.return_lane.last() is some(trip) and trip.body.id == id and not @bank.allows(trip.body)
@@ -407,6 +462,8 @@ pub fn State.force(edit self, id: BodyId, take order: Order) -> Report {
   claim if old @is_consistent() { @is_consistent() }
   claim has_same_bodies(old self, self)
   claim if succeeds { is_recorded(result, old @departures, @departures) }
+  claim has_only_filled_bay(old @bank, @bank)
+  claim if old @is_consistent() { @is_spaced_step_from(old self) }
 
   // An order is accepted for any body in the bank that isn't on hold, and for no other.
   claim succeeds
