@@ -358,6 +358,7 @@ pub fn State.tick(edit self, cycles: Cycles) {
   claim if old @is_consistent() { @is_consistent() }
   claim @bank.cycle == old @bank.cycle + cycles
   claim has_only_joined(old @bank, @bank) and @bank.size() <= old @bank.size()
+  claim @bank.size() + @bank.bay.size == old @bank.size() + old @bank.bay.size
   claim has_only_filled_bay(old @bank, @bank)
 
   // A body that comes back always finds a place.
