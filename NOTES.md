@@ -4,8 +4,8 @@
 None.
 
 ## Rules that must always hold
-1. Every body that entered is in exactly one place: a lane, the return lane, the repair bay, assembly
-   or scrap. None is lost, and none leaves twice.
+1. Every body that entered is in exactly one place: a lane, the return lane, the repair bay,
+   assembly or scrap. None is lost, and none leaves twice.
 2. No body passes another within a lane, and that includes the return lane.
 3. A body on quality hold never goes to assembly, even on an order. Only `RELEASE` lifts a hold.
 4. A spacing limit is broken only on a client's explicit order, and that order is recorded for good.
@@ -44,7 +44,7 @@ None.
 - `HOLD`, `RELEASE` and `PULL` may be repeated. Once the body has left or been scrapped, they're
   refused. `HOLD` leaves a pulled body pulled.
 - `REJOIN` for a body in the bank gets `ERR place`, even if the bank is full.
-- A body that has rejoined isn't pulled, and may be pulled again. It doesn't count as entering twice.
+- A body that has rejoined isn't pulled, and may be pulled again. It has still entered only once.
 - An option has one limit, and a new one replaces it. An order's record has the limits that it broke
   as they stood then.
 - `ORDERS` lists only cars. A change of limit is in `CHANGES`, and a scrapping in `SCRAPS`.

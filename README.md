@@ -2,7 +2,8 @@
 
 A simulated bank of one-way lanes between a paint shop and an assembly line, for testing factory
 software over TCP. You announce bodies and set spacing limits. The machine picks a lane for each
-arrival and a body for each departure, and digs out blocked bodies by one slow return lane.
+arrival and a body for each departure, and digs out blocked bodies by one slow return lane. At
+its end is a repair bay, from which a body rejoins the bank or is scrapped.
 
     stet build
     tmp/main --listen 127.0.0.1:9000 --data data
@@ -56,8 +57,11 @@ case-sensitive, and have up to 32 ASCII letters, digits, `-`, `_` or `.`.
 | `FORCE id name reason` | Runs one cycle in which this body is ordered out, whatever the limits say. If it isn't at a front, the machine digs for it, so repeat the order until it's sent. The reason may have 200 bytes. |
 | `TICK [n]` | Lets up to 1,000,000 cycles pass, in which only the return lane moves. |
 | `HOLD id`, `RELEASE id` | Puts a body on quality hold, or takes it off. |
+| `PULL id` | Puts a body in the bank on hold, and marks it for the repair bay. |
+| `REJOIN id` | Moves a body from the bay into a lane, chosen as for an arrival. It keeps its options, its due cycle and any hold. |
+| `SCRAP id name reason` | Takes a body in the bay, held or not, out for good. Name and reason are as for `FORCE`. |
 | `LIMIT option m/n`, `UNLIMIT option` | Allows the option in at most m of any n cars, where 1 ≤ m ≤ n ≤ 100, or lifts that. There can be 64 limits. |
-| `LAYOUT lanes depth return_places return_cycles` | Rebuilds an empty bank. It starts as `12 10 4 8`, and the first three go up to 32. |
+| `LAYOUT lanes depth return_places return_cycles [bay_places]` | Rebuilds the bank and the bay, if both are empty. It starts as `12 10 4 8 8`, and all but `return_cycles` go up to 32. Left out, `bay_places` is 8. |
 
 A cycle's reply has `sent=id` or `stall=why`, and `dug=id` if a body went onto the return lane. A
 stall is `empty`, `held` (every body is on hold), `spacing` (every other body would break a limit)
@@ -71,17 +75,35 @@ The car just sent counts in deciding what may go. This doesn't promise that ever
 that the limits never let go still needs `FORCE`, and a stuck one can wait for as long as other
 digging keeps the return lane in use.
 
+A body is *pulled* from its `PULL` until it's released or enters the bay. It enters, still on hold,
+when a trip on the return lane ends. If the bay is full then, it joins a lane, still pulled.
+`DEPART` digs for pulled bodies while the bay has more free places than there are pulled bodies on
+the return lane. Of the lanes whose front body is on hold, it digs the one with a pulled body
+nearest the front, or the lowest in a tie. That comes after digging for a body that may go, and
+before moving a hold out of the way. So a pulled body can wait behind a front body that isn't on
+hold, but that the limits never let go.
+
+The bay is outside the bank. Its bodies take none of the bank's places, and don't affect which body
+is sent or why a cycle stalls. `HOLD` and `RELEASE` work there, and move nothing. `FORCE` or `PULL`
+for a body in the bay gets `ERR place`, as does `REJOIN` or `SCRAP` for one in the bank. A scrapped
+body isn't a car. A command that names it gets `ERR scrapped`, or `ERR duplicate` if it's `ARRIVE`.
+
 | Poll | What it shows |
 |-|-|
-| `STATUS` | The cycle, the counts of bodies and the layout. |
-| `WHERE id` | A body's place: `lane`, `return` or `assembly`. |
+| `STATUS` | The cycle, the counts of bodies and the layout. `held` and `overdue` count the bay's bodies, but `waiting` doesn't. |
+| `WHERE id` | A body's place: `lane`, `return`, `bay`, `assembly` or `scrap`. |
 | `LANES` | Each lane's bodies, front first, and then the return lane's. |
-| `OVERDUE` | The bodies in the bank whose due cycle has passed, furthest overdue first. |
+| `BAY` | The bay's bodies, first in first. |
+| `OVERDUE` | The bodies in the bank or the bay whose due cycle has passed, furthest overdue first. In a tie, the bay's come last. |
 | `LIMITS` | The spacing limits. |
 | `SENT [car]`, `ORDERS [car]` | The next 500 cars after that car number: all of them, or those sent on an order. |
 | `CHANGES [number]` | The next 500 changes of limit after that number, oldest first. |
+| `SCRAPS [number]` | The next 500 records of scrapping after that number, oldest first. |
 
-`STATUS` and `WHERE` answer in one line. The other polls answer `OK n`, followed by n lines.
+`STATUS` and `WHERE` answer in one line. The other polls answer `OK n`, followed by n lines. In
+`WHERE` and `OVERDUE`, a pulled body's line ends with `pulled=yes`. A record of scrapping reads:
+
+    scrap=1 cycle=3 body=B options= due=6 by=ann reason=dented roof
 
 Each `LIMIT` or `UNLIMIT` that changes the limits is recorded for good, with the cycle, how many cars
 had been sent by then, and the option's limit before and after:
@@ -99,10 +121,16 @@ limit, and says `ERR spent` to one more of either.
 ## How sure it is
 **Proved of every command.** Most of these claims are on `run` in src/commands.stet.
 - No body is lost, altered or in two places. Only `ARRIVE` adds one, and an id enters only once. A
-  body that leaves the bank gets the next car's record, and no record ever changes.
-- A body on hold is never sent, even on an order. Only a `RELEASE` of that body lifts its hold.
-- Only `DEPART` and `FORCE` send a body, and at most one. Only `FORCE` records an order, which is
-  the one that it gave, for the body that it named.
+  body that goes for good gets the next car's record or the next record of scrapping, and no record
+  ever changes.
+- A body on hold is never sent, even on an order. Its hold lasts until a `RELEASE` of that body, or
+  until it's scrapped.
+- Only `PULL` marks a body, which then stays pulled and on hold until it's released or enters the
+  bay. Only a pulled body enters the bay, and it stays there until a `REJOIN` or a `SCRAP` names it.
+- A body is scrapped only from the bay, by a `SCRAP` that names it. Its record has the next number,
+  the cycle, and the name and reason that were given. It never comes back, and never becomes a car.
+- Only `DEPART` and `FORCE` send a body, and at most one. Only `FORCE` puts an order in a car's
+  record, which is the one that it gave, for the body that it named.
 - A body that breaks a limit, counting the cars on record before it, is sent only on an order, and
   its record lists just the limits that it broke. An order lets off only its own car: of the others
   sent while a limit of m/n stands, at most m in any n cars in a row have the option.
@@ -116,16 +144,17 @@ limit, and says `ERR spent` to one more of either.
   a front and not on hold. A body that comes back from the return lane always finds a place.
 - When a body that may go is at a front and long overdue, `DEPART` sends it or one that's due no
   later.
-- After a `DEPART`, the return lane is never empty while a body is stuck. The body that it reports
-  as dug is never one that may go as the next car.
+- After a `DEPART`, the return lane is never empty while a body is stuck, nor while the bay has room
+  and a pulled body is in a lane whose front is on hold. The body that it reports as dug is never
+  one that may go as the next car.
 
 **Proved of each move in the bank:** a body leaves a lane only by its front and joins one only at
-its back, so none passes another. That includes the return lane. No lane holds more bodies than it
-has places.
+its back, so none passes another. That includes the return lane. Neither a lane nor the bay holds
+more bodies than it has places.
 
 **Proved of the server:** each change to the saved data is just the command that was read from a
-client's line. A line is read as an order or a release only if it begins with `FORCE` or `RELEASE`
-and that body's id.
+client's line. A line is read as an order, a scrapping or a release only if it begins with `FORCE`,
+`SCRAP` or `RELEASE` and that body's id.
 
 **Where the proofs stop.** They're about the saved data, and not the text of replies and polls. They
 take the store's word for how its tables work, and that it gives back what was saved. Some rely on
@@ -134,14 +163,19 @@ close that connection and save nothing.
 
 **Checked on every command,** which isn't saved if a check fails: the counts of bodies add up, no
 record changes, no held body was sent, a recount from the records finds no limit broken without an
-order, a new order is the one that this command gave, and a change is recorded just if the limits
-changed.
+order, a new car's order is the one that this command gave, a change is recorded just if the limits
+changed, a body that entered the bay was pulled, and one that was scrapped was in the bay.
 
 **Only tested:**
 - The rest of reading requests, and all that replies and polls say, such as why a cycle stalled and
   which bodies are overdue.
 - How long a trip on the return lane takes.
 - Which lane is dug for a stuck body, and that this waits for an empty return lane.
+- Which lane is dug for a pulled body, the order of the kinds of digging, and that the machine digs
+  for the bay only while it has a place to spare.
+- That a pulled body does enter the bay if there's room when its trip ends, and which lane a body
+  rejoins.
+- Which word a refusal has, such as `place` or `scrapped`.
 - That the quota of changes is a million, and that a folder from an earlier build opens.
 - That the bank never jams: if any body may go, asking again gets one out, by digging if need be.
   That's tried on layouts up to the largest and the slowest, while bodies keep arriving. It doesn't
