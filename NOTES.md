@@ -1,7 +1,11 @@
 # Notes
 
 ## Open questions
-None.
+- Should a quick trip wait behind a slow one? The ticket for `TRIP n` says that a body dug afterwards
+  ends its trip n cycles later. If a body ahead of it on the return lane has longer to go, that would
+  make it pass, against rule 2. So in just that case its trip ends in the same cycle as that body's,
+  and `back` says so from the start. A slowed lane thus recovers only as its slow trips end. Getting
+  exactly n would mean giving up rule 2 on the return lane, or cutting short trips that have begun.
 
 ## Rules that must always hold
 1. Every body that entered is in exactly one place: a lane, the return lane, the repair bay,
@@ -17,6 +21,9 @@ None.
 9. A body is scrapped only from the bay, by a `SCRAP` that names it. It never comes back, and its
    record is never altered or lost.
 10. Only a pulled body enters the bay, which never has more bodies than places.
+11. `TRIP` changes nothing but the trip time.
+12. A body's trip ends in the cycle that `back` shows for it, and that number never changes during
+    the trip.
 
 ## Other rules
 - Nothing moves while nobody asks, so the same commands always give the same replies.
@@ -31,6 +38,7 @@ None.
   no place is kept for them, so arrivals can take the room that a `REJOIN` needs.
 - In a cycle, bodies first come back from the return lane or enter the bay, then at most one is
   sent, and then at most one is dug. A returning body may join any lane.
+- Trips that end in the same cycle end in the return lane's order, front first.
 - `DEPART` digs first for a body that may go, which has to be a stuck one if a body was sent. Next
   it digs for a pulled body, and last to move a hold out of other bodies' way.
 - A pulled body enters the bay however it came to be on the return lane, even if it was pulled
