@@ -17,7 +17,7 @@ pub data Layout {
   lanes: LaneCount = 12,
   depth: Places = 10,
   return_places: Places = 4,
-  return_cycles: Cycles = 8,  // How long a body takes to travel the return lane.
+  return_cycles: Cycles = 8,  // How long a trip on the return lane takes, unless it's held up.
   bay_places: Places = 8,
 }
 
@@ -102,7 +102,7 @@ pub type Bank {
 
   // Nor does one move the clock or change the layout.
   claim every method except [pass_time] { @cycle == (old self).cycle }
-  claim every method except [set_layout] { @layout == (old self).layout }
+  claim every method except [set_layout, set_trip_time] { @layout == (old self).layout }
 
 // How many places, in the bank or the bay, hold a body with this id.
 pub spec fn Bank.copies(self, id: Text) -> Int {
@@ -239,6 +239,9 @@ pub fn Bank.set_layout(edit self, layout: Layout) {
   @lanes = List.filled(layout.lanes, List<Body>())
 }
 
+// Trips that have begun keep their ends.
+pub fn Bank.set_trip_time(edit self, cycles: Cycles) { @layout.return_cycles = cycles }
+
 pub fn Bank.pass_time(edit self, cycles: Cycles) {
   claim @cycle == old @cycle + cycles
 
@@ -247,12 +250,15 @@ pub fn Bank.pass_time(edit self, cycles: Cycles) {
 
 pub fn Bank.can_divert(self) -> Bool { @return_lane.size < @layout.return_places }
 
-// Moves the front body of a lane to the back of the return lane.
+// Moves the front body of a lane to the back of the return lane. It can't pass the body ahead, so
+// if that one is on a slower trip, they reach the end in the same cycle.
 pub fn Bank.divert(edit self, lane: Size) -> BodyId {
   require lane < @lanes.size and not @lanes[lane].is_empty() and @can_divert()
 
   body = @lanes[lane].remove(0)
-  @return_lane.push(Trip { body, ends_at: @cycle + @layout.return_cycles })
+  var ends_at = @cycle + @layout.return_cycles
+  if @return_lane.last() is some(ahead) { ends_at = max(ends_at, ahead.ends_at) }
+  @return_lane.push(Trip { body, ends_at })
   body.id
 }
 

@@ -1,6 +1,6 @@
 // Carries out a command, and words its reply. The State is a draft, which is discarded if the
 // command is refused.
-import ./bank { Bank, Departure }
+import ./bank { Bank, Departure, Layout }
 import ./body { Body, BodyId }
 import ./protocol { Command }
 import ./spacing { Limit, Ratio }
@@ -182,9 +182,13 @@ pub fn run(edit state: State, command: Command) -> Text {
     }
   }
 
-  // Only LAYOUT changes the layout.
+  // Only LAYOUT changes the layout, except that TRIP sets its trip time.
   claim if succeeds {
-    state.bank.layout == if command is :set_layout(layout) { layout } else { old state.bank.layout }
+    state.bank.layout == match command {
+      :set_layout(layout) => layout
+      :set_trip_time(cycles) => Layout { ..old state.bank.layout, return_cycles: cycles }
+      else => old state.bank.layout
+    }
   }
 
   match command {
@@ -230,6 +234,10 @@ pub fn run(edit state: State, command: Command) -> Text {
       state.set_layout(layout)
       "OK"
     }
+    :set_trip_time(cycles) => {
+      state.set_trip_time(cycles)
+      "OK"
+    }
   }
 }
 
@@ -240,7 +248,7 @@ spec fn is_acceptable(command: Command, state: State) -> Bool {
     :arrive(arrival) => state.is_unused(arrival.id)
       and bank.size() < bank.layout.lanes * bank.layout.depth
       and state.entered < state.departures.max_rows
-    :depart | :tick(_) => true
+    :depart | :tick(_) | :set_trip_time(_) => true
     :force(id, _) => is_in_bank(id, bank) and not bank.holds.has(id)
     :hold(id) | :release(id) => bank.copies(id) > 0
     :pull(id) => is_in_bank(id, bank)

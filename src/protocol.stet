@@ -20,6 +20,7 @@ pub type Command =
   | set_limit(limit: Limit)
   | remove_limit(option: OptionName)
   | set_layout(layout: Layout)
+  | set_trip_time(cycles: Cycles)
 
 pub type Poll =
   | status
@@ -36,7 +37,7 @@ pub type Poll =
 const verbs: List<Text> = [
   "ARRIVE", "DEPART", "FORCE", "TICK", "HOLD", "RELEASE", "LIMIT", "UNLIMIT", "LAYOUT", "STATUS",
   "LANES", "OVERDUE", "LIMITS", "WHERE", "SENT", "ORDERS", "CHANGES", "BAY", "PULL", "REJOIN",
-  "SCRAP", "SCRAPS",
+  "SCRAP", "SCRAPS", "TRIP",
 ]
 
 pub fn parse(line: [u8]) -> Request {
@@ -75,6 +76,7 @@ pub fn parse(line: [u8]) -> Request {
       layout = parse_layout(lanes, depth, places, cycles)
       :command(:set_layout(Layout { ..layout, bay_places: parse_places(bay) }))
     }
+    ["TRIP", cycles] => :command(:set_trip_time(parse_cycles(cycles)))
     ["STATUS"] => :poll(:status)
     ["LANES"] => :poll(:lanes)
     ["OVERDUE"] => :poll(:overdue)

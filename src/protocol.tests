@@ -27,6 +27,12 @@ test "malformed arguments are refused" {
     "LAYOUT 1 1 1 1 0",
     "LAYOUT 1 1 1 1 33",
     "LAYOUT 1 1 1 1 1 1",
+    "TRIP",
+    "TRIP 0",
+    "TRIP 1000001",
+    "TRIP -1",
+    "TRIP x",
+    "TRIP 2 3",
     "BAY 1",
     "PULL",
     "PULL A B",

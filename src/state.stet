@@ -308,6 +308,8 @@ fn State.record_change(edit self, option: OptionName, from: Ratio?, to: Ratio?) 
 
 pub fn State.set_layout(edit self, layout: Layout) { @bank.set_layout(layout) }
 
+pub fn State.set_trip_time(edit self, cycles: Cycles) { @bank.set_trip_time(cycles) }
+
 pub type Outcome = sent(Departure) | stalled(Stall)
 
 // What happened in one cycle. `dug` is the body that went onto the return lane.
