@@ -22,6 +22,7 @@ type Step =
   | limit(feature: Feature, most: Small, window: Window)
   | unlimit(feature: Feature)
   | tick(cycles: Small)
+  | trip(cycles: Window)
   | layout(
     lanes: Small,
     depth: Window,
@@ -46,6 +47,7 @@ type Observer {
   bay: List<Text> = [],
   limits: Map<Feature, (Int, Int)> = Map(),
   returning: List<(Text, Int)> = [],  // Each with the cycle in which it's back.
+  last_dig: Int? = none,              // The latest cycle in which a body was dug.
   sent: List<Text> = [],
   scrapped: Map<Text, Text> = Map(),  // Each with the line that SCRAPS should show.
   records: List<Text> = [],           // The line that SENT should show for each car.
@@ -98,6 +100,13 @@ fn Observer.would_break(self, id: Str) -> Text {
 
 fn Observer.may_go(self, id: Str) -> Bool { not @held.has(id) and @would_break(id) == "" }
 
+// A trip takes the standing time, and then for as long as ending it would pass another body.
+fn Observer.end_of_new_trip(self) -> Int {
+  var back = @cycle + @return_cycles
+  while @returning.first_where(trip => trip.1 > back) is some(slower) { back = slower.1 }
+  back
+}
+
 // Sends a command that takes this many cycles if it's accepted, and checks what it did. If it's an
 // order, `order` is how its record should end.
 fn Observer.run(edit self, command: Str, cycles: Int = 0, order: Text? = none) -> Text {
@@ -121,7 +130,8 @@ fn Observer.run(edit self, command: Str, cycles: Int = 0, order: Text? = none) -
   }
 
   if field(reply, "dug") is some(id) {
-    @returning.push((id, @cycle + @return_cycles))
+    @returning.push((id, @end_of_new_trip()))
+    @last_dig = @cycle
     gone.push(id)
   }
 
@@ -168,6 +178,11 @@ fn Observer.check_books(edit self) {
     == waiting.filter(id => @held.has(id)).sorted()
   expect @listing("BAY") == @bay.map(id => "place=bay {@fields(id)}")
   for id in waiting { expect ask(edit @state, "WHERE {id}").ends_with(@fields(id)) }
+  for position, (id, back) in @returning {
+    line = "place=return position={position + 1} back={back} {@fields(id)}"
+    expect ask(edit @state, "WHERE {id}") == "OK {line}"
+    expect @due[id] >= @cycle or ask(edit @state, "OVERDUE").lines().has(line)
+  }
 
   expect @listing("SENT") == @records.first_items(500)
   expect @listing("ORDERS") == @records.filter(record => record.contains(" by="))
@@ -199,6 +214,11 @@ fn Observer.set_layout(
     (@lane_count, @depth, @bay_places) = (lanes, depth, bay_places)
     (@return_places, @return_cycles) = (return_places, return_cycles)
   }
+}
+
+fn Observer.set_trip_time(edit self, cycles: Int) {
+  expect @run("TRIP {cycles}") == "OK"
+  @return_cycles = cycles
 }
 
 fn Observer.arrive(
@@ -395,6 +415,7 @@ fn Observer.take_step(edit self, step: Step) {
     }
     :unlimit(feature) => if @run("UNLIMIT {feature.name}") == "OK" { @note_limit(feature, none) }
     :tick(cycles) => _ = @run("TICK {cycles}", cycles)
+    :trip(cycles) => @set_trip_time(cycles)
     :layout(lanes, depth, places, cycles, bay) => @set_layout(lanes, depth, places, cycles, bay)
     :empty_bank => {
       for id in @held.keys() { @release(id) }
@@ -411,7 +432,7 @@ fn Observer.get_one_out(edit self, meanwhile: fn(edit Observer)) -> Bool {
   needs_order = not @waiting().any(id => @may_go(id))
 
   // At worst, the body has to come back, and then each one ahead of it waits for the return lane.
-  deadline = @cycle + (@depth + 1) * @return_cycles + 1
+  deadline = @end_of_new_trip() + @depth * @return_cycles + 1
   while not (if needs_order { @force(last) } else { @depart() }) {
     meanwhile(edit self)
     @skip_long_wait()
@@ -424,9 +445,8 @@ fn Observer.get_one_out(edit self, meanwhile: fn(edit Observer)) -> Bool {
 // A trip can take a million cycles, which is too many to ask for one by one.
 fn Observer.skip_long_wait(edit self) {
   (_, back) = @returning.first() else return
-  has_just_dug = @returning.any(trip => trip.1 == @cycle + @return_cycles)
   cycles = back - @cycle - 1
-  if cycles > 10 and not has_just_dug { _ = @run("TICK {cycles}", cycles) }
+  if cycles > 10 and @last_dig != @cycle { _ = @run("TICK {cycles}", cycles) }
 }
 
 // Empties the bank of all but the held bodies.
@@ -505,6 +525,42 @@ test "the rules hold while many bodies are pulled" (
 
     _ = observer.depart()
     observer.check_books()
+  }
+
+  observer.drain()
+  observer.check_books()
+}
+
+// Most of these bodies are on hold, so the return lane is busy, and quick trips often begin behind
+// slow ones.
+test "the rules hold while the trip time keeps changing, and the bank never jams" (
+  lanes: Small,
+  depth: Window,
+  return_places: Window,
+  bay_places: Small,
+  seed: u64,
+) {
+  set_time_limit(120s)
+  var observer = Observer {}, rng = random.new(seed)
+  observer.set_layout(lanes, depth, return_places, 1, bay_places)
+  observer.take_step(:limit(:sunroof, 1, 2))
+  for _ in 0..30 {
+    for _ in 0..2 {
+      observer.arrive(rng.below(3) == 0, false, 1, is_held: rng.below(3) > 0)
+    }
+
+    observer.set_trip_time(if rng.below(12) == 0 { 1_000_000 } else { 1 + rng.below(8) })
+    observer.check_books()
+
+    present = observer.waiting() + observer.bay
+    id = present[rng.below(present.size)]
+    match rng.below(6) {
+      0 => observer.pull(id)
+      1 => observer.release(id)
+      2 => _ = observer.force(id)
+      3 => _ = observer.get_one_out(_ => {})
+      else => _ = observer.depart()
+    }
   }
 
   observer.drain()
