@@ -275,6 +275,62 @@ test "when a rejoining races an arrival for the last place, one of them gets it"
   })
 }
 
+test "a new trip time and the trips under way outlive a restart" {
+  outage = each(Outage.all)
+  with_server(() => {
+    for request in [
+      "LAYOUT 1 4 2 2",
+      "ARRIVE A held",
+      "ARRIVE B held due=1",
+      "ARRIVE C",
+      "DEPART",
+      "TRIP 5",
+      "DEPART",
+    ] {
+      expect send("client", request).starts_with("OK")
+    }
+
+    restart_after(outage)
+    expect send("client", "STATUS")
+      == "OK cycle=2 entered=3 waiting=3 sent=0 held=2 overdue=1 lanes=1 depth=4 return_places=2 return_cycles=5 bay=0 scrapped=0 bay_places=8"
+    expect send("client", "DEPART") == "OK cycle=3 sent=C"
+    expect send("client", "TICK 3") == "OK cycle=6"
+    expect send("client", "WHERE B")
+      == "OK place=return position=1 back=7 body=B options= due=1 held=yes"
+    expect send("client", "TICK") == "OK cycle=7"
+    expect send("client", "WHERE B")
+      == "OK place=lane lane=1 position=2 body=B options= due=1 held=yes"
+  })
+}
+
+test "whatever fails, a trip time that was confirmed governs the next dig" {
+  with_server(() => {
+    expect send("paint", "ARRIVE A\nPULL A") == "OK lane=1\nOK"
+    is_confirmed = simulate(() => send("engineer", "TRIP 5")) == "OK"
+
+    is_set = send("viewer", "STATUS").contains(" return_cycles=5 ")
+    expect is_set or not is_confirmed
+    expect send("assembly", "DEPART") == "OK cycle=1 stall=held dug=A"
+    expect send("viewer", "WHERE A").contains(if is_set { " back=6 " } else { " back=9 " })
+  })
+}
+
+test "when a new trip time races a dig, the trip ends in the cycle that it shows" {
+  with_server(() => {
+    expect send("paint", "ARRIVE A\nPULL A") == "OK lane=1\nOK"
+    requests = ["TRIP 5", "DEPART"]
+    replies = simulate(only: [], () => tasks.map_index(2, i => send("client-{i}", requests[i])))
+    expect replies == ["OK", "OK cycle=1 stall=held dug=A"]
+    expect send("viewer", "STATUS").contains(" return_cycles=5 ")
+
+    back = if send("viewer", "WHERE A").contains(" back=6 ") { 6 } else { 9 }
+    expect send("viewer", "TICK {back - 2}") == "OK cycle={back - 1}"
+    expect send("viewer", "WHERE A").starts_with("OK place=return position=1 back={back} ")
+    expect send("viewer", "TICK") == "OK cycle={back}"
+    expect send("viewer", "WHERE A").starts_with("OK place=bay ")
+  })
+}
+
 test "a last line without its newline isn't run" {
   with_server(() => {
     expect send("client", "ARRIVE A held\nARRIVE A1 held") == "OK lane=1\nOK lane=2"

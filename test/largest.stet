@@ -64,10 +64,15 @@ fn take_share(port: net.Port) -> List<Text> {
   ids
 }
 
-// Returns the ids of the pulled bodies that were dug to fill the empty bay.
+// Returns the ids of the pulled bodies that were dug to fill the empty bay. The first takes the
+// slowest trip, and the rest are held up behind it.
 fn fill_bay(edit connection: listener.Connection) -> List<Text> {
   var ids = List<Text>()
-  for _ in 0..bay_places {
+  for dug in 0..bay_places {
+    if dug <= 1 {
+      _ = ask(edit connection, "TRIP {if dug == 0 { 1_000_000 } else { 1 }}")
+    }
+
     reply = ask(edit connection, "DEPART")
     (_, some(id)) = reply.cut_text("dug=") else panic("DEPART gave {reply}")
     ids.push(id)
