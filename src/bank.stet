@@ -75,6 +75,11 @@ pub type Bank {
     if (old self).has_one_limit_each() { @has_one_limit_each() }
   }
 
+  // No trip is ever to end before one that's ahead of it.
+  claim every method {
+    if (old self).has_trips_in_order() { @has_trips_in_order() }
+  }
+
   // Bodies enter only by `admit`, and leave only by `send` or `scrap`.
   claim every method except [admit, send, scrap] {
     every id: Text { @copies(id) == (old self).copies(id) }
@@ -126,6 +131,18 @@ pub spec fn Bank.has_one_limit_each(self) -> Bool {
   every later in 0..@limits.size {
     every earlier in 0..later { @limits[earlier].option != @limits[later].option }
   }
+}
+
+pub spec fn Bank.has_trips_in_order(self) -> Bool {
+  every behind in 0..@return_lane.size {
+    every ahead in 0..behind { @return_lane[ahead].ends_at <= @return_lane[behind].ends_at }
+  }
+}
+
+// Nothing differs but the trip time.
+pub spec fn Bank.is_retimed_from(self, before: Bank) -> Bool {
+  layout = Layout { ..before.layout, return_cycles: @layout.return_cycles }
+  identical(self, Bank { ..before, layout })
 }
 
 // The body is on no hold, and would break no limit if it went next.

@@ -4,7 +4,7 @@ import ./bank { Bank, Departure, Layout }
 import ./body { Body, BodyId }
 import ./protocol { Command }
 import ./spacing { Limit, Ratio }
-import ./state { Report, State, is_stuck }
+import ./state { Report, State, has_ended_trips_on_time, has_timed_new_trip, is_stuck }
 
 pub fn run(edit state: State, command: Command) -> Text {
   claim if old state.is_consistent() { state.is_consistent() }
@@ -189,6 +189,19 @@ pub fn run(edit state: State, command: Command) -> Text {
       :set_trip_time(cycles) => Layout { ..old state.bank.layout, return_cycles: cycles }
       else => old state.bank.layout
     }
+  }
+
+  // TRIP changes nothing but the trip time.
+  claim if command is :set_trip_time(_) { state.is_retimed_from(old state) }
+
+  // A trip ends in the very cycle that was set when it began, and never changes on the way.
+  claim if old state.is_consistent() { has_ended_trips_on_time(old state.bank, state.bank) }
+
+  // A new trip takes the standing time, unless it would pass the body ahead. Only DEPART and FORCE
+  // begin one.
+  claim has_timed_new_trip(old state.bank, state.bank)
+  claim every trip in state.bank.return_lane {
+    old state.bank.return_lane.has(trip) or command is :depart | :force(_, _)
   }
 
   match command {

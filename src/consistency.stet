@@ -14,6 +14,7 @@ pub spec fn State.is_consistent(self) -> Bool {
     and @has_no_gaps()
     and @remembers_the_line()
     and @bank.has_one_limit_each()
+    and @trips_can_end_on_time()
 }
 
 // The bank has a place for each of its bodies, even those on the return lane.
@@ -65,6 +66,11 @@ spec fn State.has_no_gaps(self) -> Bool {
 // The cars that the Bank judges by are the last ones in the records.
 spec fn State.remembers_the_line(self) -> Bool {
   @bank.recent == spacing.remembered(cars(@records()))
+}
+
+// No body is on the return lane past its time, or behind one whose trip ends later.
+spec fn State.trips_can_end_on_time(self) -> Bool {
+  @bank.has_trips_in_order() and every trip in @bank.return_lane { trip.ends_at > @bank.cycle }
 }
 
 // The records have gained at most one. It lists just the limits that its body broke, counting all

@@ -310,6 +310,11 @@ pub fn State.set_layout(edit self, layout: Layout) { @bank.set_layout(layout) }
 
 pub fn State.set_trip_time(edit self, cycles: Cycles) { @bank.set_trip_time(cycles) }
 
+// Nothing differs but the trip time.
+pub spec fn State.is_retimed_from(self, before: State) -> Bool {
+  identical(self, State { ..before, bank: @bank }) and @bank.is_retimed_from(before.bank)
+}
+
 pub type Outcome = sent(Departure) | stalled(Stall)
 
 // What happened in one cycle. `dug` is the body that went onto the return lane.
@@ -348,6 +353,23 @@ spec fn has_left_bay(id: Text, before: Bank, after: Bank) -> Bool {
   }
 }
 
+// Of the trips that were under way, just those whose cycle hasn't come are left, as they were.
+pub spec fn has_ended_trips_on_time(before: Bank, after: Bank) -> Bool {
+  every trip in before.return_lane { after.return_lane.has(trip) == (trip.ends_at > after.cycle) }
+}
+
+// Any new trip is the last. It takes the trip time, or ends with the one ahead if that's later.
+pub spec fn has_timed_new_trip(before: Bank, after: Bank) -> Bool {
+  trips = after.return_lane
+  unhindered = after.cycle + before.layout.return_cycles
+  every position in 0..trips.size {
+    before.return_lane.has(trips[position])
+      or (position == trips.size - 1
+        and trips[position].ends_at
+          == if position == 0 { unhindered } else { max(unhindered, trips[position - 1].ends_at) })
+  }
+}
+
 // The body is long overdue and may go, but the front body of its lane may not.
 pub spec fn is_stuck(body: Body, front: Body, bank: Bank) -> Bool {
   bank.cycle - body.due > 2 * bank.layout.lanes * bank.layout.depth
@@ -362,6 +384,8 @@ pub fn State.tick(edit self, cycles: Cycles) {
   claim has_only_joined(old @bank, @bank) and @bank.size() <= old @bank.size()
   claim @bank.size() + @bank.bay.size == old @bank.size() + old @bank.bay.size
   claim has_only_filled_bay(old @bank, @bank)
+  claim if old @is_consistent() { has_ended_trips_on_time(old @bank, @bank) }
+  claim every trip in @bank.return_lane { old @bank.return_lane.has(trip) }
 
   // A body that comes back always finds a place.
   claim every planner.lane_for returned lane {
@@ -374,6 +398,10 @@ pub fn State.tick(edit self, cycles: Cycles) {
   while @bank.has_body_back() {
     invariant has_only_joined(old @bank, @bank) and @bank.size() <= old @bank.size()
     invariant has_only_filled_bay(old @bank, @bank)
+    invariant every trip in @bank.return_lane { old @bank.return_lane.has(trip) }
+    invariant every trip in old @bank.return_lane {
+      trip.ends_at <= @bank.cycle or @bank.return_lane.has(trip)
+    }
 
     if @bank.can_enter_bay() {
       @bank.enter_bay()
@@ -394,6 +422,8 @@ pub fn State.depart(edit self) -> Report {
   claim @bank.cycle == old @bank.cycle + 1
   claim has_only_filled_bay(old @bank, @bank)
   claim if old @is_consistent() { @is_spaced_step_from(old self) }
+  claim if old @is_consistent() { has_ended_trips_on_time(old @bank, @bank) }
+  claim has_timed_new_trip(old @bank, @bank)
   claim has_same_bodies(old self, self)
 
   // It stalls only if no front body may go.
@@ -467,6 +497,8 @@ pub fn State.force(edit self, id: BodyId, take order: Order) -> Report {
   claim if succeeds { is_recorded(result, old @departures, @departures) }
   claim has_only_filled_bay(old @bank, @bank)
   claim if old @is_consistent() { @is_spaced_step_from(old self) }
+  claim if old @is_consistent() { has_ended_trips_on_time(old @bank, @bank) }
+  claim has_timed_new_trip(old @bank, @bank)
 
   // An order is accepted for any body in the bank that isn't on hold, and for no other.
   claim succeeds
