@@ -62,10 +62,16 @@ case-sensitive, and have up to 32 ASCII letters, digits, `-`, `_` or `.`.
 | `SCRAP id name reason` | Takes a body in the bay, held or not, out for good. Name and reason are as for `FORCE`. |
 | `LIMIT option m/n`, `UNLIMIT option` | Allows the option in at most m of any n cars, where 1 ≤ m ≤ n ≤ 100, or lifts that. There can be 64 limits. |
 | `LAYOUT lanes depth return_places return_cycles [bay_places]` | Rebuilds the bank and the bay, if both are empty. It starts as `12 10 4 8 8`, and all but `return_cycles` go up to 32. Left out, `bay_places` is 8. |
+| `TRIP n` | Sets `return_cycles`, the return lane's trip time, to n from 1 to 1,000,000, whatever is in the bank or the bay. It stands until the next `TRIP` or `LAYOUT`. |
 
 A cycle's reply has `sent=id` or `stall=why`, and `dug=id` if a body went onto the return lane. A
 stall is `empty`, `held` (every body is on hold), `spacing` (every other body would break a limit)
 or `blocked` (a body may go but isn't at a front yet, so ask again).
+
+A body's trip on the return lane ends `return_cycles` after the cycle in which it was dug. `WHERE`
+and `OVERDUE` show that cycle as `back`, and a later `TRIP` doesn't change it. But no body passes
+another, so one that's dug behind a slower trip gets the same `back` as the body ahead, if its own
+would be earlier. After a shorter `TRIP`, the lane thus recovers only as its slow trips end.
 
 A body is *long overdue* if it's late by more than 2 × lanes × depth cycles, which is 240 at the
 start. It's *stuck* if it's long overdue and may go as the next car, but the front body of its lane
@@ -134,8 +140,11 @@ limit, and says `ERR spent` to one more of either.
 - A body that breaks a limit, counting the cars on record before it, is sent only on an order, and
   its record lists just the limits that it broke. An order lets off only its own car: of the others
   sent while a limit of m/n stands, at most m in any n cars in a row have the option.
-- Only `LIMIT` and `UNLIMIT` change the limits, only `LAYOUT` the layout, and only `DEPART`, `FORCE`
-  and `TICK` the clock, each just as it was asked to.
+- Only `LIMIT` and `UNLIMIT` change the limits, only `LAYOUT` and `TRIP` the layout, and only
+  `DEPART`, `FORCE` and `TICK` the clock, each just as it was asked to. `TRIP` changes nothing but
+  the trip time.
+- A trip's last cycle is set when its body is dug: the trip time from then, or that of the body
+  ahead if it's later. The number never changes, and the trip ends just when the clock reaches it.
 - The limits change only with a new record of that change, which has the next number, the cycle, the
   count of cars, and the option's limit before and after. Nothing else adds such a record, and none
   is ever altered or lost.
@@ -167,9 +176,8 @@ order, a new car's order is the one that this command gave, a change is recorded
 changed, a body that entered the bay was pulled, and one that was scrapped was in the bay.
 
 **Only tested:**
-- The rest of reading requests, and all that replies and polls say, such as why a cycle stalled and
-  which bodies are overdue.
-- How long a trip on the return lane takes.
+- The rest of reading requests, and all that replies and polls say, such as why a cycle stalled,
+  which bodies are overdue, and that `back` shows the cycle that was set for a trip.
 - Which lane is dug for a stuck body, and that this waits for an empty return lane.
 - Which lane is dug for a pulled body, the order of the kinds of digging, and that the machine digs
   for the bay only while it has a place to spare.
@@ -178,8 +186,8 @@ changed, a body that entered the bay was pulled, and one that was scrapped was i
 - Which word a refusal has, such as `place` or `scrapped`.
 - That the quota of changes is a million, and that a folder from an earlier build opens.
 - That the bank never jams: if any body may go, asking again gets one out, by digging if need be.
-  That's tried on layouts up to the largest and the slowest, while bodies keep arriving. It doesn't
-  mean that each body gets out.
+  That's tried on layouts up to the largest and the slowest, while bodies keep arriving, and on
+  small ones while the trip time changes. It doesn't mean that each body gets out.
 - That confirmed commands survive a shutdown, a crash or a power failure, and that holds, limits and
   trips on the return lane govern the departures after it.
 - That clients can act at once.
