@@ -78,7 +78,8 @@ start. It's *stuck* if it's long overdue and may go as the next car, but the fro
 may not, for a hold or a limit. When `DEPART` has sent a body and the return lane is empty, the
 machine digs the front of the lane whose stuck body is due first, or the lowest such lane in a tie.
 The car just sent counts in deciding what may go. This doesn't promise that every body gets out. One
-that the limits never let go still needs `FORCE`, and a stuck one can wait for as long as other
+that the limits never let go still needs `FORCE`, and so does one that they stop each time it
+reaches a front, even while later bodies like it leave. A stuck one can wait for as long as other
 digging keeps the return lane in use.
 
 A body is *pulled* from its `PULL` until it's released or enters the bay. It enters, still on hold,
@@ -125,14 +126,15 @@ repeat a `DEPART` or a `TICK`. One data folder takes a million bodies and a mill
 limit, and says `ERR spent` to one more of either.
 
 ## How sure it is
-**Proved of every command.** Most of these claims are on `run` in src/commands.stet.
+**Proved of every command.** Most of these claims are on `run` in src/commands.stet. A body *may go*
+if it isn't on hold and would break no limit as the next car.
 - No body is lost, altered or in two places. Only `ARRIVE` adds one, and an id enters only once. A
   body that goes for good gets the next car's record or the next record of scrapping, and no record
   ever changes.
 - A body on hold is never sent, even on an order. Its hold lasts until a `RELEASE` of that body, or
   until it's scrapped.
-- Only `PULL` marks a body, which then stays pulled and on hold until it's released or enters the
-  bay. Only a pulled body enters the bay, and it stays there until a `REJOIN` or a `SCRAP` names it.
+- Only `PULL` makes a body pulled, and it stays so until it's released or enters the bay. Only a
+  pulled body enters the bay. It enters on hold, and stays until a `REJOIN` or a `SCRAP` names it.
 - A body is scrapped only from the bay, by a `SCRAP` that names it. Its record has the next number,
   the cycle, and the name and reason that were given. It never comes back, and never becomes a car.
 - Only `DEPART` and `FORCE` send a body, and at most one. Only `FORCE` puts an order in a car's
@@ -143,19 +145,20 @@ limit, and says `ERR spent` to one more of either.
 - Only `LIMIT` and `UNLIMIT` change the limits, only `LAYOUT` and `TRIP` the layout, and only
   `DEPART`, `FORCE` and `TICK` the clock, each just as it was asked to. `TRIP` changes nothing but
   the trip time.
-- A trip's last cycle is set when its body is dug: the trip time from then, or that of the body
-  ahead if it's later. The number never changes, and the trip ends just when the clock reaches it.
+- A trip on the return lane ends `return_cycles` after its body was dug, or together with the trip
+  ahead if that ends later. That cycle is fixed at the dig, and the trip never ends early or late.
 - The limits change only with a new record of that change, which has the next number, the cycle, the
   count of cars, and the option's limit before and after. Nothing else adds such a record, and none
   is ever altered or lost.
 - A command is refused only for cause, such as a full bank or a used id, and then changes nothing.
-- `DEPART` sends a body whenever one that may go is at a front. `FORCE` sends its body if that's at
-  a front and not on hold. A body that comes back from the return lane always finds a place.
-- When a body that may go is at a front and long overdue, `DEPART` sends it or one that's due no
-  later.
+- If a body that may go is already at a front, `DEPART` sends a body. If that front body is long
+  overdue, `DEPART` sends it or one that's due no later.
+- `FORCE` sends its body if that's already at a front and not on hold.
+- A body that comes back from the return lane always finds a place.
 - After a `DEPART`, the return lane is never empty while a body is stuck, nor while the bay has room
-  and a pulled body is in a lane whose front is on hold. The body that it reports as dug is never
-  one that may go as the next car.
+  and a pulled body is in a lane whose front is on hold. The digging may be for some other body, so
+  this doesn't say that either one ever moves.
+- The body that `DEPART` reports as dug is never one that may go.
 
 **Proved of each move in the bank:** a body leaves a lane only by its front and joins one only at
 its back, so none passes another. That includes the return lane. Neither a lane nor the bay holds
@@ -165,10 +168,10 @@ more bodies than it has places.
 client's line. A line is read as an order, a scrapping or a release only if it begins with `FORCE`,
 `SCRAP` or `RELEASE` and that body's id.
 
-**Where the proofs stop.** They're about the saved data, and not the text of replies and polls. They
-take the store's word for how its tables work, and that it gives back what was saved. Some rely on
-the data folder having been written only by this program. They don't rule out a panic, which would
-close that connection and save nothing.
+**Where the proofs stop.** They're about what a command does to the saved data once it has been
+read, and not about the text of replies and polls. They take the store's word for how its tables
+work, and that it gives back what was saved. Some rely on the data folder having been written only
+by this program. They don't rule out a panic, which would close that connection and save nothing.
 
 **Checked on every command,** which isn't saved if a check fails: the counts of bodies add up, no
 record changes, no held body was sent, a recount from the records finds no limit broken without an
@@ -176,8 +179,10 @@ order, a new car's order is the one that this command gave, a change is recorded
 changed, a body that entered the bay was pulled, and one that was scrapped was in the bay.
 
 **Only tested:**
-- The rest of reading requests, and all that replies and polls say, such as why a cycle stalled,
-  which bodies are overdue, and that `back` shows the cycle that was set for a trip.
+- The rest of reading requests: that a valid line is accepted, and that its hold, options, numbers
+  and reason are read as they were written.
+- All that replies and polls say, such as why a cycle stalled, which bodies are overdue, and that
+  `back` shows the cycle that was set for a trip.
 - Which lane is dug for a stuck body, and that this waits for an empty return lane.
 - Which lane is dug for a pulled body, the order of the kinds of digging, and that the machine digs
   for the bay only while it has a place to spare.
