@@ -663,3 +663,34 @@ test "of trips that end together, the one in front gets the bay's last place" {
   expect ask(edit state, "DEPART") == "OK cycle=11 sent=C dug=B"
   expect ask(edit state, "WHERE B").starts_with("OK place=return position=1 back=12 ")
 }
+
+// Z has used up the limit, and A, which may go, is in front of B, which may not.
+fn behind_a_plain_body() -> State {
+  after([
+    "LAYOUT 1 2 1 1",
+    "LIMIT x 1/2",
+    "ARRIVE Z options=x",
+    "DEPART",
+    "ARRIVE A",
+    "ARRIVE B options=x",
+  ])
+}
+
+// Sends the requests in turn, for 100 rounds.
+fn take_turns(edit state: State, requests: [Str]) {
+  for _ in 0..100 {
+    for request in requests { _ = ask(edit state, request) }
+  }
+}
+
+test "an order and the line, taking turns, get both bodies out" {
+  var state = behind_a_plain_body()
+  take_turns(edit state, ["FORCE B ann now", "DEPART"])
+  expect ask(edit state, "STATUS").contains(" waiting=0 sent=3 ")
+}
+
+test "two orders, taking turns, get both bodies out" {
+  var state = after(["LAYOUT 1 2 1 1", "ARRIVE A", "ARRIVE B"])
+  take_turns(edit state, ["FORCE B ann now", "FORCE A bob now"])
+  expect ask(edit state, "STATUS").contains(" waiting=0 sent=2 ")
+}
