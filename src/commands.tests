@@ -694,3 +694,33 @@ test "two orders, taking turns, get both bodies out" {
   take_turns(edit state, ["FORCE B ann now", "FORCE A bob now"])
   expect ask(edit state, "STATUS").contains(" waiting=0 sent=2 ")
 }
+
+// The bodies have x and y in turn, so the limits never let go T, which has both.
+fn behind_a_running_line() -> State {
+  after([
+    "LAYOUT 2 3 2 3",
+    "LIMIT x 1/2",
+    "LIMIT y 1/2",
+    "ARRIVE n0 options=x",
+    "ARRIVE n1 options=y",
+    "ARRIVE n2 options=x",
+    "ARRIVE n3 options=y",
+    "ARRIVE n4 options=x",
+    "ARRIVE n5 options=y",
+    "DEPART",
+    "ARRIVE T options=x,y",
+  ])
+}
+
+test "a repeated order is carried out while the line runs and the bank is kept full" {
+  var state = behind_a_running_line()
+  for _ in 0..500 {
+    for request in ["FORCE T ann now", "DEPART"] {
+      _ = ask(edit state, request)
+      n = state.entered - 1
+      _ = ask(edit state, "ARRIVE n{n} options={["x", "y"][n % 2]}")
+    }
+  }
+
+  expect ask(edit state, "WHERE T").starts_with("OK place=assembly ")
+}
