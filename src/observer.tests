@@ -567,6 +567,82 @@ test "the rules hold while the trip time keeps changing, and the bank never jams
   observer.check_books()
 }
 
+// Fills the bank with bodies of all kinds, a few of them on hold.
+fn Observer.fill_up(edit self, edit rng: random.Rng) {
+  while @has_room() {
+    @arrive(rng.below(2) == 0, rng.below(3) == 0, 1 + rng.below(4), is_held: rng.below(8) == 0)
+  }
+}
+
+fn Observer.pick_unheld(self, edit rng: random.Rng) -> Text? {
+  unheld = @waiting().filter(id => not @held.has(id))
+  if unheld.is_empty() { none } else { unheld[rng.below(unheld.size)] }
+}
+
+// At worst, a body has to come back, and then each one ahead of it waits for the return lane, and
+// for one more cycle if the car just sent has made room for it.
+fn Observer.deadline_for_order(self) -> Int { @end_of_new_trip() + @depth * (@return_cycles + 1) }
+
+// Each turn is an order for a body, or a DEPART if it names none. The callers keep to their rhythm,
+// as scripts would, until every body that they name has left.
+test "however orders and departures take turns, the bank never jams" (
+  lanes: Small,
+  depth: Window,
+  return_places: Small,
+  return_cycles: Small,
+  seed: u64,
+) {
+  set_time_limit(120s)
+  var observer = Observer {}, rng = random.new(seed)
+  observer.set_layout(lanes, depth, return_places, return_cycles)
+  observer.take_step(:limit(:sunroof, 1, 2))
+  for _ in 0..5 {
+    observer.fill_up(edit rng)
+    turns = List.filled_by(2 + rng.below(3), _ => {
+      if rng.below(2) == 0 { observer.pick_unheld(edit rng) } else { none }
+    })
+
+    var deadline = observer.deadline_for_order()
+    while turns.any(turn => turn is some(id) and not observer.sent.has(id)) {
+      for turn in turns {
+        is_sent = if turn is some(id) { observer.force(id) } else { observer.depart() }
+        if is_sent { deadline = observer.deadline_for_order() }
+      }
+
+      expect observer.cycle < deadline + turns.size
+    }
+
+    observer.check_books()
+  }
+}
+
+test "an ordered body leaves in good time, whether or not the order is repeated" (
+  lanes: Small,
+  depth: Window,
+  return_places: Small,
+  return_cycles: Small,
+  is_repeated: Bool,
+  seed: u64,
+) {
+  set_time_limit(120s)
+  var observer = Observer {}, rng = random.new(seed)
+  observer.set_layout(lanes, depth, return_places, return_cycles)
+  observer.take_step(:limit(:sunroof, 1, 2))
+  observer.take_step(:limit(:tow, 1, 3))
+  for _ in 0..5 {
+    observer.fill_up(edit rng)
+    id = observer.pick_unheld(edit rng) else break
+    deadline = observer.deadline_for_order()
+    _ = observer.force(id)
+    while not observer.sent.has(id) {
+      expect observer.cycle < deadline
+      observer.fill_up(edit rng)
+      _ = if is_repeated and rng.below(2) == 0 { observer.force(id) } else { observer.depart() }
+      observer.check_books()
+    }
+  }
+}
+
 type Large = Int where 1 <= it <= 32
 type TripCycles = Int where 1 <= it <= 1_000_000
 
