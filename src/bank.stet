@@ -32,6 +32,9 @@ pub type Reason = Text
 // An explicit order to scrap a body, or to send one whatever the spacing limits say.
 pub data Order { by: Name, reason: Reason }
 
+// An order to send a body that couldn't go at once.
+pub data StandingOrder { id: BodyId, order: Order }
+
 // The record of a body that went to assembly.
 pub data Departure {
   body: Body,
@@ -55,6 +58,8 @@ pub type Bank {
   // The repair bay, first in first. Its bodies take none of the bank's places.
   pub readonly bay: List<Body> = [],
   pub readonly pulled: Set<BodyId> = Set(),  // The bodies that are bound for the bay.
+
+  pub readonly standing: StandingOrder? = none,  // It lasts until its body is sent or put on hold.
 }
   // The bank has the lanes that its layout says, and none holds more than it has places for.
   claim @lanes.size == @layout.lanes and @return_lane.size <= @layout.return_places
@@ -145,9 +150,11 @@ pub spec fn Bank.is_retimed_from(self, before: Bank) -> Bool {
   identical(self, Bank { ..before, layout })
 }
 
-// The body is on no hold, and would break no limit if it went next.
+// The body is on no hold, and either its order stands or it would break no limit if it went next.
 pub spec fn Bank.allows(self, body: Body) -> Bool {
-  not @holds.has(body.id) and every limit in @limits { not spacing.breaks(limit, body, @recent) }
+  not @holds.has(body.id)
+    and (@standing?.id == body.id
+      or every limit in @limits { not spacing.breaks(limit, body, @recent) })
 }
 
 // The queue is as it was, or its front has left, or one has joined at its back.
@@ -216,6 +223,8 @@ pub fn Bank.has(self, id: BodyId) -> Bool {
   @place_of(id) is not none
 }
 
+pub fn Bank.is_at_front(self, id: BodyId) -> Bool { @lanes.any(lane => lane.first()?.id == id) }
+
 pub fn Bank.is_in_bay(self, id: BodyId) -> Bool { @bay.any(body => body.id == id) }
 
 // Returns the position of a body that has to be in the bay.
@@ -271,6 +280,7 @@ pub fn Bank.can_divert(self) -> Bool { @return_lane.size < @layout.return_places
 // if that one is on a slower trip, they reach the end in the same cycle.
 pub fn Bank.divert(edit self, lane: Size) -> BodyId {
   require lane < @lanes.size and not @lanes[lane].is_empty() and @can_divert()
+  require not @is_ordered(@lanes[lane][0].id)
 
   body = @lanes[lane].remove(0)
   var ends_at = @cycle + @layout.return_cycles
@@ -338,6 +348,7 @@ pub fn Bank.set_hold(edit self, id: BodyId, is_held: Bool) {
   if not @has(id) { fail Rejection.missing }
   if is_held {
     @holds.add(id)
+    if @is_ordered(id) { @standing = none }
   } else {
     @pulled.swap_remove(id)
     @holds.swap_remove(id)
@@ -349,6 +360,18 @@ pub fn Bank.pull(edit self, id: BodyId) {
   if @is_in_bay(id) { fail Rejection.place }
   @set_hold(id, true)
   @pulled.add(id)
+}
+
+pub fn Bank.is_ordered(self, id: BodyId) -> Bool { @standing?.id == id }
+
+// One order stands at a time.
+pub fn Bank.can_keep_order_for(self, id: BodyId) -> Bool { @standing is none or @is_ordered(id) }
+
+// Leaves the order standing, in place of any earlier one for that body.
+pub fn Bank.keep_order(edit self, id: BodyId, take order: Order) {
+  require @can_keep_order_for(id) and not @holds.has(id)
+
+  @standing = StandingOrder { id, order }
 }
 
 pub fn Bank.limit_on(self, option: OptionName) -> Ratio? {
@@ -373,8 +396,9 @@ pub fn Bank.remove_limit(edit self, option: OptionName) {
   _ = @limits.remove(at)
 }
 
-// Sends the front body of a lane to assembly.
-pub fn Bank.send(edit self, lane: Size, take order: Order?) -> Departure {
+// Sends the front body of a lane to assembly, on the given order, or else on any that stands for
+// it.
+pub fn Bank.send(edit self, lane: Size, take given: Order?) -> Departure {
   require lane < @lanes.size and not @lanes[lane].is_empty()
 
   spec front = old @lanes[lane][0]
@@ -392,10 +416,15 @@ pub fn Bank.send(edit self, lane: Size, take order: Order?) -> Departure {
 
   // A hold always stops a body, a limit stops it unless there's an order, and nothing else does.
   spec breaks_one = any limit in old @limits { spacing.breaks(limit, front, old @recent) }
-  claim fails == (old @holds.has(front.id) or (breaks_one and order is none))
+  spec standing_order = if old @standing?.id == front.id { old @standing?.order } else { none }
+  claim fails
+    == (old @holds.has(front.id) or (breaks_one and given is none and standing_order is none))
 
   // The record has the order and just the limits that were broken, and the car counts from now on.
-  claim if succeeds { result.order == order and result.cycle == @cycle }
+  claim if succeeds {
+    result.order == (given else standing_order) and result.cycle == @cycle
+  }
+
   claim if succeeds {
     result.broken == @limits.filter(limit => spacing.breaks(limit, front, old @recent))
   }
@@ -404,9 +433,11 @@ pub fn Bank.send(edit self, lane: Size, take order: Order?) -> Departure {
 
   body = @lanes[lane][0]
   if @is_held(body) { fail Rejection.held }
+  order = if given is none and @is_ordered(body.id) { @standing?.order } else { given }
   broken = @limits.filter(limit => limit.is_broken_by(body, @recent))
   if not broken.is_empty() and order is none { fail Rejection.spacing }
 
+  if @is_ordered(body.id) { @standing = none }
   _ = @lanes[lane].remove(0)
   @recent = @recent.last_items(spacing.max_window - 1) + [body]
   Departure { body, cycle: @cycle, order, broken }

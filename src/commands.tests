@@ -344,16 +344,17 @@ test "an order doesn't override a hold, and a refused one takes no time" {
 test "an order for a buried body digs for it, and never lets it pass" {
   var state = after(["LAYOUT 1 3 1 2", "ARRIVE A", "ARRIVE B"])
   expect ask(edit state, "FORCE B ann urgent") == "OK cycle=1 stall=blocked dug=A"
-  expect ask(edit state, "FORCE A ann urgent") == "OK cycle=2 stall=blocked"
+  expect ask(edit state, "FORCE A ann urgent") == "ERR pending"
   expect ask(edit state, "ORDERS") == "OK 0"
-  expect ask(edit state, "FORCE B ann urgent") == "OK cycle=3 sent=B"
+  expect ask(edit state, "FORCE B ann urgent") == "OK cycle=2 sent=B"
   expect ask(edit state, "ORDERS").ends_with("body=B options= due=6 broke= by=ann reason=urgent")
 }
 
-test "an order that only dug doesn't let its body break a limit later" {
+test "an order that a hold has ended doesn't let its body break a limit later" {
   var state = after(["LAYOUT 1 3 1 9", "LIMIT tow 1/2", "ARRIVE first options=tow", "DEPART"])
   for id in ["A", "B"] { _ = ask(edit state, "ARRIVE {id} options=tow due=1") }
   expect ask(edit state, "FORCE B ann urgent") == "OK cycle=2 stall=blocked dug=A"
+  for line in ["HOLD B", "RELEASE B"] { expect ask(edit state, line) == "OK" }
   expect ask(edit state, "DEPART") == "OK cycle=3 stall=spacing"
   expect ask(edit state, "ORDERS") == "OK 0"
 }

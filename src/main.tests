@@ -59,6 +59,8 @@ test "a hold, a limit and a trip on the return lane govern each departure after 
       ("ARRIVE plain due=1", "OK lane=2"),
       ("ARRIVE second options=tow", "OK lane=2"),
       ("FORCE second ann urgent", "OK cycle=2 stall=blocked dug=plain"),
+      ("HOLD second", "OK"),
+      ("RELEASE second", "OK"),
 
       // One front is on hold and the other would break the limit, so the line waits for the trip.
       ("DEPART", "OK cycle=3 stall=blocked"),

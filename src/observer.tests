@@ -45,6 +45,7 @@ type Observer {
   held: Set<Text> = Set(),
   pulled: Set<Text> = Set(),
   bay: List<Text> = [],
+  standing: (Text, Text)? = none,  // The ordered body, and how its record should end.
   limits: Map<Feature, (Int, Int)> = Map(),
   returning: List<(Text, Int)> = [],  // Each with the cycle in which it's back.
   last_dig: Int? = none,              // The latest cycle in which a body was dug.
@@ -98,7 +99,11 @@ fn Observer.would_break(self, id: Str) -> Text {
   broken.join(",")
 }
 
-fn Observer.may_go(self, id: Str) -> Bool { not @held.has(id) and @would_break(id) == "" }
+fn Observer.is_ordered(self, id: Str) -> Bool { @standing is some((ordered, _)) and ordered == id }
+
+fn Observer.may_go(self, id: Str) -> Bool {
+  not @held.has(id) and (@is_ordered(id) or @would_break(id) == "")
+}
 
 // A trip takes the standing time, and then for as long as ending it would pass another body.
 fn Observer.end_of_new_trip(self) -> Int {
@@ -130,6 +135,7 @@ fn Observer.run(edit self, command: Str, cycles: Int = 0, order: Text? = none) -
   }
 
   if field(reply, "dug") is some(id) {
+    expect not @is_ordered(id)
     @returning.push((id, @end_of_new_trip()))
     @last_dig = @cycle
     gone.push(id)
@@ -149,7 +155,9 @@ fn Observer.run(edit self, command: Str, cycles: Int = 0, order: Text? = none) -
   reply
 }
 
-fn Observer.note_sent(edit self, id: Str, reply: Str, order: Text?) {
+fn Observer.note_sent(edit self, id: Str, reply: Str, command_order: Text?) {
+  standing = if @is_ordered(id) { @standing.take() } else { none }
+  order = command_order else standing.map(it => it.1)
   broken = @would_break(id)
   expect not @held.has(id)
   expect (field(reply, "broke") else "") == broken
@@ -275,6 +283,11 @@ fn Observer.front_to_dig_for_bay(self, lanes: [List<Text>]) -> Text? {
   none
 }
 
+// Returns the front body of the ordered body's lane, unless that's the return lane.
+fn Observer.front_of_ordered_lane(self, lanes: [List<Text>]) -> Text? {
+  (try lanes[..@lane_count].first_where(lane => lane.any(id => @is_ordered(id))))[0]
+}
+
 // Checks a dig that wasn't for a body that may go.
 fn Observer.check_other_dig(self, dug: Text?, lanes: [List<Text>]) {
   if @front_to_dig_for_bay(lanes) is some(front) {
@@ -291,26 +304,27 @@ fn Observer.depart(edit self) -> Bool {
   var ahead = Observer { state: copy @state }
   _ = ask(edit ahead.state, "TICK")
 
+  first_choice = @front_of_ordered_lane(ahead.lanes())
+  must_send_it = first_choice is some(front) and @may_go(front)
+
   reply = @run("DEPART", cycles: 1)
   expect @blocker_to_dig(@lanes()) is none
   (sent, dug) = (field(reply, "sent"), field(reply, "dug"))
+  expect sent == first_choice or not must_send_it
+
   lanes = ahead.lanes().map(lane => lane.filter(id => id != sent))
-  if sent is not none {
-    if @blocker_to_dig(lanes) is some(blocker) {
-      expect dug == blocker
-    } else {
-      @check_other_dig(dug, lanes)
-    }
-
-    return true
-  }
-
   wanted = lanes[..@lane_count].filter(lane => lane.any(id => @may_go(id)))
-  if wanted.is_empty() {
-    @check_other_dig(dug, lanes)
-  } else {
+  if @front_of_ordered_lane(lanes) is some(front) and not @may_go(front) {
+    expect dug == if lanes[@lane_count].size < @return_places { front } else { none }
+  } else if sent is not none and @blocker_to_dig(lanes) is some(blocker) {
+    expect dug == blocker
+  } else if sent is none and not wanted.is_empty() {
     expect dug is none or wanted.any(lane => lane[0] == dug)
+  } else {
+    @check_other_dig(dug, lanes)
   }
+
+  if sent is not none { return true }
 
   stall = field(reply, "stall") else panic("DEPART gave {reply}")
   waiting = @waiting()
@@ -321,12 +335,36 @@ fn Observer.depart(edit self) -> Bool {
 }
 
 fn Observer.force(edit self, id: Str) -> Bool {
-  is_allowed = @waiting().has(id) and not @held.has(id)
+  is_at_front = @lanes()[..@lane_count].any(lane => lane.first() == id)
+  refusal: Text? = if not @waiting().has(id) {
+    @misplaced(id)
+  } else if @held.has(id) {
+    "ERR held"
+  } else if @standing is not none and not @is_ordered(id) and not is_at_front {
+    "ERR pending"
+  } else {
+    none
+  }
+
   (name, reason) = ("engineer{@cycle}", "{id} is urgent")
-  reply = @run("FORCE {id} {name} {reason}", cycles: 1, order: "by={name} reason={reason}")
-  expect reply.starts_with("OK") == is_allowed
-  expect (field(reply, "sent") else id) == id
-  reply.contains("sent=")
+  order = "by={name} reason={reason}"
+  reply = @run("FORCE {id} {name} {reason}", cycles: 1, order: order)
+  if refusal is not none {
+    expect reply == refusal
+    return false
+  }
+
+  expect reply.starts_with("OK") and (field(reply, "sent") else id) == id
+  if reply.contains("sent=") { return true }
+
+  expect not is_at_front
+  @standing = (id, order)
+  false
+}
+
+fn Observer.note_hold(edit self, id: Str) {
+  @held.add(id)
+  if @is_ordered(id) { @standing = none }
 }
 
 fn Observer.release(edit self, id: Str) {
@@ -347,7 +385,7 @@ fn Observer.pull(edit self, id: Str) {
   reply = @run("PULL {id}")
   expect reply == if @waiting().has(id) { "OK" } else { @misplaced(id) }
   if reply == "OK" {
-    @held.add(id)
+    @note_hold(id)
     @pulled.add(id)
   }
 }
@@ -403,7 +441,7 @@ fn Observer.take_step(edit self, step: Step) {
     }
     :depart(times) => for _ in 0..times { _ = @depart() }
     :force(body) => _ = @force(@pick(body))
-    :hold(body) => if @run("HOLD {@pick(body)}") == "OK" { @held.add(@pick(body)) }
+    :hold(body) => if @run("HOLD {@pick(body)}") == "OK" { @note_hold(@pick(body)) }
     :release(body) => @release(@pick(body))
     :pull(body) => @pull(@pick(body))
     :rejoin(body) => @rejoin(@pick(body))

@@ -9,7 +9,7 @@ const late_margin = 15
 pub type Stall =
   | empty    // There's no body in the bank.
   | held     // Every body is on hold.
-  | spacing  // Every body that isn't on hold would break a limit.
+  | spacing  // Every body that isn't on hold would break a limit, and no order stands.
   | blocked  // A body may go, but it isn't at the front of a lane.
 
 // Picks the lane for a body that's coming in, or none if they're all full. Bodies with the same
@@ -39,6 +39,23 @@ pub fn lane_for(bank: Bank, body: Body, is_held: Bool) -> Size? {
 // How many limited options one of the bodies has and the other doesn't.
 fn difference(bank: Bank, a: Body, b: Body) -> Int {
   bank.limits.count(limit => a.options.has(limit.option) != b.options.has(limit.option))
+}
+
+// Picks the ordered body's lane, if its front body may go.
+pub fn lane_to_send_for_order(bank: Bank) -> Size? {
+  lane = try ordered_lane(bank)
+  if may_go(bank, barred_options(bank), bank.lanes[lane][0]) { lane } else { none }
+}
+
+// Picks the ordered body's lane, if its front body may not go.
+pub fn lane_to_dig_for_order(bank: Bank) -> Size? {
+  lane = try ordered_lane(bank)
+  if may_go(bank, barred_options(bank), bank.lanes[lane][0]) { none } else { lane }
+}
+
+fn ordered_lane(bank: Bank) -> Size? {
+  :in_lane(lane, _) = try bank.place_of(try bank.standing?.id) else return none
+  lane
 }
 
 // Picks the lane whose front body goes to assembly, or none if no front body may go. Demanding
@@ -209,7 +226,8 @@ fn barred_options(bank: Bank) -> Set<OptionName> {
 }
 
 fn may_go(bank: Bank, barred: Set<OptionName>, body: Body) -> Bool {
-  not bank.is_held(body) and not body.options.any(option => barred.has(option))
+  not bank.is_held(body)
+    and (bank.is_ordered(body.id) or not body.options.any(option => barred.has(option)))
 }
 
 spec fn is_ready(bank: Bank, lane: Int) -> Bool {

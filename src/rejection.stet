@@ -10,6 +10,7 @@ pub table Rejection | explanation: Str {
   scrapped          | "that body has been scrapped"
   place             | "that body is in the wrong place for this command"
   held              | "that body is on quality hold"
+  pending           | "an order for another body is standing"
   spacing           | "that body would break a spacing limit"
   unlimited         | "that option has no limit"
   many              | "there is no room for another limit"

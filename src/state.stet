@@ -472,10 +472,11 @@ pub fn State.depart(edit self) -> Report {
   }
 
   @tick(1)
-  if planner.lane_to_send(@bank) is some(lane) {
+  if (planner.lane_to_send_for_order(@bank) else planner.lane_to_send(@bank)) is some(lane) {
     outcome = Outcome.sent(@send(lane, none))
     dug = @dig(
-      planner.lane_to_unstick(@bank)
+      planner.lane_to_dig_for_order(@bank)
+        else planner.lane_to_unstick(@bank)
         else planner.lane_to_pull(@bank)
         else planner.lane_to_clear(@bank)
     )
@@ -484,13 +485,16 @@ pub fn State.depart(edit self) -> Report {
 
   outcome = Outcome.stalled(planner.stall(@bank))
   dug = @dig(
-    planner.lane_to_dig(@bank) else planner.lane_to_pull(@bank) else planner.lane_to_clear(@bank)
+    planner.lane_to_dig_for_order(@bank)
+      else planner.lane_to_dig(@bank)
+      else planner.lane_to_pull(@bank)
+      else planner.lane_to_clear(@bank)
   )
   Report { outcome, dug }
 }
 
 // Runs one cycle in which the assembly line asks for this body, whatever the spacing limits say. If
-// it isn't at the front, the cycle goes to digging for it, and the order has to be given again.
+// it isn't at the front, the cycle goes to digging for it, and the order is left standing.
 pub fn State.force(edit self, id: BodyId, take order: Order) -> Report {
   claim if old @is_consistent() { @is_consistent() }
   claim has_same_bodies(old self, self)
@@ -525,14 +529,18 @@ pub fn State.force(edit self, id: BodyId, take order: Order) -> Report {
   if not @bank.has(id) { fail Rejection.missing }
   if @bank.is_in_bay(id) { fail Rejection.place }
   if @bank.holds.has(id) { fail Rejection.held }
+  if not @bank.can_keep_order_for(id) and not @bank.is_at_front(id) { fail Rejection.pending }
 
   @tick(1)
-  match (@bank.place_of(id) else panic("no body leaves in a tick")) {
-    :in_lane(lane, 0) => Report { outcome: :sent(@send(lane, order)) }
-    :in_lane(lane, _) => Report { outcome: :stalled(:blocked), dug: @dig(lane) }
-    :returning(_) => Report { outcome: :stalled(:blocked) }
+  dug = match (@bank.place_of(id) else panic("no body leaves in a tick")) {
+    :in_lane(lane, 0) => return Report { outcome: :sent(@send(lane, order)) }
+    :in_lane(lane, _) => @dig(lane)
+    :returning(_) => none
     :in_bay(_) => panic("only a body on hold enters the bay")
   }
+
+  @bank.keep_order(id, order)
+  Report { outcome: :stalled(:blocked), dug }
 }
 
 fn State.dig(edit self, lane: Size?) -> BodyId? {

@@ -5,6 +5,7 @@ import net
 import server/listener
 import server/rules
 import server/saved_state
+import ./bank { StandingOrder }
 import ./commands
 import ./polls
 import ./protocol { Command }
@@ -72,21 +73,31 @@ fn run_and_save(command: Command) -> Text {
       or (commands.run failed _ and identical(state, old state))
 
     last_car = state.departures.size()
+    standing = state.bank.standing
     reply = commands.run(edit state, command) catch reason {
       tx.rollback()
       refusal(reason)
     }
 
-    were_given = were_orders_given(state, last_car, command)
-    tx.guard_rule("an order is recorded only if the client gave it", were_given)
+    were_given = were_orders_given(state, last_car, standing, command)
+    tx.guard_rule("an order stands or is recorded only if a client gave it", were_given)
     reply
   })
 }
 
-// Returns whether the command gave each order that's on record after `last_car`. State.rules can't
-// check this, since it doesn't see the command.
-fn were_orders_given(state: State, last_car: Int, command: Command) -> Bool {
-  state.departures.all().after(last_car).values().all(departure => {
-    departure.order is not some(order) or command == :force(departure.body.id, order)
+// Returns whether each order that's on record after `last_car`, or that stands now, is the
+// command's own or the one that was `standing` before it. State.rules can't check this, since it
+// doesn't see the command.
+fn were_orders_given(
+  state: State,
+  last_car: Int,
+  standing: StandingOrder?,
+  command: Command,
+) -> Bool {
+  var orders = state.departures.all().after(last_car).values().filter_map(departure => {
+    StandingOrder { id: departure.body.id, order: try departure.order }
   })
+
+  if state.bank.standing is some(kept) { orders.push(kept) }
+  orders.all(it => it == standing or command == :force(it.id, it.order))
 }

@@ -35,6 +35,8 @@ check 'ARRIVE B held' 'OK lane=1'
 check 'ARRIVE C' 'OK lane=2'
 check 'ARRIVE D options=sunroof' 'OK lane=2'
 check 'FORCE D ann urgent' 'OK cycle=2 stall=blocked dug=C'
+check 'HOLD D' 'OK'
+check 'RELEASE D' 'OK'
 
 kill -9 "$server"
 wait "$server" 2> /dev/null || true
