@@ -725,3 +725,128 @@ test "a repeated order is carried out while the line runs and the bank is kept f
 
   expect ask(edit state, "WHERE T").starts_with("OK place=assembly ")
 }
+
+test "an order stands, and the line's next request sends its body" {
+  var state = behind_a_plain_body()
+  expect ask(edit state, "FORCE B ann now") == "OK cycle=2 stall=blocked dug=A"
+  expect ask(edit state, "WHERE B")
+    == "OK place=lane lane=1 position=1 body=B options=x due=5 held=no ordered=yes"
+  expect ask(edit state, "DEPART") == "OK cycle=3 sent=B broke=x:1/2"
+  expect ask(edit state, "FORCE B ann now") == "ERR left"
+  expect ask(edit state, "DEPART") == "OK cycle=4 sent=A"
+  expect ask(edit state, "ORDERS")
+    == "OK 1\ncar=2 cycle=3 body=B options=x due=5 broke=x:1/2 by=ann reason=now"
+}
+
+test "one order stands at a time, and a repeat replaces its name and reason" {
+  var state = after(["LAYOUT 1 2 1 1", "ARRIVE A", "ARRIVE B"])
+  expect ask(edit state, "FORCE B ann now") == "OK cycle=1 stall=blocked dug=A"
+  expect ask(edit state, "FORCE A bob now") == "ERR pending"
+  expect ask(edit state, "FORCE B cy sooner") == "OK cycle=2 sent=B"
+  expect ask(edit state, "FORCE A bob now") == "OK cycle=3 sent=A"
+  expect ask(edit state, "ORDERS").lines() == [
+    "OK 2",
+    "car=1 cycle=2 body=B options= due=4 broke= by=cy reason=sooner",
+    "car=2 cycle=3 body=A options= due=4 broke= by=bob reason=now",
+  ]
+}
+
+test "an order is carried out while the line runs" {
+  var state = behind_a_running_line()
+  expect ask(edit state, "FORCE T ann now") == "OK cycle=2 stall=blocked dug=n2"
+  expect ask(edit state, "DEPART") == "OK cycle=3 sent=n1"
+  expect ask(edit state, "ARRIVE n6 options=x") == "OK lane=1"
+  expect ask(edit state, "FORCE T ann now") == "OK cycle=4 stall=blocked dug=n4"
+  expect ask(edit state, "DEPART") == "OK cycle=5 sent=T broke=y:1/2"
+}
+
+test "one order is enough, and others wait unless their body is at a front" {
+  var state = after(["LAYOUT 2 4 2 9"])
+  for id in ["A", "B", "C", "D", "E", "F", "G", "H"] { _ = ask(edit state, "ARRIVE {id}") }
+  expect ask(edit state, "HOLD E") == "OK"
+  expect ask(edit state, "FORCE G ann now") == "OK cycle=1 stall=blocked dug=A"
+  expect ask(edit state, "FORCE H bob now") == "ERR pending"
+  expect ask(edit state, "FORCE E bob now") == "ERR held"
+  expect ask(edit state, "FORCE B bob now") == "OK cycle=2 sent=B"
+  expect ask(edit state, "DEPART") == "OK cycle=3 sent=C dug=E"
+  expect ask(edit state, "DEPART") == "OK cycle=4 sent=G"
+  expect ask(edit state, "ORDERS").lines() == [
+    "OK 2",
+    "car=1 cycle=2 body=B options= due=16 broke= by=bob reason=now",
+    "car=3 cycle=4 body=G options= due=16 broke= by=ann reason=now",
+  ]
+}
+
+test "a hold ends the order, and a release doesn't bring it back" {
+  var state = behind_a_plain_body()
+  for line in ["FORCE B ann now", each("HOLD B", "PULL B"), "RELEASE B"] {
+    expect ask(edit state, line).starts_with("OK")
+  }
+
+  expect ask(edit state, "WHERE B")
+    == "OK place=lane lane=1 position=1 body=B options=x due=5 held=no"
+  expect ask(edit state, "DEPART") == "OK cycle=3 stall=blocked dug=B"
+  expect ask(edit state, "DEPART") == "OK cycle=4 sent=A"
+  expect ask(edit state, "DEPART") == "OK cycle=5 sent=B"
+  expect ask(edit state, "ORDERS") == "OK 0"
+}
+
+test "an order stands for a body on the return lane" {
+  var state = after([
+    "LAYOUT 1 2 1 4",
+    "LIMIT x 1/2",
+    "ARRIVE A options=x due=1",
+    "ARRIVE B options=x",
+    "FORCE B ann now",
+    "FORCE B ann now",
+  ])
+  expect ask(edit state, "FORCE A bob next") == "OK cycle=3 stall=blocked"
+  expect ask(edit state, "DEPART") == "OK cycle=4 stall=blocked"
+  expect ask(edit state, "OVERDUE")
+    == "OK 1\nplace=return position=1 back=5 body=A options=x due=1 held=no ordered=yes"
+  expect ask(edit state, "TICK 5") == "OK cycle=9"
+  expect ask(edit state, "DEPART") == "OK cycle=10 sent=A broke=x:1/2"
+}
+
+test "the record has the latest name and reason, and the limits as they stood when the body left" {
+  var state = after([
+    "LAYOUT 1 3 2 9",
+    "LIMIT x 1/2",
+    "ARRIVE Z options=x,y",
+    "DEPART",
+    "ARRIVE A",
+    "ARRIVE B",
+    "ARRIVE C options=x,y",
+    "FORCE C ann now",
+    "FORCE C cy sooner",
+    "UNLIMIT x",
+    "LIMIT y 1/3",
+    "RELEASE C",
+    "HOLD A",
+  ])
+  expect ask(edit state, "DEPART") == "OK cycle=4 sent=C broke=y:1/3"
+  expect ask(edit state, "ORDERS").ends_with(" broke=y:1/3 by=cy reason=sooner")
+}
+
+test "a body that would only reach a front in this cycle has to wait for the standing order" {
+  var state = after(["LAYOUT 2 2 1 2", "ARRIVE A", "ARRIVE B", "ARRIVE C", "FORCE C ann now"])
+  expect ask(edit state, "FORCE B bob now") == "OK cycle=2 sent=B"
+  expect ask(edit state, "FORCE A bob now") == "ERR pending"
+  expect ask(edit state, "TICK") == "OK cycle=3"
+  expect ask(edit state, "FORCE A bob now") == "OK cycle=4 sent=A"
+}
+
+test "the ordered body's lane goes ahead of a long overdue front body" {
+  var state = after(["LAYOUT 2 3 1 99", "ARRIVE A", "ARRIVE B due=1"])
+  for line in ["ARRIVE C", "ARRIVE D", "ARRIVE E", "FORCE E ann now", "TICK 12"] {
+    expect ask(edit state, line).starts_with("OK")
+  }
+
+  for id in ["C", "E", "B"] { expect ask(edit state, "DEPART").ends_with(" sent={id}") }
+}
+
+test "a DEPART that sends the ordered body still digs for a stuck one" {
+  var state = after(["LAYOUT 1 4 1 2", "ARRIVE A", "ARRIVE B", "ARRIVE C held", "ARRIVE D due=1"])
+  for line in ["FORCE B ann now", "TICK 9"] { expect ask(edit state, line).starts_with("OK") }
+  expect ask(edit state, "DEPART") == "OK cycle=11 sent=B dug=C"
+}

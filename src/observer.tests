@@ -173,7 +173,8 @@ fn names(features: [Feature]) -> Text { features.map(feature => feature.name).jo
 // How a poll's line for a body in the bank or the bay should end.
 fn Observer.fields(self, id: Str) -> Text {
   held = if @pulled.has(id) { "yes pulled=yes" } else if @held.has(id) { "yes" } else { "no" }
-  "body={id} options={names(@features[id])} due={@due[id]} held={held}"
+  ordered = if @is_ordered(id) { " ordered=yes" } else { "" }
+  "body={id} options={names(@features[id])} due={@due[id]} held={held}{ordered}"
 }
 
 fn Observer.check_books(edit self) {

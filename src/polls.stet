@@ -125,7 +125,8 @@ fn ratio_or_none(ratio: Ratio?) -> Text { ratio?.text() else "none" }
 
 fn waiting_fields(bank: Bank, body: Body) -> Text {
   fields = "{body_fields(body)} held={if bank.is_held(body) { "yes" } else { "no" }}"
-  if bank.is_pulled(body) { "{fields} pulled=yes" } else { fields }
+  if bank.is_pulled(body) { return "{fields} pulled=yes" }
+  if bank.is_ordered(body.id) { "{fields} ordered=yes" } else { fields }
 }
 
 fn body_fields(body: Body) -> Text {
