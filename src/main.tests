@@ -333,6 +333,91 @@ test "when a new trip time races a dig, the trip ends in the cycle that it shows
   })
 }
 
+// Z has used up the limit, and A, which may go, is in front of B, which may not.
+fn put_behind_a_plain_body() {
+  for request in [
+    "LAYOUT 1 2 1 1", "LIMIT x 1/2", "ARRIVE Z options=x", "DEPART", "ARRIVE A",
+    "ARRIVE B options=x",
+  ] {
+    expect send("paint", request).starts_with("OK")
+  }
+}
+
+test "a standing order governs each command after a restart" {
+  outage = each(Outage.all)
+  with_server(() => {
+    put_behind_a_plain_body()
+    for (request, reply) in [
+      ("FORCE B ann now", "OK cycle=2 stall=blocked dug=A"),
+      ("WHERE B", "OK place=lane lane=1 position=1 body=B options=x due=5 held=no ordered=yes"),
+      ("FORCE A bob now", "ERR pending an order for another body is standing"),
+      ("DEPART", "OK cycle=3 sent=B broke=x:1/2"),
+      ("FORCE B ann now", "ERR left that body has already gone to assembly"),
+      ("DEPART", "OK cycle=4 sent=A"),
+      ("ORDERS", "OK 1\ncar=2 cycle=3 body=B options=x due=5 broke=x:1/2 by=ann reason=now"),
+    ] {
+      expect send("client", request) == reply
+      restart_after(outage)
+    }
+  })
+}
+
+test "whatever fails, an order stands just if its cycle has run" {
+  with_server(() => {
+    put_behind_a_plain_body()
+    reply = simulate(() => send("supervisor", "FORCE B ann now"))
+
+    departure = send("assembly", "DEPART")
+    expect departure == "OK cycle=3 sent=B broke=x:1/2"
+      or (not reply.starts_with("OK") and departure == "OK cycle=2 sent=A")
+  })
+}
+
+test "whatever fails, an order stands until its body is on record or on hold" {
+  (request, ending) = each(("DEPART", " broke=x:1/2 by=ann reason=now"), ("HOLD B", " held=yes"))
+  with_server(() => {
+    put_behind_a_plain_body()
+    expect send("supervisor", "FORCE B ann now") == "OK cycle=2 stall=blocked dug=A"
+    reply = simulate(() => send("client", request))
+
+    place = send("viewer", "WHERE B")
+    expect place.ends_with(ending)
+      or (not reply.starts_with("OK") and place.ends_with(" held=no ordered=yes"))
+  })
+}
+
+test "when orders for two buried bodies race, just the winner's stands" {
+  with_server(() => {
+    _ = send("paint", "LAYOUT 1 4 1 9\nARRIVE A\nARRIVE B\nARRIVE C\nARRIVE D")
+    ids = ["C", "D"]
+    replies = simulate(only: [], () => {
+      tasks.map_index(2, i => send("client-{i}", "FORCE {ids[i]} ann now"))
+    })
+
+    expect replies.sorted()
+      == ["ERR pending an order for another body is standing", "OK cycle=1 stall=blocked dug=A"]
+    for i, id in ids {
+      expect send("viewer", "WHERE {id}").ends_with("ordered=yes") == replies[i].starts_with("OK")
+    }
+  })
+}
+
+test "when a hold races the line for an ordered body, it's confirmed only if the body stays" {
+  with_server(() => {
+    put_behind_a_plain_body()
+    expect send("supervisor", "FORCE B ann now") == "OK cycle=2 stall=blocked dug=A"
+    (hold, departure) = simulate(only: [], () => {
+      tasks.all(() => send("quality", "HOLD B"), () => send("assembly", "DEPART"))
+    })
+
+    if hold == "OK" {
+      expect departure == "OK cycle=3 stall=blocked dug=B"
+    } else {
+      expect hold.starts_with("ERR left") and departure == "OK cycle=3 sent=B broke=x:1/2"
+    }
+  })
+}
+
 test "a last line without its newline isn't run" {
   with_server(() => {
     expect send("client", "ARRIVE A held\nARRIVE A1 held") == "OK lane=1\nOK lane=2"

@@ -112,6 +112,12 @@ pub State is saved_state.Stored {
 
     tx.guard_rule("a limit is broken only by a car whose record has an order", is_spaced)
 
+    is_order_kept = before.bank.standing is not some(standing)
+      or after.bank.is_ordered(standing.id)
+      or after.bank.holds.has(standing.id)
+      or after.departure_of(standing.id) is not none
+    tx.guard_rule("a standing order ends only when its body is sent or put on hold", is_order_kept)
+
     are_changes_fixed = after.changes.all_old_rows(before.changes, _ => false)
     tx.guard_rule("the record of a change of limit is never altered or removed", are_changes_fixed)
 

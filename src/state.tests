@@ -45,6 +45,20 @@ test "a limit can't be broken without an order" {
   })
 }
 
+test "a standing order can't be dropped" {
+  var before = State()
+  before.set_layout(Layout { lanes: 1 })
+  for id in ["A", "B"] { _ = before.arrive(Arrival { id }) }
+  _ = before.force("B", Order { by: "ann", reason: "urgent" })
+
+  expect is_allowed_from(before, state => { _ = state.depart() })
+  expect is_allowed_from(before, state => state.set_hold("B", true))
+  expect not is_allowed_from(before, state => {
+    state.set_hold("B", true)
+    state.set_hold("B", false)
+  })
+}
+
 test "the limits can't change without a record, nor be on record as changed when they haven't" {
   expect is_allowed(state => { state.remove_limit("sunroof") })
   expect not is_allowed(state => { state.bank.remove_limit("sunroof") })

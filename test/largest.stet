@@ -51,17 +51,31 @@ fn fill(edit connection: listener.Connection) {
   expect_listing(edit connection, "OVERDUE", places)
 }
 
+fn depart(edit connection: listener.Connection) -> Text {
+  reply = ask(edit connection, "DEPART")
+  (_, some(id)) = reply.cut_text("sent=") else panic("DEPART gave {reply}")
+  id
+}
+
+// Orders out the newest body, which is at the back of a full lane, and fills the bank again. The
+// order digs one body, and DEPART does the rest. Returns the ids of the bodies that were sent.
+fn order_out_the_newest(edit connection: listener.Connection) -> List<Text> {
+  newest = long_name("b", places)
+  _ = ask(edit connection, "FORCE {newest} {long_name("e", 0)} {"x".repeat(200)}")
+  _ = ask(edit connection, "TICK 1000000")
+  expect_listing(edit connection, "OVERDUE", places)
+
+  ids = List.filled_by(31, _ => depart(edit connection))
+  if ids.last() != newest { panic("{newest} wasn't sent") }
+  for n in 1..=ids.size { arrive(edit connection, "b", places + n) }
+  ids
+}
+
 // Returns the ids of the bodies that this client was sent.
 fn take_share(port: net.Port) -> List<Text> {
   socket = net.connect("127.0.0.1", port)
-  var connection = listener.wrap_outgoing(socket.id(), 60s), ids = List<Text>()
-  for _ in 0..places / clients {
-    reply = ask(edit connection, "DEPART")
-    (_, some(id)) = reply.cut_text("sent=") else panic("DEPART gave {reply}")
-    ids.push(id)
-  }
-
-  ids
+  var connection = listener.wrap_outgoing(socket.id(), 60s)
+  List.filled_by(places / clients, _ => depart(edit connection))
 }
 
 // Returns the ids of the pulled bodies that were dug to fill the empty bay. The first takes the
@@ -136,13 +150,14 @@ fn main() {
   _ = ask(edit connection, "FORCE {long_name("b", 0)} {long_name("e", 0)} {"x".repeat(200)}")
   _ = ask(edit connection, "ARRIVE {long_name("b", places)}")
 
-  sent = tasks.map_index(clients, _ => take_share(port)).flat_map(ids => ids)
-  if sent.sorted() != List.filled_by(places, n => long_name("b", n + 1)) {
+  early = order_out_the_newest(edit connection)
+  sent = early + tasks.map_index(clients, _ => take_share(port)).flat_map(ids => ids)
+  if sent.sorted() != List.filled_by(early.size + places, n => long_name("b", n + 1)) {
     panic("the bodies that were sent aren't those that entered")
   }
 
   expect_listing(edit connection, "SENT", 500)
-  expect_listing(edit connection, "ORDERS", 1)
+  expect_listing(edit connection, "ORDERS", 2)
   scrap_a_bankful(edit connection)
   if exec.stop(server, :term, 10s) is not :exited(0) { panic("the server didn't stop cleanly") }
 }

@@ -93,3 +93,20 @@ check_listing 'SCRAPS' 'scrap=1 cycle=9 body=A options= due=240 by=ann reason=de
 
 kill "$server"
 wait "$server"
+
+# The last build whose orders didn't stand wrote this folder, when it was sent LAYOUT 1 2 1 1,
+# LIMIT x 1/2, ARRIVE Z options=x, DEPART, ARRIVE A, ARRIVE B options=x and FORCE B ann now.
+rm -r bank
+tar -xzf "$(dirname "$0")/data/before-standing-orders.tar.gz"
+start
+check 'DEPART' 'OK cycle=3 stall=blocked dug=B'
+check 'FORCE B bob again' 'OK cycle=4 stall=blocked dug=A'
+
+kill -9 "$server"
+wait "$server" 2> /dev/null || true
+start
+check 'DEPART' 'OK cycle=5 sent=B broke=x:1/2'
+check_listing 'ORDERS' 'car=2 cycle=5 body=B options=x due=5 broke=x:1/2 by=bob reason=again'
+
+kill "$server"
+wait "$server"
