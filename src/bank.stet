@@ -70,6 +70,9 @@ pub type Bank {
   claim every id in @pulled { @holds.has(id) }
   claim every body in @bay { not @pulled.has(body.id) }
 
+  // The ordered body isn't on hold.
+  claim if @standing is some(standing) { not @holds.has(standing.id) }
+
   // No body is ever in two places.
   claim every method {
     if (old self).has_no_doubles() { @has_no_doubles() }
@@ -109,6 +112,9 @@ pub type Bank {
   claim every method except [set_hold, pull, scrap] { identical(@holds, (old self).holds) }
   claim every method except [set_limit, remove_limit] { @limits == (old self).limits }
   claim every method except [send] { @recent == (old self).recent }
+
+  // Nor does one give or end an order.
+  claim every method except [keep_order, set_hold, pull, send] { @standing == (old self).standing }
 
   // Nor does one move the clock or change the layout.
   claim every method except [pass_time] { @cycle == (old self).cycle }
@@ -157,6 +163,15 @@ pub spec fn Bank.allows(self, body: Body) -> Bool {
       or every limit in @limits { not spacing.breaks(limit, body, @recent) })
 }
 
+pub spec fn Bank.standing_order_for(self, id: Text) -> Order? {
+  if @standing?.id == id { @standing?.order } else { none }
+}
+
+// The order stands for one of these bodies.
+pub spec fn Bank.has_ordered_one_of(self, bodies: [Body]) -> Bool {
+  any body in bodies { @standing?.id == body.id }
+}
+
 // The queue is as it was, or its front has left, or one has joined at its back.
 spec fn is_queue_step<T: Exact + Equal>(before: [T], after: [T]) -> Bool {
   after == before
@@ -195,6 +210,16 @@ pub fn Bank.place_of(self, id: BodyId) -> Place? {
 
   claim every lane in 0..@lanes.size {
     if @has_no_doubles() and @lanes[lane].first()?.id == id { result == Place.in_lane(lane, 0) }
+  } by {
+    is_in_one_lane(self, id, lane)
+  }
+
+  claim if result is some(:in_lane(lane, position)) and position > 0 { @lanes[lane][0].id != id }
+
+  claim every lane in 0..@lanes.size {
+    if @has_no_doubles() and @lanes[lane].any(body => body.id == id) {
+      result is some(:in_lane(found, _)) and found == lane
+    }
   } by {
     is_in_one_lane(self, id, lane)
   }
@@ -280,7 +305,7 @@ pub fn Bank.can_divert(self) -> Bool { @return_lane.size < @layout.return_places
 // if that one is on a slower trip, they reach the end in the same cycle.
 pub fn Bank.divert(edit self, lane: Size) -> BodyId {
   require lane < @lanes.size and not @lanes[lane].is_empty() and @can_divert()
-  require not @is_ordered(@lanes[lane][0].id)
+  proved require not @is_ordered(@lanes[lane][0].id)
 
   body = @lanes[lane].remove(0)
   var ends_at = @cycle + @layout.return_cycles
@@ -345,10 +370,13 @@ pub fn Bank.set_hold(edit self, id: BodyId, is_held: Bool) {
     if other != id { @holds.has(other) == old @holds.has(other) }
   }
 
+  claim @standing
+    == if succeeds and is_held and old @standing?.id == id { none } else { old @standing }
+
   if not @has(id) { fail Rejection.missing }
   if is_held {
-    @holds.add(id)
     if @is_ordered(id) { @standing = none }
+    @holds.add(id)
   } else {
     @pulled.swap_remove(id)
     @holds.swap_remove(id)
@@ -364,12 +392,9 @@ pub fn Bank.pull(edit self, id: BodyId) {
 
 pub fn Bank.is_ordered(self, id: BodyId) -> Bool { @standing?.id == id }
 
-// One order stands at a time.
-pub fn Bank.can_keep_order_for(self, id: BodyId) -> Bool { @standing is none or @is_ordered(id) }
-
-// Leaves the order standing, in place of any earlier one for that body.
+// Leaves the order standing, in place of any earlier one.
 pub fn Bank.keep_order(edit self, id: BodyId, take order: Order) {
-  require @can_keep_order_for(id) and not @holds.has(id)
+  proved require not @holds.has(id)
 
   @standing = StandingOrder { id, order }
 }
@@ -414,9 +439,11 @@ pub fn Bank.send(edit self, lane: Size, take given: Order?) -> Departure {
     result.body == front and @lanes[lane] == (old @lanes[lane])[1..]
   }
 
+  claim every other in 0..@lanes.size { other == lane or @lanes[other] == old @lanes[other] }
+
   // A hold always stops a body, a limit stops it unless there's an order, and nothing else does.
   spec breaks_one = any limit in old @limits { spacing.breaks(limit, front, old @recent) }
-  spec standing_order = if old @standing?.id == front.id { old @standing?.order } else { none }
+  spec standing_order = old @standing_order_for(front.id)
   claim fails
     == (old @holds.has(front.id) or (breaks_one and given is none and standing_order is none))
 
@@ -430,6 +457,7 @@ pub fn Bank.send(edit self, lane: Size, take given: Order?) -> Departure {
   }
 
   claim if succeeds { @recent == spacing.remembered(old @recent + [front]) }
+  claim @standing == if succeeds and old @standing?.id == front.id { none } else { old @standing }
 
   body = @lanes[lane][0]
   if @is_held(body) { fail Rejection.held }

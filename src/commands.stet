@@ -4,7 +4,10 @@ import ./bank { Bank, Departure, Layout }
 import ./body { Body, BodyId }
 import ./protocol { Command }
 import ./spacing { Limit, Ratio }
-import ./state { Report, State, has_ended_trips_on_time, has_timed_new_trip, is_stuck }
+import ./state {
+  Report, State, has_dug_if_possible, has_ended_trips_on_time, has_timed_new_trip, is_stuck,
+  may_send_for_order,
+}
 
 pub fn run(edit state: State, command: Command) -> Text {
   claim if old state.is_consistent() { state.is_consistent() }
@@ -27,7 +30,7 @@ pub fn run(edit state: State, command: Command) -> Text {
       car == old state.departures.size() + 1
         and old state.departures.row(car) is none
         and state.departures.row(car) is some(departure)
-        and asks_for(command, departure)
+        and asks_for(command, departure, old state.bank)
         and not old state.bank.holds.has(departure.body.id)
     }
   }
@@ -46,10 +49,11 @@ pub fn run(edit state: State, command: Command) -> Text {
     }
   }
 
-  // Once a front body that may go is long overdue, DEPART sends no body that's due after it. A new
-  // arrival is due after it, so it can't be passed over for ever.
+  // Once a front body that may go is long overdue, DEPART sends no body that's due after it, except
+  // for an order. A new arrival is due after it, so only orders can pass it over for ever.
   claim every lane in old state.bank.lanes {
     if command is :depart
+        and not may_send_for_order(old state.bank)
         and lane.first() is some(front)
         and old state.bank.allows(front)
         and state.bank.cycle - front.due > 2 * state.bank.layout.lanes * state.bank.layout.depth {
@@ -62,6 +66,53 @@ pub fn run(edit state: State, command: Command) -> Text {
   claim every lane in state.bank.lanes {
     if command is :depart and state.bank.return_lane.is_empty() {
       every body in lane { not is_stuck(body, lane[0], state.bank) }
+    }
+  }
+
+  // An order stands only as a FORCE gave it.
+  claim if state.bank.standing is some(standing) {
+    old state.bank.standing == standing
+      or (command is :force(id, order) and standing.id == id and standing.order == order)
+  }
+
+  // An accepted order is either carried out or left standing.
+  claim if succeeds and command is :force(id, order) {
+    has_sent(id, old state, state) or state.bank.standing_order_for(id) == order
+  }
+
+  // A standing order is never lost. It ends just when its body is sent or put on hold.
+  claim if old state.is_consistent() and old state.bank.standing is some(standing) {
+    (state.bank.standing?.id != standing.id)
+      == (has_sent(standing.id, old state, state) or state.bank.holds.has(standing.id))
+  }
+
+  // No caller undoes another's work: the ordered body is never dug.
+  claim every trip in state.bank.return_lane {
+    old state.bank.return_lane.has(trip) or state.bank.standing?.id != trip.body.id
+  }
+
+  // DEPART sends the front body of the ordered body's lane if it may go. If not, it digs it, unless
+  // the car just sent has made room for it.
+  claim every lane in old state.bank.lanes {
+    if command is :depart
+        and old state.is_consistent()
+        and old state.bank.has_ordered_one_of(lane) {
+      if old state.bank.allows(lane[0]) {
+        has_sent(lane[0].id, old state, state)
+      } else {
+        state.bank.allows(lane[0]) or has_dug_if_possible(lane[0], state.bank)
+      }
+    }
+  }
+
+  // FORCE digs for a body that's behind others.
+  claim every lane in old state.bank.lanes {
+    if succeeds
+        and old state.is_consistent()
+        and command is :force(id, _)
+        and lane.any(body => body.id == id)
+        and lane[0].id != id {
+      has_dug_if_possible(lane[0], state.bank)
     }
   }
 
@@ -262,7 +313,11 @@ spec fn is_acceptable(command: Command, state: State) -> Bool {
       and bank.size() < bank.layout.lanes * bank.layout.depth
       and state.entered < state.departures.max_rows
     :depart | :tick(_) | :set_trip_time(_) => true
-    :force(id, _) => is_in_bank(id, bank) and not bank.holds.has(id)
+    :force(id, _) => is_in_bank(id, bank)
+      and not bank.holds.has(id)
+      and (bank.standing is none
+        or bank.standing?.id == id
+        or bank.lanes.any(lane => lane.first()?.id == id))
     :hold(id) | :release(id) => bank.copies(id) > 0
     :pull(id) => is_in_bank(id, bank)
     :rejoin(id) =>
@@ -288,10 +343,15 @@ spec fn calls_for(command: Command, body: Body, bank: Bank) -> Bool {
   }
 }
 
-// Only DEPART and FORCE send a body, and only FORCE gives an order.
-spec fn asks_for(command: Command, departure: Departure) -> Bool {
+spec fn has_sent(id: Text, before: State, after: State) -> Bool {
+  after.departures.row(before.departures.size() + 1)?.body.id == id
+}
+
+// Only DEPART and FORCE send a body. Its record has the order that the FORCE gave, or for a DEPART,
+// any that stood for that body.
+spec fn asks_for(command: Command, departure: Departure, bank: Bank) -> Bool {
   match command {
-    :depart => departure.order is none
+    :depart => departure.order == bank.standing_order_for(departure.body.id)
     :force(id, order) => departure.body.id == id and departure.order == order
     else => false
   }

@@ -15,6 +15,7 @@ pub spec fn State.is_consistent(self) -> Bool {
     and @remembers_the_line()
     and @bank.has_one_limit_each()
     and @trips_can_end_on_time()
+    and @order_can_be_carried_out()
 }
 
 // The bank has a place for each of its bodies, even those on the return lane.
@@ -71,6 +72,12 @@ spec fn State.remembers_the_line(self) -> Bool {
 // No body is on the return lane past its time, or behind one whose trip ends later.
 spec fn State.trips_can_end_on_time(self) -> Bool {
   @bank.has_trips_in_order() and every trip in @bank.return_lane { trip.ends_at > @bank.cycle }
+}
+
+// The body whose order stands is in the bank.
+spec fn State.order_can_be_carried_out(self) -> Bool {
+  standing = @bank.standing else return true
+  @bank.copies(standing.id) > 0 and not @bank.bay.any(body => body.id == standing.id)
 }
 
 // The records have gained at most one. It lists just the limits that its body broke, counting all

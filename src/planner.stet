@@ -41,28 +41,58 @@ fn difference(bank: Bank, a: Body, b: Body) -> Int {
   bank.limits.count(limit => a.options.has(limit.option) != b.options.has(limit.option))
 }
 
-// Picks the ordered body's lane, if its front body may go.
-pub fn lane_to_send_for_order(bank: Bank) -> Size? {
-  lane = try ordered_lane(bank)
-  if may_go(bank, barred_options(bank), bank.lanes[lane][0]) { lane } else { none }
-}
+// Picks the lane whose front body goes to assembly, or none if no front body may go. The ordered
+// body's lane comes first.
+pub fn lane_to_send(bank: Bank) -> Size? {
+  claim if result is some(lane) { is_ready(bank, lane) }
+  claim if result is none {
+    every lane in 0..bank.lanes.size { not is_ready(bank, lane) }
+  }
 
-// Picks the ordered body's lane, if its front body may not go.
-pub fn lane_to_dig_for_order(bank: Bank) -> Size? {
-  lane = try ordered_lane(bank)
-  if may_go(bank, barred_options(bank), bank.lanes[lane][0]) { none } else { lane }
+  claim every lane in 0..bank.lanes.size {
+    if bank.has_no_doubles()
+        and bank.has_ordered_one_of(bank.lanes[lane])
+        and is_ready(bank, lane) {
+      result == lane
+    }
+  }
+
+  claim every lane in 0..bank.lanes.size {
+    if is_ready(bank, lane) and is_long_overdue(bank, bank.lanes[lane][0]) {
+      result is some(chosen)
+        and (bank.lanes[chosen][0].due <= bank.lanes[lane][0].due
+          or bank.has_ordered_one_of(bank.lanes[chosen]))
+    }
+  }
+
+  if ordered_lane(bank) is some(lane) and front_may_go(bank, lane) { return lane }
+  best_lane_to_send(bank)
 }
 
 fn ordered_lane(bank: Bank) -> Size? {
+  claim if result is some(lane) {
+    lane < bank.lanes.size and bank.has_ordered_one_of(bank.lanes[lane])
+  }
+
+  claim every lane in 0..bank.lanes.size {
+    if bank.has_no_doubles() and bank.has_ordered_one_of(bank.lanes[lane]) { result == lane }
+  }
+
   :in_lane(lane, _) = try bank.place_of(try bank.standing?.id) else return none
   lane
 }
 
-// Picks the lane whose front body goes to assembly, or none if no front body may go. Demanding
-// bodies go whenever they can, which saves the plain ones to space them with. But a lane that's
-// running late comes first, and while its front has to wait, bodies that would prolong that come
-// last. All of that gives way to a long overdue body, which might otherwise never get a turn.
-pub fn lane_to_send(bank: Bank) -> Size? {
+fn front_may_go(bank: Bank, lane: Size) -> Bool {
+  claim result == bank.allows(bank.lanes[lane][0])
+
+  may_go(bank, barred_options(bank), bank.lanes[lane][0])
+}
+
+// Picks among the lanes whose front body may go. Demanding bodies go whenever they can, which saves
+// the plain ones to space them with. But a lane that's running late comes first, and while its
+// front has to wait, bodies that would prolong that come last. All of that gives way to a long
+// overdue body, which might otherwise never get a turn.
+fn best_lane_to_send(bank: Bank) -> Size? {
   claim if result is some(lane) { is_ready(bank, lane) }
   claim if result is none {
     every lane in 0..bank.lanes.size { not is_ready(bank, lane) }
@@ -133,9 +163,44 @@ fn demand_by_option(bank: Bank) -> Map<OptionName, Int> {
   })
 }
 
+// Picks the lane to dig in at the end of a DEPART. `stall` is none if a body was sent.
+pub fn lane_to_dig(bank: Bank, stall: Stall?) -> Size? {
+  proved require if stall is not none {
+    every lane in 0..bank.lanes.size { not is_ready(bank, lane) }
+  }
+
+  claim if result is some(lane) { is_blocked(bank, lane) }
+  claim every lane in 0..bank.lanes.size {
+    if bank.has_no_doubles()
+        and bank.has_ordered_one_of(bank.lanes[lane])
+        and is_blocked(bank, lane) {
+      result == lane
+    }
+  }
+
+  claim every lane in 0..bank.lanes.size {
+    if result is none and bank.return_lane.is_empty() and is_blocked(bank, lane) {
+      every body in bank.lanes[lane] { not (is_long_overdue(bank, body) and bank.allows(body)) }
+    }
+  }
+
+  claim every lane in bank.lanes {
+    if result is none and bank.return_lane.is_empty() and bank.bay.size < bank.layout.bay_places {
+      every body in lane {
+        not (bank.pulled.has(body.id) and bank.holds.has(lane[0].id))
+      }
+    }
+  }
+
+  if ordered_lane(bank) is some(lane) and not front_may_go(bank, lane) { return lane }
+  for_the_line = if stall is none { lane_to_unstick(bank) } else { lane_to_unblock(bank) }
+  for_the_line else lane_to_pull(bank) else lane_to_clear(bank)
+}
+
 // Picks the lane to dig in when no front body may go: the one where a body that may go is nearest
 // the front. Others only ever join behind that body, so each dig brings a departure closer.
-pub fn lane_to_dig(bank: Bank) -> Size? {
+fn lane_to_unblock(bank: Bank) -> Size? {
+  claim if result is some(lane) { lane < bank.lanes.size and bank.lanes[lane].size > 0 }
   claim every lane in bank.lanes {
     if result is none {
       every body in lane { not bank.allows(body) }
@@ -148,7 +213,7 @@ pub fn lane_to_dig(bank: Bank) -> Size? {
 
 // Picks the lane whose stuck body is due first, if the return lane is idle. A body is stuck if it's
 // long overdue and may go, but the front body of its lane may not.
-pub fn lane_to_unstick(bank: Bank) -> Size? {
+fn lane_to_unstick(bank: Bank) -> Size? {
   claim if result is some(lane) { is_blocked(bank, lane) }
   claim every lane in 0..bank.lanes.size {
     if result is none and bank.return_lane.is_empty() and is_blocked(bank, lane) {
@@ -172,7 +237,7 @@ pub fn lane_to_unstick(bank: Bank) -> Size? {
 
 // Of the lanes whose front body is on hold, picks the one with a pulled body nearest the front,
 // if the bay has a place to spare for it.
-pub fn lane_to_pull(bank: Bank) -> Size? {
+fn lane_to_pull(bank: Bank) -> Size? {
   claim if result is some(lane) { is_blocked(bank, lane) }
   claim every lane in bank.lanes {
     if result is none and bank.return_lane.is_empty() and bank.bay.size < bank.layout.bay_places {
@@ -188,7 +253,7 @@ pub fn lane_to_pull(bank: Bank) -> Size? {
 }
 
 // Picks a lane whose front body is on hold and in the way of one that isn't.
-pub fn lane_to_clear(bank: Bank) -> Size? {
+fn lane_to_clear(bank: Bank) -> Size? {
   claim if result is some(lane) { is_blocked(bank, lane) }
 
   shallowest(bank, held_lanes(bank), body => not bank.is_held(body))

@@ -376,6 +376,29 @@ pub spec fn has_timed_new_trip(before: Bank, after: Bank) -> Bool {
   }
 }
 
+// Any new body in a lane has come from the return lane, at the end of its trip.
+spec fn has_only_taken_back(before: Bank, after: Bank) -> Bool {
+  every lane in 0..min(before.lanes.size, after.lanes.size) {
+    every body in after.lanes[lane] {
+      before.lanes[lane].has(body)
+        or any trip in before.return_lane { trip.body == body and trip.ends_at <= after.cycle }
+    }
+  }
+}
+
+// The ordered body is in a lane whose front body may go, or it comes back in the next cycle.
+pub spec fn may_send_for_order(bank: Bank) -> Bool {
+  (any lane in bank.lanes { bank.has_ordered_one_of(lane) and bank.allows(lane[0]) })
+    or any trip in bank.return_lane {
+      bank.standing?.id == trip.body.id and trip.ends_at <= bank.cycle + 1
+    }
+}
+
+// This body has just been dug, unless the return lane had no room for it.
+pub spec fn has_dug_if_possible(body: Body, bank: Bank) -> Bool {
+  bank.return_lane.last()?.body == body or bank.return_lane.size == bank.layout.return_places
+}
+
 // The body is long overdue and may go, but the front body of its lane may not.
 pub spec fn is_stuck(body: Body, front: Body, bank: Bank) -> Bool {
   bank.cycle - body.due > 2 * bank.layout.lanes * bank.layout.depth
@@ -389,7 +412,7 @@ pub fn State.tick(edit self, cycles: Cycles) {
   claim @bank.cycle == old @bank.cycle + cycles
   claim has_only_joined(old @bank, @bank) and @bank.size() <= old @bank.size()
   claim @bank.size() + @bank.bay.size == old @bank.size() + old @bank.bay.size
-  claim has_only_filled_bay(old @bank, @bank)
+  claim has_only_filled_bay(old @bank, @bank) and has_only_taken_back(old @bank, @bank)
   claim if old @is_consistent() { has_ended_trips_on_time(old @bank, @bank) }
   claim every trip in @bank.return_lane { old @bank.return_lane.has(trip) }
 
@@ -403,7 +426,7 @@ pub fn State.tick(edit self, cycles: Cycles) {
   @bank.pass_time(cycles)
   while @bank.has_body_back() {
     invariant has_only_joined(old @bank, @bank) and @bank.size() <= old @bank.size()
-    invariant has_only_filled_bay(old @bank, @bank)
+    invariant has_only_filled_bay(old @bank, @bank) and has_only_taken_back(old @bank, @bank)
     invariant every trip in @bank.return_lane { old @bank.return_lane.has(trip) }
     invariant every trip in old @bank.return_lane {
       trip.ends_at <= @bank.cycle or @bank.return_lane.has(trip)
@@ -439,21 +462,50 @@ pub fn State.depart(edit self) -> Report {
     }
   }
 
-  // A long overdue front body that may go gives way only to one that's due no later.
+  // A long overdue front body that may go gives way only to one that's due no later, or to the
+  // ordered body's lane.
   claim every lane in old @bank.lanes {
     if lane.first() is some(front)
+        and not may_send_for_order(old @bank)
         and old @bank.allows(front)
         and @bank.cycle - front.due > 2 * @bank.layout.capacity() {
       succeeds and result.outcome is :sent(departure) and departure.body.due <= front.due
     }
   }
 
-  // A body that goes without an order is on no hold and breaks no limit.
+  // It sends only a body that may go, whose record has the order that stood for it, if one did.
   claim if succeeds and result.outcome is :sent(departure) {
-    not old @bank.holds.has(departure.body.id)
-      and (every limit in old @bank.limits {
-        not spacing.breaks(limit, departure.body, old @bank.recent)
-      })
+    old @bank.allows(departure.body)
+      and departure.order == old @bank.standing_order_for(departure.body.id)
+  }
+
+  claim succeeds
+    and @bank.standing
+      == if result.outcome is :sent(departure) and old @bank.standing?.id == departure.body.id {
+        none
+      } else {
+        old @bank.standing
+      }
+
+  // The front body of the ordered body's lane is sent, or else it's dug if it still may not go.
+  claim every lane in old @bank.lanes {
+    if old @bank.has_no_doubles()
+        and old @bank.has_ordered_one_of(lane)
+        and old @bank.allows(lane[0]) {
+      succeeds and result.outcome is :sent(departure) and departure.body == lane[0]
+    }
+  }
+
+  claim every lane in old @bank.lanes {
+    if old @bank.has_no_doubles()
+        and old @bank.has_ordered_one_of(lane)
+        and not old @bank.allows(lane[0]) {
+      @bank.allows(lane[0]) or has_dug_if_possible(lane[0], @bank)
+    }
+  }
+
+  claim every trip in @bank.return_lane {
+    old @bank.return_lane.has(trip) or @bank.standing?.id != trip.body.id
   }
 
   // The return lane isn't left idle while a body is stuck.
@@ -478,25 +530,21 @@ pub fn State.depart(edit self) -> Report {
   }
 
   @tick(1)
-  if (planner.lane_to_send_for_order(@bank) else planner.lane_to_send(@bank)) is some(lane) {
-    outcome = Outcome.sent(@send(lane, none))
-    dug = @dig(
-      planner.lane_to_dig_for_order(@bank)
-        else planner.lane_to_unstick(@bank)
-        else planner.lane_to_pull(@bank)
-        else planner.lane_to_clear(@bank)
-    )
-    return Report { outcome, dug }
+  prove if old @bank.has_no_doubles() { @bank.has_no_doubles() }
+  prove every lane in 0..@bank.lanes.size {
+    if old @bank.has_ordered_one_of(old @bank.lanes[lane]) {
+      @bank.has_ordered_one_of(@bank.lanes[lane])
+        and @bank.lanes[lane][0] == old @bank.lanes[lane][0]
+    }
   }
 
-  outcome = Outcome.stalled(planner.stall(@bank))
-  dug = @dig(
-    planner.lane_to_dig_for_order(@bank)
-      else planner.lane_to_dig(@bank)
-      else planner.lane_to_pull(@bank)
-      else planner.lane_to_clear(@bank)
-  )
-  Report { outcome, dug }
+  if planner.lane_to_send(@bank) is some(lane) {
+    outcome = Outcome.sent(@send(lane, none))
+    return Report { outcome, dug: @dig(planner.lane_to_dig(@bank, none)) }
+  }
+
+  stall = planner.stall(@bank)
+  Report { outcome: :stalled(stall), dug: @dig(planner.lane_to_dig(@bank, stall)) }
 }
 
 // Runs one cycle in which the assembly line asks for this body, whatever the spacing limits say. If
@@ -510,13 +558,15 @@ pub fn State.force(edit self, id: BodyId, take order: Order) -> Report {
   claim if old @is_consistent() { has_ended_trips_on_time(old @bank, @bank) }
   claim has_timed_new_trip(old @bank, @bank)
 
-  // An order is accepted for any body in the bank that isn't on hold, and for no other.
+  // An order is accepted for any body in the bank that isn't on hold, and for no other. But while
+  // another body's order stands, it has to be at a front.
   claim succeeds
     == (old @bank.copies(id) > 0
       and not old @bank.is_in_bay(id)
       and not old @bank.holds.has(id)
       and old @departure_of(id) is none
-      and old @scrap_of(id) is none)
+      and old @scrap_of(id) is none
+      and (old @bank.standing is none or old @bank.is_ordered(id) or old @bank.is_at_front(id)))
   claim if fails { identical(self, old self) } else { @bank.cycle == old @bank.cycle + 1 }
 
   // It stalls only if that body isn't at a front.
@@ -531,33 +581,105 @@ pub fn State.force(edit self, id: BodyId, take order: Order) -> Report {
     departure.body.id == id and departure.order == order
   }
 
+  // If it doesn't send the body, the order stands. If it does, only that body's order ends.
+  claim if succeeds {
+    if result.outcome is :sent(_) {
+      @bank.standing == if old @bank.standing?.id == id { none } else { old @bank.standing }
+    } else {
+      @bank.standing_order_for(id) == order
+    }
+  }
+
+  // It digs for a body that's behind others.
+  claim every lane in old @bank.lanes {
+    if succeeds
+        and old @bank.has_no_doubles()
+        and lane.any(body => body.id == id)
+        and lane[0].id != id {
+      has_dug_if_possible(lane[0], @bank)
+    }
+  }
+
+  claim every trip in @bank.return_lane {
+    old @bank.return_lane.has(trip) or @bank.standing?.id != trip.body.id
+  }
+
   @refuse_if_gone(id)
   if not @bank.has(id) { fail Rejection.missing }
   if @bank.is_in_bay(id) { fail Rejection.place }
   if @bank.holds.has(id) { fail Rejection.held }
-  if not @bank.can_keep_order_for(id) and not @bank.is_at_front(id) { fail Rejection.pending }
+  is_another_ordered = @bank.standing is not none and not @bank.is_ordered(id)
+  if is_another_ordered and not @bank.is_at_front(id) { fail Rejection.pending }
 
   @tick(1)
-  dug = match (@bank.place_of(id) else panic("no body leaves in a tick")) {
+  lane_to_dig: Size? = match (@bank.place_of(id) else panic("no body leaves in a tick")) {
     :in_lane(lane, 0) => return Report { outcome: :sent(@send(lane, order)) }
-    :in_lane(lane, _) => @dig(lane)
+    :in_lane(lane, _) => lane
     :returning(_) => none
     :in_bay(_) => panic("only a body on hold enters the bay")
   }
 
   @bank.keep_order(id, order)
-  Report { outcome: :stalled(:blocked), dug }
+  Report { outcome: :stalled(:blocked), dug: @dig(lane_to_dig) }
 }
 
 fn State.dig(edit self, lane: Size?) -> BodyId? {
+  proved require if lane is some(at) {
+    at < @bank.lanes.size
+      and @bank.lanes[at].size > 0
+      and not @bank.is_ordered(@bank.lanes[at][0].id)
+  }
+
+  claim if old @is_consistent() { @is_consistent() }
+  claim has_same_bodies(old self, self)
+  claim has_timed_new_trip(old @bank, @bank)
+  claim if lane is some(at) { has_dug_if_possible(old @bank.lanes[at][0], @bank) }
+  claim if result is some(id) {
+    lane is some(at)
+      and @bank.return_lane.last()?.body == old @bank.lanes[at][0]
+      and id == old @bank.lanes[at][0].id
+  } else {
+    identical(self, old self)
+  }
+
+  claim every trip in @bank.return_lane {
+    old @bank.return_lane.has(trip) or @bank.standing?.id != trip.body.id
+  }
+
   if @bank.can_divert() { @bank.divert(try lane) } else { none }
 }
 
 fn State.send(edit self, lane: Size, take order: Order?) -> Departure {
+  require lane < @bank.lanes.size and not @bank.lanes[lane].is_empty()
   claim has_same_bodies(old self, self)
   claim if succeeds and old @is_consistent() { @records() == old @records() + [result] }
   claim if old @is_consistent() { @is_consistent() and @is_spaced_step_from(old self) }
 
+  spec front = old @bank.lanes[lane][0]
+  claim if old @bank.allows(front) { succeeds }
+  claim if succeeds {
+    is_recorded(Report { outcome: :sent(result) }, old @departures, @departures)
+  }
+
+  claim if succeeds {
+    result.body == front and result.order == (order else old @bank.standing_order_for(front.id))
+  }
+
+  claim @bank.standing
+    == if succeeds and old @bank.standing?.id == front.id { none } else { old @bank.standing }
+
+  // An order for a body in another lane goes on standing.
+  claim every other in 0..@bank.lanes.size {
+    if other != lane
+        and old @bank.has_no_doubles()
+        and old @bank.has_ordered_one_of(old @bank.lanes[other]) {
+      @bank.has_no_doubles()
+        and @bank.has_ordered_one_of(@bank.lanes[other])
+        and @bank.lanes[other] == old @bank.lanes[other]
+    }
+  }
+
+  prove if @bank.has_no_doubles() { @bank.copies(front.id) <= 1 }
   departure = @bank.send(lane, order)
   proof spacing.forgetting_is_safe(cars(@records()), departure.body)
   prove every limit: Limit {
