@@ -850,3 +850,23 @@ test "a DEPART that sends the ordered body still digs for a stuck one" {
   for line in ["FORCE B ann now", "TICK 9"] { expect ask(edit state, line).starts_with("OK") }
   expect ask(edit state, "DEPART") == "OK cycle=11 sent=B dug=C"
 }
+
+test "a pulled body is dug for behind one that the limits stop, which lets the line run again" {
+  var state = after([
+    "LAYOUT 1 2 1 2",
+    "LIMIT x 1/2",
+    "ARRIVE A options=x",
+    "DEPART",
+    "ARRIVE B options=x",
+    "ARRIVE C",
+    "PULL C",
+  ])
+  expect ask(edit state, "DEPART") == "OK cycle=2 stall=spacing dug=B"
+  expect ask(edit state, "DEPART") == "OK cycle=3 stall=spacing"
+  expect ask(edit state, "DEPART") == "OK cycle=4 stall=spacing dug=C"
+  expect ask(edit state, "TICK 2") == "OK cycle=6"
+  expect ask(edit state, "BAY") == "OK 1\nplace=bay body=C options= due=5 held=yes"
+  expect ask(edit state, "ARRIVE D") == "OK lane=1"
+  expect ask(edit state, "DEPART") == "OK cycle=7 stall=blocked dug=B"
+  expect ask(edit state, "DEPART") == "OK cycle=8 sent=D"
+}
