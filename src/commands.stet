@@ -5,8 +5,8 @@ import ./body { Body, BodyId }
 import ./protocol { Command }
 import ./spacing { Limit, Ratio }
 import ./state {
-  Report, State, has_dug_if_possible, has_ended_trips_on_time, has_timed_new_trip, is_stuck,
-  may_send_for_order,
+  Report, State, has_dug_if_possible, has_ended_trips_on_time, has_timed_new_trip,
+  is_neglecting_bay, is_stuck, may_send_for_order,
 }
 
 pub fn run(edit state: State, command: Command) -> Text {
@@ -184,6 +184,12 @@ pub fn run(edit state: State, command: Command) -> Text {
         not (state.bank.pulled.has(body.id) and state.bank.holds.has(lane[0].id))
       }
     }
+  }
+
+  // The line and the return lane never both stand idle while a pulled body takes up a place in the
+  // bank, and the bay has room for it.
+  claim if command is :depart and state.departures.size() == old state.departures.size() {
+    not is_neglecting_bay(state.bank)
   }
 
   // A limit stays until LIMIT replaces it or UNLIMIT lifts it.

@@ -406,6 +406,15 @@ pub spec fn is_stuck(body: Body, front: Body, bank: Bank) -> Bool {
     and not bank.allows(front)
 }
 
+// A pulled body is in a lane, though the return lane is empty and the bay has room.
+pub spec fn is_neglecting_bay(bank: Bank) -> Bool {
+  bank.return_lane.is_empty()
+    and bank.bay.size < bank.layout.bay_places
+    and any lane in bank.lanes {
+      any body in lane { bank.pulled.has(body.id) }
+    }
+}
+
 // Lets time pass. The bodies that reach the end of the return lane enter the bay or come back.
 pub fn State.tick(edit self, cycles: Cycles) {
   claim if old @is_consistent() { @is_consistent() }
@@ -523,6 +532,9 @@ pub fn State.depart(edit self) -> Report {
       }
     }
   }
+
+  // Nor in a stall, whatever is in front of the pulled body.
+  claim if succeeds and result.outcome is :stalled(_) { not is_neglecting_bay(@bank) }
 
   // Digging never sets back a body that could have been the next car.
   claim if succeeds and result.dug is some(id) {
