@@ -870,3 +870,26 @@ test "a pulled body is dug for behind one that the limits stop, which lets the l
   expect ask(edit state, "DEPART") == "OK cycle=7 stall=blocked dug=B"
   expect ask(edit state, "DEPART") == "OK cycle=8 sent=D"
 }
+
+// The lanes are A,D,G and B,E,H and C,F,I. The limit stops them all once A has gone, and the bay
+// has one place.
+fn all_with_tow_bars() -> State {
+  var state = after(["LAYOUT 3 3 3 9 1", "ARRIVE A options=tow due=1"])
+  for id in ["B", "C", "D", "E", "F", "G", "H", "I"] {
+    _ = ask(edit state, "ARRIVE {id} options=tow")
+  }
+
+  _ = ask(edit state, "LIMIT tow 1/2")
+  state
+}
+
+test "a stall for spacing digs for the nearest pulled body, though the cycle before it didn't" {
+  var state = all_with_tow_bars()
+  for line in ["PULL F", "PULL H"] { expect ask(edit state, line) == "OK" }
+  expect ask(edit state, "DEPART") == "OK cycle=1 sent=A"
+  expect ask(edit state, "DEPART") == "OK cycle=2 stall=spacing dug=C"
+  expect ask(edit state, "DEPART") == "OK cycle=3 stall=spacing dug=F"
+
+  // The bay has no place to spare for H.
+  expect ask(edit state, "DEPART") == "OK cycle=4 stall=spacing"
+}

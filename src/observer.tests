@@ -266,16 +266,19 @@ fn Observer.blocker_to_dig(self, lanes: [List<Text>]) -> Text? {
   blocker
 }
 
-// Returns the held front body that has a pulled one nearest behind it, or is pulled itself, if the
-// return lane has room and the bay has a place to spare.
-fn Observer.front_to_dig_for_bay(self, lanes: [List<Text>]) -> Text? {
+// Returns the front body that has a pulled one nearest behind it, or is pulled itself, if the
+// return lane has room and the bay has a place to spare. It has to be on hold, unless the stall is
+// for spacing.
+fn Observer.front_to_dig_for_bay(self, lanes: [List<Text>], stall: Text?) -> Text? {
   returning = lanes[lanes.size - 1]
   if returning.size == @return_places { return none }
   if @bay_places - @bay.size <= returning.count(id => @pulled.has(id)) { return none }
 
   for position in 0..@depth {
     for lane in lanes[..lanes.size - 1] {
-      if lane.get(position) is some(id) and @pulled.has(id) and @held.has(lane[0]) {
+      if lane.get(position) is some(id)
+          and @pulled.has(id)
+          and (stall == "spacing" or @held.has(lane[0])) {
         return lane[0]
       }
     }
@@ -290,8 +293,8 @@ fn Observer.front_of_ordered_lane(self, lanes: [List<Text>]) -> Text? {
 }
 
 // Checks a dig that wasn't for a body that may go.
-fn Observer.check_other_dig(self, dug: Text?, lanes: [List<Text>]) {
-  if @front_to_dig_for_bay(lanes) is some(front) {
+fn Observer.check_other_dig(self, dug: Text?, lanes: [List<Text>], stall: Text?) {
+  if @front_to_dig_for_bay(lanes, stall) is some(front) {
     expect dug == front
   } else if dug is some(id) {
     expect @held.has(id)
@@ -322,7 +325,7 @@ fn Observer.depart(edit self) -> Bool {
   } else if sent is none and not wanted.is_empty() {
     expect dug is none or wanted.any(lane => lane[0] == dug)
   } else {
-    @check_other_dig(dug, lanes)
+    @check_other_dig(dug, lanes, field(reply, "stall"))
   }
 
   if sent is not none { return true }

@@ -169,6 +169,7 @@ pub fn lane_to_dig(bank: Bank, stall: Stall?) -> Size? {
     every lane in 0..bank.lanes.size { not is_ready(bank, lane) }
   }
 
+  proved require if stall is some(cause) { fits(cause, bank) }
   claim if result is some(lane) { is_blocked(bank, lane) }
   claim every lane in 0..bank.lanes.size {
     if bank.has_no_doubles()
@@ -187,14 +188,14 @@ pub fn lane_to_dig(bank: Bank, stall: Stall?) -> Size? {
   claim every lane in bank.lanes {
     if result is none and bank.return_lane.is_empty() and bank.bay.size < bank.layout.bay_places {
       every body in lane {
-        not (bank.pulled.has(body.id) and bank.holds.has(lane[0].id))
+        not (bank.pulled.has(body.id) and (stall is not none or bank.holds.has(lane[0].id)))
       }
     }
   }
 
   if ordered_lane(bank) is some(lane) and not front_may_go(bank, lane) { return lane }
   for_the_line = if stall is none { lane_to_unstick(bank) } else { lane_to_unblock(bank) }
-  for_the_line else lane_to_pull(bank) else lane_to_clear(bank)
+  for_the_line else lane_to_pull(bank, stall is some(:spacing)) else lane_to_clear(bank)
 }
 
 // Picks the lane to dig in when no front body may go: the one where a body that may go is nearest
@@ -235,21 +236,26 @@ fn lane_to_unstick(bank: Bank) -> Size? {
   (try found.min()).1
 }
 
-// Of the lanes whose front body is on hold, picks the one with a pulled body nearest the front,
-// if the bay has a place to spare for it.
-fn lane_to_pull(bank: Bank) -> Size? {
-  claim if result is some(lane) { is_blocked(bank, lane) }
+// Picks the lane with a pulled body nearest the front, if the bay has a place to spare for it. The
+// lane's front body has to be on hold, unless the limits have stopped the line.
+fn lane_to_pull(bank: Bank, is_spacing_stall: Bool) -> Size? {
+  claim if result is some(lane) {
+    is_blocked(bank, lane)
+      or (is_spacing_stall and lane < bank.lanes.size and bank.lanes[lane].size > 0)
+  }
+
   claim every lane in bank.lanes {
     if result is none and bank.return_lane.is_empty() and bank.bay.size < bank.layout.bay_places {
       every body in lane {
-        not (bank.pulled.has(body.id) and bank.holds.has(lane[0].id))
+        not (bank.pulled.has(body.id) and (is_spacing_stall or bank.holds.has(lane[0].id)))
       }
     }
   }
 
   on_their_way = bank.return_lane.count(trip => bank.is_pulled(trip.body))
   if bank.pulled.is_empty() or bank.free_bay_places() <= on_their_way { return none }
-  shallowest(bank, held_lanes(bank), body => bank.is_pulled(body))
+  lanes = if is_spacing_stall { lane_numbers(bank) } else { held_lanes(bank) }
+  shallowest(bank, lanes, body => bank.is_pulled(body))
 }
 
 // Picks a lane whose front body is on hold and in the way of one that isn't.
@@ -273,11 +279,26 @@ fn shallowest(bank: Bank, lanes: [Size], is_wanted: fn(Body) -> Bool) -> Size? {
 
 // Says why no front body may go.
 pub fn stall(bank: Bank) -> Stall {
+  claim fits(result, bank)
+
   bodies = bank.bodies()
   if bodies.is_empty() { return :empty }
   if bodies.all(body => bank.is_held(body)) { return :held }
   barred = barred_options(bank)
   if bodies.any(body => may_go(bank, barred, body)) { :blocked } else { :spacing }
+}
+
+// What a stall tells of the lanes, as far as digging relies on it.
+pub spec fn fits(cause: Stall, bank: Bank) -> Bool {
+  match cause {
+    :empty | :held => every lane in bank.lanes {
+      every body in lane { bank.holds.has(body.id) }
+    }
+    :blocked => bank.return_lane.size > 0 or any lane in bank.lanes {
+      any body in lane { bank.allows(body) }
+    }
+    :spacing => true
+  }
 }
 
 // The options that the next car can't have.
