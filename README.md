@@ -125,6 +125,13 @@ or `ERR down`. After `ERR down` or a lost reply, the command may have been saved
 repeat a `DEPART` or a `TICK`. One data folder takes a million bodies and a million changes of
 limit, and says `ERR spent` to one more of either.
 
+**Read the replies as you write,** if you send a long script. Once unread replies have filled the
+network's buffers, the server waits 60 seconds for you to read, and then resets the connection with
+no `ERR`. Part of the script has run by then, the rest never does, and replies are lost, so poll to
+see how far it got. The buffers depend on both machines. On loopback they held about 400 KB of
+replies, or 11,600 pairs of `ARRIVE` and `DEPART`. The server sees your reading only in steps of up
+to about 360 KB, so reading less than that in a minute may not be enough.
+
 ## How sure it is
 **Proved of every command.** Most of these claims are on `run` in src/commands.stet. A body *may go*
 if it isn't on hold and would break no limit as the next car.

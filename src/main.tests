@@ -467,6 +467,21 @@ test "a connection is closed after an hour's silence, and not before" {
   })
 }
 
+// The replies to the polls are more than the simulated network holds.
+test "a script is cut off if its client reads nothing for a minute, and not before" {
+  (pause, is_cut_off) = each((59s, false), (61s, true))
+  with_server(() => {
+    _ = write_bytes("client", "ARRIVE A\n{"LANES\n".repeat(2_000)}ARRIVE B\n", 0s)
+    scenarios.wait(pause)
+
+    reply = write_bytes("client", "", 10s)
+    expect reply.is_closed() == is_cut_off
+    expect not reply.bytes().contains("ERR")
+    expect send("viewer", "WHERE A").starts_with("OK")
+    expect send("viewer", "WHERE B").starts_with(if is_cut_off { "ERR missing" } else { "OK" })
+  })
+}
+
 test "when clients announce the same body at once, it enters once" {
   with_server(() => {
     replies = simulate(only: [], () => tasks.map_index(3, i => send("client-{i}", "ARRIVE A")))

@@ -17,6 +17,7 @@ const max_line_size = 1_024
 pub const options: listener.Options = listener.Options {
   idle_timeout: 1h,  // An engineer may have stopped the client in a debugger.
   request_read_timeout: 30s,
+  write_timeout: 60s,
   shutdown_timeout: 4s,
   files_per_connection: 0,
 }
