@@ -204,5 +204,16 @@ changed, a body that entered the bay was pulled, and one that was scrapped was i
   trips on the return lane govern the departures after it.
 - That clients can act at once.
 - The quality of the machine's choices. They're rules of thumb, so it may stall or let a body be
-  late where a perfect plan wouldn't. On a demanding mix of five options, the default bank stalls in
-  up to 2% of cycles, and a much smaller one stalls far more often.
+  late where a perfect plan wouldn't.
+
+**Measured:** how often the default bank stalls on the demanding mix of five options in
+src/planner.tests, with one body in fifty held for 60 cycles. Each row is 30 shifts of 10,000 cycles,
+in which the bank was topped up before each cycle. These are samples, and not bounds. A much smaller
+bank stalls far more often.
+
+| Bodies in its 120 places | Best shift | Average | Worst shift |
+|-|-|-|-|
+| 60, half full | 0.1% | 0.3% | 1.4% |
+| 101, about five sixths full | 0.4% | 1.1% | 2.5% |
+| 110 | 0.6% | 2.4% | 4.9% |
+| 120, full | 2.3% | 4.9% | 10.0% |

@@ -14,15 +14,15 @@ table Feature | ratio: Str | percent: Int {
 
 data Shift { orders: Int = 0, lost_cycles: Int = 0, late_bodies: Int = 0 }
 
-// Runs a shift, in which the paint shop keeps the bank about five sixths full, one body in
-// fifty is held for a while, and the supervisor gives an order only if nothing else would help.
-fn run_shift(seed: u64, cycles: Int = 2_000) -> Shift {
+// Runs a shift, in which the paint shop keeps this many bodies in the bank's 120 places, one body
+// in fifty is held for a while, and the supervisor gives an order only if nothing else would help.
+fn run_shift(seed: u64, cycles: Int = 2_000, bodies: Int = 101) -> Shift {
   var state = after([]), rng = random.new(seed), shift = Shift {}
   var releases = Map<Int, List<Text>>()
   for feature in Feature.all { _ = ask(edit state, "LIMIT {feature.name} {feature.ratio}") }
 
   for cycle in 0..cycles {
-    while state.bank.size() <= state.bank.layout.capacity() * 5 / 6 {
+    while state.bank.size() < bodies {
       id = "B{state.entered}"
       options = Feature.all.filter(feature => rng.below(100) < feature.percent)
       _ = ask(edit state, "ARRIVE {id} options={options.map(it => it.name).join(",")}")
@@ -65,6 +65,14 @@ test "the bank recovers from a run of demanding bodies" {
   shift = run_shift(each(u64(2), u64(4), u64(8)), cycles: 10_000)
   expect shift.orders == 0 and shift.late_bodies <= 100
   expect shift.lost_cycles <= 250
+}
+
+// README.md's table of stalls is of the shifts with seeds 1 to 30, and these are the worst of each
+// row. If the planner's choices change, measure the table again.
+test "the worst shifts stall as often as README.md says" {
+  set_time_limit(120s)
+  (bodies, seed, lost_cycles) = each((60, 8, 142), (101, 22, 249), (110, 17, 491), (120, 25, 997))
+  expect run_shift(u64(seed), cycles: 10_000, bodies: bodies).lost_cycles == lost_cycles
 }
 
 test "like bodies share a lane, and none is put behind a hold" {
