@@ -1,19 +1,21 @@
 # Notes
 
 ## Open questions
-- Should a quick trip wait behind a slow one? The ticket for `TRIP n` says that a body dug afterwards
-  ends its trip n cycles later. If a body ahead of it on the return lane has longer to go, that would
-  make it pass, against rule 2. So in just that case its trip ends in the same cycle as that body's,
-  and `back` says so from the start. A slowed lane thus recovers only as its slow trips end. Getting
-  exactly n would mean giving up rule 2 on the return lane, or cutting short trips that have begun.
+- Should orders for other bodies be able to keep the ordered body waiting? Say that before each
+  `DEPART`, a `FORCE` for another front body uses up a limit that the body in front of the ordered
+  one needs. That body then can't be sent, and it isn't dug either if the car that `DEPART` sends
+  makes room for it. Cars keep leaving, and the ordered body moves again once those orders pause or
+  its own is repeated. Ending the wait would mean digging a body that may go.
 
 ## Rules that must always hold
 1. Every body that entered is in exactly one place: a lane, the return lane, the repair bay,
    assembly or scrap. None is lost, and none leaves twice.
 2. No body passes another within a lane, and that includes the return lane.
 3. A body on quality hold never goes to assembly, even on an order. Only `RELEASE` lifts a hold.
-4. A spacing limit is broken only on a client's explicit order, and that order is recorded for good.
-5. The bank never jams. If some body in it may go to assembly, asking again gets one out.
+4. A spacing limit is broken only by a body that a `FORCE` named and that hasn't been on hold since.
+   Its record has that order, for good.
+5. The bank never jams, however `DEPART` and `FORCE` take turns. If some body in it may go to
+   assembly, asking again gets one out, and `DEPART` alone is enough to get an ordered body out.
 6. What the machine has confirmed is still true after a crash, and a refused command changes nothing.
 7. The limits change only with a record of that change, and no such record is ever altered or lost.
 8. After a `DEPART`, the return lane is never empty while a body is stuck. A body is stuck if it's
@@ -24,6 +26,9 @@
 11. `TRIP` changes nothing but the trip time.
 12. A body's trip ends in the cycle that `back` shows for it, and that number never changes during
     the trip.
+13. A quick trip waits behind a slow one. It ends in the same cycle as the trip ahead if it would
+    otherwise pass it, and `back` says so from the start.
+14. A standing order is never lost. It ends only when its body is sent or put on hold.
 
 ## Other rules
 - Nothing moves while nobody asks, so the same commands always give the same replies.
@@ -39,8 +44,11 @@
 - In a cycle, bodies first come back from the return lane or enter the bay, then at most one is
   sent, and then at most one is dug. A returning body may join any lane.
 - Trips that end in the same cycle end in the return lane's order, front first.
-- `DEPART` digs first for a body that may go, which has to be a stuck one if a body was sent. Next
-  it digs for a pulled body, and last to move a hold out of other bodies' way.
+- `DEPART` digs first for the ordered body. Next it digs for a body that may go, which has to be a
+  stuck one if a body was sent, then for a pulled body, and last to move a hold out of other bodies'
+  way. It digs even in a cycle in which it sends the ordered body, as rule 8 needs.
+- A body is already at a front only if it's there before the cycle. So while another's order stands,
+  a `FORCE` for one that's about to come back into an empty lane gets `ERR pending`.
 - A pulled body enters the bay however it came to be on the return lane, even if it was pulled
   there. No place in the bay is kept for it, so the trips that end first get the free ones.
 - An id is never used again, even after its body has left or been scrapped.
@@ -60,9 +68,11 @@
 - A folder from before changes were recorded opens with its limits standing and no changes on
   record. A build from before then refuses a folder that has any.
 - A folder from before the bay opens with an empty bay of 8 places.
+- A folder from before orders stood opens with none standing. A build from before then refuses a
+  folder in which one stands.
 - A body without an option never breaks that option's limit, even if the line is already over it.
-- An order is recorded when its body is sent, even if it broke no limit. A `FORCE` that only digs
-  leaves no record and no standing order.
+- An order is recorded when its body is sent, even if it broke no limit. One that a hold ended
+  leaves no record.
 - `LAYOUT` keeps the clock, the limits and the records.
 - Blank lines are ignored, and a last line without its newline isn't run. A line that takes over
   30 seconds to arrive closes the connection, with no reply.

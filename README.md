@@ -54,7 +54,7 @@ case-sensitive, and have up to 32 ASCII letters, digits, `-`, `_` or `.`.
 |-|-|
 | `ARRIVE id [options=a,b] [due=n] [held]` | Takes in a body with up to 16 options, which is due within n cycles. With `held`, it's on hold from the start. |
 | `DEPART` | Runs one cycle in which assembly asks for a body. |
-| `FORCE id name reason` | Runs one cycle in which this body is ordered out, whatever the limits say. If it isn't at a front, the machine digs for it, so repeat the order until it's sent. The reason may have 200 bytes. |
+| `FORCE id name reason` | Runs one cycle in which this body is ordered out, whatever the limits say. If it isn't at a front, the machine digs for it, and the order stands. The reason may have 200 bytes. |
 | `TICK [n]` | Lets up to 1,000,000 cycles pass, in which only the return lane moves. |
 | `HOLD id`, `RELEASE id` | Puts a body on quality hold, or takes it off. |
 | `PULL id` | Puts a body in the bank on hold, and marks it for the repair bay. |
@@ -67,6 +67,19 @@ case-sensitive, and have up to 32 ASCII letters, digits, `-`, `_` or `.`.
 A cycle's reply has `sent=id` or `stall=why`, and `dug=id` if a body went onto the return lane. A
 stall is `empty`, `held` (every body is on hold), `spacing` (every other body would break a limit)
 or `blocked` (a body may go but isn't at a front yet, so ask again).
+
+An order *stands* from a `FORCE` that doesn't send its body, even through a crash, until that body
+is sent or gets a `HOLD` or a `PULL`. `RELEASE` doesn't bring it back. The *ordered* body may go
+whatever the limits say, and is never dug. While it's in a lane, `DEPART` sends that lane's front
+body if that may go, ahead of any other. If the lane's front body may not go after that, counting
+the car just sent, digging it comes before all other digging. So `DEPART` alone gets the body
+out. Its reply and its record are then as for `FORCE`, with the limits that it breaks as it leaves.
+Repeating the `FORCE` digs or sends again, and replaces the name and reason.
+
+One order stands at a time. A `FORCE` for another body that's already at the front of a lane sends
+it, and leaves the order standing. Any other gets `ERR pending`, unless there's another cause to
+refuse it. A steady run of such orders can keep the ordered body waiting, if they use up a limit that
+the body in front of it needs.
 
 A body's trip on the return lane ends `return_cycles` after the cycle in which it was dug. `WHERE`
 and `OVERDUE` show that cycle as `back`, and a later `TRIP` doesn't change it. But no body passes
@@ -86,9 +99,10 @@ A body is *pulled* from its `PULL` until it's released or enters the bay. It ent
 when a trip on the return lane ends. If the bay is full then, it joins a lane, still pulled.
 `DEPART` digs for pulled bodies while the bay has more free places than there are pulled bodies on
 the return lane. Of the lanes whose front body is on hold, it digs the one with a pulled body
-nearest the front, or the lowest in a tie. That comes after digging for a body that may go, and
-before moving a hold out of the way. So a pulled body can wait behind a front body that isn't on
-hold, but that the limits never let go.
+nearest the front, or the lowest in a tie. In a cycle that stalls for `spacing`, it picks in that way
+from all the lanes. That comes after digging for a body that may go, and before moving a hold out of
+the way. So while the line runs, a pulled body can wait behind a front body that isn't on hold, but
+that the limits never let go.
 
 The bay is outside the bank. Its bodies take none of the bank's places, and don't affect which body
 is sent or why a cycle stalls. `HOLD` and `RELEASE` work there, and move nothing. `FORCE` or `PULL`
@@ -108,7 +122,8 @@ body isn't a car. A command that names it gets `ERR scrapped`, or `ERR duplicate
 | `SCRAPS [number]` | The next 500 records of scrapping after that number, oldest first. |
 
 `STATUS` and `WHERE` answer in one line. The other polls answer `OK n`, followed by n lines. In
-`WHERE` and `OVERDUE`, a pulled body's line ends with `pulled=yes`. A record of scrapping reads:
+`WHERE` and `OVERDUE`, a pulled body's line ends with `pulled=yes`, and the ordered body's with
+`ordered=yes`. A record of scrapping reads:
 
     scrap=1 cycle=3 body=B options= due=6 by=ann reason=dented roof
 
@@ -134,7 +149,7 @@ to about 360 KB, so reading less than that in a minute may not be enough.
 
 ## How sure it is
 **Proved of every command.** Most of these claims are on `run` in src/commands.stet. A body *may go*
-if it isn't on hold and would break no limit as the next car.
+if it isn't on hold, and either its order stands or it would break no limit as the next car.
 - No body is lost, altered or in two places. Only `ARRIVE` adds one, and an id enters only once. A
   body that goes for good gets the next car's record or the next record of scrapping, and no record
   ever changes.
@@ -144,8 +159,13 @@ if it isn't on hold and would break no limit as the next car.
   pulled body enters the bay. It enters on hold, and stays until a `REJOIN` or a `SCRAP` names it.
 - A body is scrapped only from the bay, by a `SCRAP` that names it. Its record has the next number,
   the cycle, and the name and reason that were given. It never comes back, and never becomes a car.
-- Only `DEPART` and `FORCE` send a body, and at most one. Only `FORCE` puts an order in a car's
-  record, which is the one that it gave, for the body that it named.
+- Only `DEPART` and `FORCE` send a body, and at most one. The car's record has the order that the
+  `FORCE` gave for that body. After a `DEPART`, it has the order that stood for that body, or none.
+- An order stands only as a `FORCE` gave it, and each accepted `FORCE` sends its body or leaves its
+  order standing. That ends just when the body is sent or put on hold.
+- The ordered body is never dug. If the front body of its lane may go, `DEPART` sends that one. If
+  not, it digs it, unless the return lane is full or the car just sent lets it go. `FORCE` digs the
+  front of the lane in which its body is behind others, unless the return lane is full.
 - A body that breaks a limit, counting the cars on record before it, is sent only on an order, and
   its record lists just the limits that it broke. An order lets off only its own car: of the others
   sent while a limit of m/n stands, at most m in any n cars in a row have the option.
@@ -159,12 +179,13 @@ if it isn't on hold and would break no limit as the next car.
   is ever altered or lost.
 - A command is refused only for cause, such as a full bank or a used id, and then changes nothing.
 - If a body that may go is already at a front, `DEPART` sends a body. If that front body is long
-  overdue, `DEPART` sends it or one that's due no later.
+  overdue, `DEPART` sends it or one that's due no later, unless the ordered body is in a lane whose
+  front may go, or comes back in that cycle.
 - `FORCE` sends its body if that's already at a front and not on hold.
 - A body that comes back from the return lane always finds a place.
 - After a `DEPART`, the return lane is never empty while a body is stuck, nor while the bay has room
-  and a pulled body is in a lane whose front is on hold. The digging may be for some other body, so
-  this doesn't say that either one ever moves.
+  and a pulled body is in a lane whose front is on hold. If nothing was sent, that goes for any
+  lane. The digging may be for some other body, so this doesn't say that either one ever moves.
 - The body that `DEPART` reports as dug is never one that may go.
 
 **Proved of each move in the bank:** a body leaves a lane only by its front and joins one only at
@@ -182,8 +203,9 @@ by this program. They don't rule out a panic, which would close that connection 
 
 **Checked on every command,** which isn't saved if a check fails: the counts of bodies add up, no
 record changes, no held body was sent, a recount from the records finds no limit broken without an
-order, a new car's order is the one that this command gave, a change is recorded just if the limits
-changed, a body that entered the bay was pulled, and one that was scrapped was in the bay.
+order, an order that's recorded or standing is this command's or the one that stood before, a standing
+order ended only by its body's departure or hold, a change is recorded just if the limits changed, a
+body that entered the bay was pulled, and one that was scrapped was in the bay.
 
 **Only tested:**
 - The rest of reading requests: that a valid line is accepted, and that its hold, options, numbers
@@ -195,13 +217,15 @@ changed, a body that entered the bay was pulled, and one that was scrapped was i
   for the bay only while it has a place to spare.
 - That a pulled body does enter the bay if there's room when its trip ends, and which lane a body
   rejoins.
-- Which word a refusal has, such as `place` or `scrapped`.
+- Which word a refusal has, such as `place`, `pending` or `scrapped`.
 - That the quota of changes is a million, and that a folder from an earlier build opens.
 - That the bank never jams: if any body may go, asking again gets one out, by digging if need be.
   That's tried on layouts up to the largest and the slowest, while bodies keep arriving, and on
-  small ones while the trip time changes. It doesn't mean that each body gets out.
-- That confirmed commands survive a shutdown, a crash or a power failure, and that holds, limits and
-  trips on the return lane govern the departures after it.
+  small ones while the trip time changes or `DEPART` and `FORCE` take turns. It doesn't mean that
+  each body gets out.
+- That `DEPART` alone gets an ordered body out. Only the single steps above are proved.
+- That confirmed commands survive a shutdown, a crash or a power failure, and that holds, limits,
+  a standing order and trips on the return lane govern the departures after it.
 - That clients can act at once.
 - The quality of the machine's choices. They're rules of thumb, so it may stall or let a body be
   late where a perfect plan wouldn't.
