@@ -169,7 +169,7 @@ pub fn lane_to_dig(bank: Bank, stall: Stall?) -> Size? {
     every lane in 0..bank.lanes.size { not is_ready(bank, lane) }
   }
 
-  proved require if stall is some(cause) { fits(cause, bank) }
+  proved require if stall is some(cause) { agrees_with_lanes(cause, bank) }
   claim if result is some(lane) { is_blocked(bank, lane) }
   claim every lane in 0..bank.lanes.size {
     if bank.has_no_doubles()
@@ -279,7 +279,7 @@ fn shallowest(bank: Bank, lanes: [Size], is_wanted: fn(Body) -> Bool) -> Size? {
 
 // Says why no front body may go.
 pub fn stall(bank: Bank) -> Stall {
-  claim fits(result, bank)
+  claim agrees_with_lanes(result, bank)
 
   bodies = bank.bodies()
   if bodies.is_empty() { return :empty }
@@ -289,7 +289,7 @@ pub fn stall(bank: Bank) -> Stall {
 }
 
 // What a stall tells of the lanes, as far as digging relies on it.
-pub spec fn fits(cause: Stall, bank: Bank) -> Bool {
+pub spec fn agrees_with_lanes(cause: Stall, bank: Bank) -> Bool {
   match cause {
     :empty | :held => every lane in bank.lanes {
       every body in lane { bank.holds.has(body.id) }

@@ -421,7 +421,8 @@ pub fn State.tick(edit self, cycles: Cycles) {
   claim @bank.cycle == old @bank.cycle + cycles
   claim has_only_joined(old @bank, @bank) and @bank.size() <= old @bank.size()
   claim @bank.size() + @bank.bay.size == old @bank.size() + old @bank.bay.size
-  claim has_only_filled_bay(old @bank, @bank) and has_only_taken_back(old @bank, @bank)
+  claim has_only_filled_bay(old @bank, @bank)
+  claim has_only_taken_back(old @bank, @bank)
   claim if old @is_consistent() { has_ended_trips_on_time(old @bank, @bank) }
   claim every trip in @bank.return_lane { old @bank.return_lane.has(trip) }
 
@@ -435,7 +436,8 @@ pub fn State.tick(edit self, cycles: Cycles) {
   @bank.pass_time(cycles)
   while @bank.has_body_back() {
     invariant has_only_joined(old @bank, @bank) and @bank.size() <= old @bank.size()
-    invariant has_only_filled_bay(old @bank, @bank) and has_only_taken_back(old @bank, @bank)
+    invariant has_only_filled_bay(old @bank, @bank)
+    invariant has_only_taken_back(old @bank, @bank)
     invariant every trip in @bank.return_lane { old @bank.return_lane.has(trip) }
     invariant every trip in old @bank.return_lane {
       trip.ends_at <= @bank.cycle or @bank.return_lane.has(trip)
