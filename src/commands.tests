@@ -1,4 +1,4 @@
-import ./session { after, ask }
+import ./session { after, ask, prepare }
 
 test "the bank takes bodies until every place is taken" {
   var state = State()
@@ -25,10 +25,7 @@ test "a body is in a lane until it's sent, and then it can't enter again" {
 
 test "the assembly sequence comes in pages" {
   var state = State()
-  for n in 1..=501 {
-    _ = ask(edit state, "ARRIVE B{n}")
-    _ = ask(edit state, "DEPART")
-  }
+  for n in 1..=501 { prepare(edit state, ["ARRIVE B{n}", "DEPART"]) }
 
   expect ask(edit state, "SENT").starts_with("OK 500\ncar=1 ")
   expect ask(edit state, "SENT 500").starts_with("OK 1\ncar=501 cycle=501 body=B501 ")
@@ -38,9 +35,7 @@ test "the assembly sequence comes in pages" {
 test "the orders come in pages, which leave none out" {
   var state = State()
   for n in 1..=501 {
-    for line in ["ARRIVE P{n}", "DEPART", "ARRIVE B{n}", "FORCE B{n} ann urgent"] {
-      _ = ask(edit state, line)
-    }
+    prepare(edit state, ["ARRIVE P{n}", "DEPART", "ARRIVE B{n}", "FORCE B{n} ann urgent"])
   }
 
   page = ask(edit state, "ORDERS")
@@ -65,14 +60,14 @@ test "a body on hold stays until it's released" {
 }
 
 test "only other cars make room for a limited option, and waiting doesn't" {
-  var state = after(["LIMIT sunroof 1/3", "ARRIVE A options=sunroof", "DEPART"])
-  _ = ask(edit state, "ARRIVE B options=sunroof")
+  var state =
+    after(["LIMIT sunroof 1/3", "ARRIVE A options=sunroof", "DEPART", "ARRIVE B options=sunroof"])
   for cycle in 2..=5 {
     expect ask(edit state, "DEPART") == "OK cycle={cycle} stall=spacing"
   }
 
   for id in ["C", "D"] {
-    _ = ask(edit state, "ARRIVE {id}")
+    prepare(edit state, ["ARRIVE {id}"])
     expect ask(edit state, "DEPART").ends_with("sent={id}")
   }
 
@@ -81,12 +76,9 @@ test "only other cars make room for a limited option, and waiting doesn't" {
 
 test "a new limit counts the cars that have already left, across the longest window" {
   var state = after(["ARRIVE A options=tow", "DEPART"])
-  for n in 0..98 {
-    _ = ask(edit state, "ARRIVE P{n}")
-    _ = ask(edit state, "DEPART")
-  }
+  for n in 0..98 { prepare(edit state, ["ARRIVE P{n}", "DEPART"]) }
 
-  _ = ask(edit state, "ARRIVE B options=tow")
+  prepare(edit state, ["ARRIVE B options=tow"])
   expect ask(edit state, "LIMIT tow 1/100") == "OK"
   expect ask(edit state, "DEPART").ends_with("stall=spacing")
   expect ask(edit state, "LIMIT tow 1/99") == "OK"
@@ -144,9 +136,7 @@ test "only a command that changes a limit is recorded" {
 
 test "the changes come in pages, which leave none out" {
   var state = State()
-  for _ in 0..251 {
-    for line in ["LIMIT tow 1/2", "UNLIMIT tow"] { expect ask(edit state, line) == "OK" }
-  }
+  for _ in 0..251 { prepare(edit state, ["LIMIT tow 1/2", "UNLIMIT tow"]) }
 
   page = ask(edit state, "CHANGES").lines()
   expect page[0] == "OK 500" and page.size == 501
@@ -161,7 +151,7 @@ test "the changes come in pages, which leave none out" {
 test "the layout can change only while the bank is empty" {
   var state = after(["ARRIVE A"])
   expect ask(edit state, "LAYOUT 1 2 1 1") == "ERR occupied"
-  _ = ask(edit state, "DEPART")
+  prepare(edit state, ["DEPART"])
   expect ask(edit state, "LAYOUT 1 2 1 1") == "OK"
   expect ask(edit state, "LANES") == "OK 2\nlane=1 bodies= held=\nlane=return bodies= held="
 }
@@ -194,11 +184,15 @@ test "the bay has 8 places, unless the latest layout gave a number" {
 }
 
 test "a blocked body is dug out, as fast as the return lane allows" {
-  var state = after(["LAYOUT 1 3 1 2", "LIMIT tow 1/2", "ARRIVE first options=tow", "DEPART"])
-  for line in ["ARRIVE A options=tow", "ARRIVE B options=tow", "ARRIVE C"] {
-    _ = ask(edit state, line)
-  }
-
+  var state = after([
+    "LAYOUT 1 3 1 2",
+    "LIMIT tow 1/2",
+    "ARRIVE first options=tow",
+    "DEPART",
+    "ARRIVE A options=tow",
+    "ARRIVE B options=tow",
+    "ARRIVE C",
+  ])
   expect ask(edit state, "DEPART") == "OK cycle=2 stall=blocked dug=A"
   expect ask(edit state, "WHERE A")
     == "OK place=return position=1 back=4 body=A options=tow due=7 held=no"
@@ -214,12 +208,12 @@ test "the last body in the largest bank is dug out, by the slowest return lane" 
     each(("held", "DEPART"), ("options=tow", "DEPART"), ("", "FORCE last ann urgent"))
   var state =
     after(["LAYOUT 32 32 1 1000000", "LIMIT tow 1/2", "ARRIVE first options=tow", "DEPART"])
-  for n in 1..1_024 { _ = ask(edit state, "ARRIVE B{n} {blocker}") }
+  for n in 1..1_024 { prepare(edit state, ["ARRIVE B{n} {blocker}"]) }
   expect ask(edit state, "ARRIVE last") == "OK lane=32"
 
   for _ in 0..30 {
     expect ask(edit state, request).contains("stall=blocked dug=")
-    _ = ask(edit state, "TICK 999998")
+    prepare(edit state, ["TICK 999998"])
     expect ask(edit state, request).ends_with("stall=blocked")
   }
 
@@ -299,7 +293,7 @@ test "of stuck bodies that are due together, the one in the lowest lane is dug f
 
 test "digging for a stuck body comes before moving a hold out of the way" {
   var state = two_stuck_bodies(due_of_e: 3)
-  expect ask(edit state, "HOLD B") == "OK"
+  prepare(edit state, ["HOLD B"])
   expect ask(edit state, "DEPART") == "OK cycle=21 sent=A dug=C"
   expect ask(edit state, "DEPART") == "OK cycle=22 sent=F dug=B"
 }
@@ -324,10 +318,10 @@ test "an order breaks limits once, and is recorded with them" {
   expect ask(edit state, "DEPART") == "OK cycle=3 stall=spacing"
 
   // A car without the option may still go, though the line is over the limit.
-  _ = ask(edit state, "ARRIVE D")
+  prepare(edit state, ["ARRIVE D"])
   expect ask(edit state, "DEPART") == "OK cycle=4 sent=D"
 
-  _ = ask(edit state, "UNLIMIT tow")
+  prepare(edit state, ["UNLIMIT tow"])
   record = "car=2 cycle=2 body=B options=radar,sunroof,tow due=241 broke=sunroof:1/3,tow:1/2 by=ann reason=für den Händler"
   expect ask(edit state, "ORDERS") == "OK 1\n{record}"
   expect ask(edit state, "ORDERS 2") == "OK 0"
@@ -352,20 +346,19 @@ test "an order for a buried body digs for it, and never lets it pass" {
 
 test "an order that a hold has ended doesn't let its body break a limit later" {
   var state = after(["LAYOUT 1 3 1 9", "LIMIT tow 1/2", "ARRIVE first options=tow", "DEPART"])
-  for id in ["A", "B"] { _ = ask(edit state, "ARRIVE {id} options=tow due=1") }
+  for id in ["A", "B"] { prepare(edit state, ["ARRIVE {id} options=tow due=1"]) }
   expect ask(edit state, "FORCE B ann urgent") == "OK cycle=2 stall=blocked dug=A"
-  for line in ["HOLD B", "RELEASE B"] { expect ask(edit state, line) == "OK" }
+  prepare(edit state, ["HOLD B", "RELEASE B"])
   expect ask(edit state, "DEPART") == "OK cycle=3 stall=spacing"
   expect ask(edit state, "ORDERS") == "OK 0"
 }
 
 test "a body is overdue once its cycle has passed, wherever it is in the bank" {
   var state =
-    after(["LAYOUT 1 3 1 50", "TICK 10", "ARRIVE A due=3 held", "ARRIVE B due=2", "DEPART"])
-  _ = ask(edit state, "TICK")
+    after(["LAYOUT 1 3 1 50", "TICK 10", "ARRIVE A due=3 held", "ARRIVE B due=2", "DEPART", "TICK"])
   expect ask(edit state, "OVERDUE") == "OK 0"
 
-  _ = ask(edit state, "TICK 2")
+  prepare(edit state, ["TICK 2"])
   expect ask(edit state, "OVERDUE").lines() == [
     "OK 2",
     "place=lane lane=1 position=1 body=B options= due=12 held=no",
@@ -431,7 +424,7 @@ test "overdue bodies in the bay come last in a tie, in the bay's order" {
     "ARRIVE W due=2",
     "ARRIVE V due=2",
   ])
-  for id in ["Z", "Y", "X", "W"] { expect ask(edit state, "PULL {id}") == "OK" }
+  prepare(edit state, ["PULL Z", "PULL Y", "PULL X", "PULL W"])
   for id in ["Z", "Y", "X", "W"] { expect ask(edit state, "DEPART").ends_with("dug={id}") }
   expect ask(edit state, "TICK") == "OK cycle=5"
   expect ask(edit state, "OVERDUE").lines() == [
@@ -472,7 +465,7 @@ fn pulled_behind_others(details_of_e: Str = "") -> State {
 
 test "digging for a pulled body comes before moving a hold out of the way" {
   var state = pulled_behind_others()
-  expect ask(edit state, "HOLD C") == "OK"
+  prepare(edit state, ["HOLD C"])
   expect ask(edit state, "DEPART") == "OK cycle=1 sent=A dug=C"
   expect ask(edit state, "DEPART") == "OK cycle=2 sent=D dug=F"
   expect ask(edit state, "DEPART") == "OK cycle=3 stall=blocked dug=B"
@@ -485,7 +478,7 @@ test "a front body that isn't on hold isn't dug for a pulled one" {
 
 test "digging for a stuck body comes before digging for a pulled one" {
   var state = pulled_behind_others("due=2")
-  expect ask(edit state, "HOLD C") == "OK"
+  prepare(edit state, ["HOLD C"])
   expect ask(edit state, "TICK 20") == "OK cycle=20"
   expect ask(edit state, "DEPART") == "OK cycle=21 sent=A dug=B"
 }
@@ -493,7 +486,7 @@ test "digging for a stuck body comes before digging for a pulled one" {
 test "a release ends the mark, and a new hold doesn't bring it back" {
   var state = after(["LAYOUT 1 3 1 2", "ARRIVE A", "PULL A", "PULL A"])
   expect ask(edit state, "DEPART") == "OK cycle=1 stall=held dug=A"
-  for line in ["RELEASE A", "HOLD A"] { expect ask(edit state, line) == "OK" }
+  prepare(edit state, ["RELEASE A", "HOLD A"])
   expect ask(edit state, "TICK 2") == "OK cycle=3"
   expect ask(edit state, "BAY") == "OK 0"
   expect ask(edit state, "WHERE A")
@@ -527,11 +520,17 @@ test "a repaired body rejoins with its options, its due cycle and its hold" {
 
 test "a body rejoins the lane that a like arrival would get" {
   (verb, lane) = each(("HOLD", 1), ("RELEASE", 3))
-  var state = after(["LAYOUT 3 2 1 1", "ARRIVE A options=tow", "PULL A", "DEPART", "TICK"])
-  for line in ["LIMIT tow 1/2", "ARRIVE B options=tow held", "ARRIVE C", "ARRIVE D options=tow"] {
-    expect ask(edit state, line).starts_with("OK")
-  }
-
+  var state = after([
+    "LAYOUT 3 2 1 1",
+    "ARRIVE A options=tow",
+    "PULL A",
+    "DEPART",
+    "TICK",
+    "LIMIT tow 1/2",
+    "ARRIVE B options=tow held",
+    "ARRIVE C",
+    "ARRIVE D options=tow",
+  ])
   expect ask(edit state, "{verb} A") == "OK"
   expect ask(edit state, "REJOIN A") == "OK lane={lane}"
 }
@@ -547,11 +546,17 @@ test "only a body in the bay can rejoin, and not in the place of one on the retu
 }
 
 test "a scrapped body isn't a car, and its record outlives a new layout" {
-  var state = after(["LAYOUT 1 3 1 1", "LIMIT tow 1/2", "ARRIVE A options=tow", "ARRIVE B due=1"])
-  for line in ["PULL B", "DEPART", "TICK", "SCRAP B ann dented", "LAYOUT 1 2 1 1 3"] {
-    expect ask(edit state, line).starts_with("OK")
-  }
-
+  var state = after([
+    "LAYOUT 1 3 1 1",
+    "LIMIT tow 1/2",
+    "ARRIVE A options=tow",
+    "ARRIVE B due=1",
+    "PULL B",
+    "DEPART",
+    "TICK",
+    "SCRAP B ann dented",
+    "LAYOUT 1 2 1 1 3",
+  ])
   expect ask(edit state, "SCRAPS")
     == "OK 1\nscrap=1 cycle=2 body=B options= due=1 by=ann reason=dented"
   expect ask(edit state, "STATUS")
@@ -568,9 +573,7 @@ test "a scrapped body isn't a car, and its record outlives a new layout" {
 test "the records of scrapping come in pages, which leave none out" {
   var state = after(["LAYOUT 1 1 1 1 1"])
   for n in 1..=501 {
-    for line in ["ARRIVE B{n}", "PULL B{n}", "DEPART", "TICK", "SCRAP B{n} ann dented"] {
-      expect ask(edit state, line).starts_with("OK")
-    }
+    prepare(edit state, ["ARRIVE B{n}", "PULL B{n}", "DEPART", "TICK", "SCRAP B{n} ann dented"])
   }
 
   page = ask(edit state, "SCRAPS").lines()
@@ -613,7 +616,7 @@ test "a trip to the bay keeps its time once it has begun, and the next takes the
   expect ask(edit state, "TICK") == "OK cycle=10"
   expect ask(edit state, "WHERE A") == "OK place=bay body=A options= due=4 held=yes"
 
-  for line in ["TRIP 3", "ARRIVE B", "PULL B"] { expect ask(edit state, line).starts_with("OK") }
+  prepare(edit state, ["TRIP 3", "ARRIVE B", "PULL B"])
   expect ask(edit state, "DEPART") == "OK cycle=11 stall=held dug=B"
   expect ask(edit state, "TICK 2") == "OK cycle=13"
   expect ask(edit state, "WHERE B")
@@ -677,10 +680,14 @@ fn behind_a_plain_body() -> State {
   ])
 }
 
-// Sends the requests in turn, for 100 rounds.
+// Sends the requests in turn, for 100 rounds. An order may have to wait for another, and is still
+// repeated once its body has left.
 fn take_turns(edit state: State, requests: [Str]) {
   for _ in 0..100 {
-    for request in requests { _ = ask(edit state, request) }
+    for request in requests {
+      reply = ask(edit state, request)
+      expect reply.starts_with("OK") or reply is "ERR pending" | "ERR left"
+    }
   }
 }
 
@@ -717,9 +724,12 @@ test "a repeated order is carried out while the line runs and the bank is kept f
   var state = behind_a_running_line()
   for _ in 0..500 {
     for request in ["FORCE T ann now", "DEPART"] {
-      _ = ask(edit state, request)
+      reply = ask(edit state, request)
+      expect reply.starts_with("OK") or reply == "ERR left"
+
       n = state.entered - 1
-      _ = ask(edit state, "ARRIVE n{n} options={["x", "y"][n % 2]}")
+      arrival = ask(edit state, "ARRIVE n{n} options={["x", "y"][n % 2]}")
+      expect arrival.starts_with("OK") or arrival == "ERR full"
     }
   }
 
@@ -762,8 +772,8 @@ test "an order is carried out while the line runs" {
 
 test "one order is enough, and others wait unless their body is at a front" {
   var state = after(["LAYOUT 2 4 2 9"])
-  for id in ["A", "B", "C", "D", "E", "F", "G", "H"] { _ = ask(edit state, "ARRIVE {id}") }
-  expect ask(edit state, "HOLD E") == "OK"
+  for id in ["A", "B", "C", "D", "E", "F", "G", "H"] { prepare(edit state, ["ARRIVE {id}"]) }
+  prepare(edit state, ["HOLD E"])
   expect ask(edit state, "FORCE G ann now") == "OK cycle=1 stall=blocked dug=A"
   expect ask(edit state, "FORCE H bob now") == "ERR pending"
   expect ask(edit state, "FORCE E bob now") == "ERR held"
@@ -779,9 +789,7 @@ test "one order is enough, and others wait unless their body is at a front" {
 
 test "a hold ends the order, and a release doesn't bring it back" {
   var state = behind_a_plain_body()
-  for line in ["FORCE B ann now", each("HOLD B", "PULL B"), "RELEASE B"] {
-    expect ask(edit state, line).starts_with("OK")
-  }
+  prepare(edit state, ["FORCE B ann now", each("HOLD B", "PULL B"), "RELEASE B"])
 
   expect ask(edit state, "WHERE B")
     == "OK place=lane lane=1 position=1 body=B options=x due=5 held=no"
@@ -837,17 +845,18 @@ test "a body that would only reach a front in this cycle has to wait for the sta
 }
 
 test "the ordered body's lane goes ahead of a long overdue front body" {
-  var state = after(["LAYOUT 2 3 1 99", "ARRIVE A", "ARRIVE B due=1"])
-  for line in ["ARRIVE C", "ARRIVE D", "ARRIVE E", "FORCE E ann now", "TICK 12"] {
-    expect ask(edit state, line).starts_with("OK")
-  }
-
+  var state = after([
+    "LAYOUT 2 3 1 99", "ARRIVE A", "ARRIVE B due=1", "ARRIVE C", "ARRIVE D", "ARRIVE E",
+    "FORCE E ann now", "TICK 12",
+  ])
   for id in ["C", "E", "B"] { expect ask(edit state, "DEPART").ends_with(" sent={id}") }
 }
 
 test "a DEPART that sends the ordered body still digs for a stuck one" {
-  var state = after(["LAYOUT 1 4 1 2", "ARRIVE A", "ARRIVE B", "ARRIVE C held", "ARRIVE D due=1"])
-  for line in ["FORCE B ann now", "TICK 9"] { expect ask(edit state, line).starts_with("OK") }
+  var state = after([
+    "LAYOUT 1 4 1 2", "ARRIVE A", "ARRIVE B", "ARRIVE C held", "ARRIVE D due=1", "FORCE B ann now",
+    "TICK 9",
+  ])
   expect ask(edit state, "DEPART") == "OK cycle=11 sent=B dug=C"
 }
 
@@ -876,16 +885,16 @@ test "a pulled body is dug for behind one that the limits stop, which lets the l
 fn all_with_tow_bars() -> State {
   var state = after(["LAYOUT 3 3 3 9 1", "ARRIVE A options=tow due=1"])
   for id in ["B", "C", "D", "E", "F", "G", "H", "I"] {
-    _ = ask(edit state, "ARRIVE {id} options=tow")
+    prepare(edit state, ["ARRIVE {id} options=tow"])
   }
 
-  _ = ask(edit state, "LIMIT tow 1/2")
+  prepare(edit state, ["LIMIT tow 1/2"])
   state
 }
 
 test "a stall for spacing digs for the nearest pulled body, though the cycle before it didn't" {
   var state = all_with_tow_bars()
-  for line in ["PULL F", "PULL H"] { expect ask(edit state, line) == "OK" }
+  prepare(edit state, ["PULL F", "PULL H"])
   expect ask(edit state, "DEPART") == "OK cycle=1 sent=A"
   expect ask(edit state, "DEPART") == "OK cycle=2 stall=spacing dug=C"
   expect ask(edit state, "DEPART") == "OK cycle=3 stall=spacing dug=F"

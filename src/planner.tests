@@ -1,6 +1,6 @@
 import random
 import ./bank { Layout }
-import ./session { after, ask }
+import ./session { after, ask, prepare }
 import ./state { Arrival }
 
 // The five options of the usual car sequencing benchmark, and the percentage of bodies with each.
@@ -19,20 +19,22 @@ data Shift { orders: Int = 0, lost_cycles: Int = 0, late_bodies: Int = 0 }
 fn run_shift(seed: u64, cycles: Int = 2_000, bodies: Int = 101) -> Shift {
   var state = after([]), rng = random.new(seed), shift = Shift {}
   var releases = Map<Int, List<Text>>()
-  for feature in Feature.all { _ = ask(edit state, "LIMIT {feature.name} {feature.ratio}") }
+  for feature in Feature.all {
+    prepare(edit state, ["LIMIT {feature.name} {feature.ratio}"])
+  }
 
   for cycle in 0..cycles {
     while state.bank.size() < bodies {
       id = "B{state.entered}"
       options = Feature.all.filter(feature => rng.below(100) < feature.percent)
-      _ = ask(edit state, "ARRIVE {id} options={options.map(it => it.name).join(",")}")
+      prepare(edit state, ["ARRIVE {id} options={options.map(it => it.name).join(",")}"])
       if rng.below(50) == 0 {
-        _ = ask(edit state, "HOLD {id}")
+        prepare(edit state, ["HOLD {id}"])
         releases.get_or_insert(cycle + 60, []).push(id)
       }
     }
 
-    for id in releases.get(cycle) else [] { _ = ask(edit state, "RELEASE {id}") }
+    for id in releases.get(cycle) else [] { prepare(edit state, ["RELEASE {id}"]) }
     var command = "DEPART"
     if stall(state.bank) is :spacing {
       oldest =
@@ -94,12 +96,12 @@ test "a demanding body goes before a plain one, unless that one is running late"
 // Sunroofs and tow bars come in turn, which the line can just keep up with.
 test "a plain body isn't passed over for ever while the bank is busy with demanding ones" {
   var state = after(["LIMIT sunroof 1/2", "LIMIT tow 1/2", "ARRIVE plain"])
-  for n in 0..4 { _ = ask(edit state, "ARRIVE extra{n} options=tow") }
+  for n in 0..4 { prepare(edit state, ["ARRIVE extra{n} options=tow"]) }
 
   for _ in 0..1_000 {
     while state.bank.size() < 100 {
       option = ["tow", "sunroof"][state.entered % 2]
-      _ = ask(edit state, "ARRIVE B{state.entered} options={option}")
+      prepare(edit state, ["ARRIVE B{state.entered} options={option}"])
     }
 
     expect ask(edit state, "DEPART").contains("sent=")
@@ -114,12 +116,12 @@ test "a body isn't left behind one that can never go, while the line keeps runni
   var state = after(["LAYOUT 6 8 4 8", "LIMIT sunroof 1/2", "LIMIT tow 1/2"])
   for _ in 0..1_000 {
     while state.bank.size() < 40 {
-      if state.entered == 100 { _ = ask(edit state, "ARRIVE rare options=sunroof,tow") }
+      if state.entered == 100 { prepare(edit state, ["ARRIVE rare options=sunroof,tow"]) }
       option = ["tow", "sunroof"][state.entered % 2]
-      _ = ask(edit state, "ARRIVE B{state.entered} options={option}")
+      prepare(edit state, ["ARRIVE B{state.entered} options={option}"])
     }
 
-    _ = ask(edit state, "DEPART")
+    prepare(edit state, ["DEPART"])
 
     // A body is due after 96 cycles and long overdue after 96 more, which leaves as long to dig.
     expect state.bank.bodies().all(body => body.id == "rare" or state.bank.cycle <= body.due + 192)
@@ -143,7 +145,7 @@ test "no front body that may go is passed over for ever" (lanes: Lanes, depth: D
 
   for n in 0..lanes * depth {
     options = ["sunroof", "tow"].filter(_ => rng.below(2) == 0)
-    _ = ask(edit state, "ARRIVE B{n} options={options.join(",")}")
+    prepare(edit state, ["ARRIVE B{n} options={options.join(",")}"])
   }
 
   for _ in 0..12 * lanes * depth {

@@ -10,15 +10,26 @@ pub fn ask(edit state: State, line: Str) -> Text {
   respond(edit state, line) catch reason { "ERR {reason.word()}" }
 }
 
-// Returns the State that these commands leave, all of which have to be accepted.
+// Sends commands that only set the scene for a test. All of them have to be accepted.
+pub fn prepare(edit state: State, lines: [Str]) {
+  for line in lines { expect_accepted(line, ask(edit state, line)) }
+}
+
+// Returns a new State that has been prepared with these commands.
 pub fn after(lines: [Str]) -> State {
   var state = State()
-  for line in lines {
-    reply = ask(edit state, line)
-    if not reply.starts_with("OK") { panic("{line} gave {reply}") }
+  prepare(edit state, lines)
+  state
+}
+
+pub fn expect_accepted(command: Str, reply: Str) {
+  is_accepted = match command.cut(' ').0 {
+    "ARRIVE" | "REJOIN" => reply.starts_with("OK lane=")
+    "DEPART" | "FORCE" | "TICK" => reply.starts_with("OK cycle=")
+    else => reply == "OK"
   }
 
-  state
+  if not is_accepted { panic("{command} gave {reply}") }
 }
 
 fn respond(edit state: State, line: Str) -> Text {
