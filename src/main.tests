@@ -3,6 +3,7 @@ import tasks
 import server/scenarios {
   checkpoint, kill, power_loss, send_sigterm, set_disk_fault, start, write_bytes,
 }
+import ./session { behind_a_plain_body, expect_accepted }
 
 with scenarios
 
@@ -14,6 +15,28 @@ fn with_server(scenario: fn()) {
 // there wasn't one.
 fn send(connection: Str, request: Str) -> Text {
   write_bytes(connection, "{request}\n", 10s).bytes().utf8_lossy().trim_end()
+}
+
+// Sends commands that only set the scene, on the connection named "client". All of them have to be
+// accepted.
+fn prepare(lines: [Str]) {
+  for line in lines { expect_accepted(line, send("client", line)) }
+}
+
+// Sends the requests at once, each on its own connection, and returns their replies. The test runs
+// once for each of many orders in which they could be handled.
+fn race(requests: [Str]) -> List<Text> {
+  simulate(only: [], () => tasks.map_index(requests.size, i => send("client-{i}", requests[i])))
+}
+
+// Races requests for body A, of which just one may be accepted. With each comes what has to follow
+// if it wins: the refusal that the others get, and how the reply to WHERE ends.
+fn expect_one_winner(rivals: [(Str, Str, Str)]) {
+  replies = race(rivals.map(rival => rival.0))
+  winner = replies.find_where(reply => reply.starts_with("OK")) else panic("none was accepted")
+  (_, refusal, ending) = rivals[winner]
+  expect replies.count(reply => reply.starts_with(refusal)) == rivals.size - 1
+  expect send("viewer", "WHERE A").ends_with(ending)
 }
 
 test "clients share one bank, which survives a power failure" {
@@ -46,10 +69,20 @@ fn poll_everything() -> Text {
   send("client", "STATUS\nLANES\nOVERDUE\nLIMITS\nSENT\nORDERS\nCHANGES\nBAY\nSCRAPS")
 }
 
+// Expects each request to get its reply, with a restart after each that no poll can notice.
+fn expect_through_restarts(outage: Outage, steps: [(Str, Str)]) {
+  for (request, reply) in steps {
+    expect send("client", request) == reply
+    before = poll_everything()
+    restart_after(outage)
+    expect poll_everything() == before
+  }
+}
+
 test "a hold, a limit and a trip on the return lane govern each departure after a restart" {
   outage = each(Outage.all)
   with_server(() => {
-    for (request, reply) in [
+    expect_through_restarts(outage, [
       ("LAYOUT 2 2 1 3", "OK"),
       ("LIMIT tow 1/2", "OK"),
       ("ARRIVE first options=tow", "OK lane=1"),
@@ -59,6 +92,8 @@ test "a hold, a limit and a trip on the return lane govern each departure after 
       ("ARRIVE plain due=1", "OK lane=2"),
       ("ARRIVE second options=tow", "OK lane=2"),
       ("FORCE second ann urgent", "OK cycle=2 stall=blocked dug=plain"),
+
+      // These two only end the order, which would otherwise let its body break the limit.
       ("HOLD second", "OK"),
       ("RELEASE second", "OK"),
 
@@ -78,21 +113,14 @@ test "a hold, a limit and a trip on the return lane govern each departure after 
       ("RELEASE dented", "OK"),
       ("DEPART", "OK cycle=11 sent=dented"),
       ("ARRIVE first", "ERR duplicate a body with that id has already entered"),
-    ] {
-      expect send("client", request) == reply
-      before = poll_everything()
-      restart_after(outage)
-      expect poll_everything() == before
-    }
+    ])
   })
 }
 
 test "whatever fails, a hold or a limit that was confirmed stops the next departure" {
   (request, stall) = each(("HOLD B", "held"), ("LIMIT tow 1/2", "spacing"))
   with_server(() => {
-    for line in ["ARRIVE A options=tow", "DEPART", "ARRIVE B options=tow"] {
-      expect send("paint", line).starts_with("OK")
-    }
+    prepare(["ARRIVE A options=tow", "DEPART", "ARRIVE B options=tow"])
 
     is_confirmed = simulate(() => send("engineer", request)) == "OK"
 
@@ -105,7 +133,7 @@ test "whatever fails, a hold or a limit that was confirmed stops the next depart
 test "the changes of limit outlive a new layout and a restart" {
   outage = each(Outage.all)
   with_server(() => {
-    for request in [
+    prepare([
       "LAYOUT 1 4 1 2",
       "LIMIT sunroof 1/3",
       "ARRIVE A options=sunroof",
@@ -116,9 +144,7 @@ test "the changes of limit outlive a new layout and a restart" {
       "LIMIT sunroof 1/3",
       "TICK 5",
       "LIMIT sunroof 1/3",
-    ] {
-      expect send("client", request).starts_with("OK")
-    }
+    ])
 
     expect send("client", "UNLIMIT tow").starts_with("ERR unlimited")
     expect send("client", "LIMIT sunroof 0/3").starts_with("ERR syntax")
@@ -146,12 +172,9 @@ test "whatever fails, a limit is lifted just if that's on record" {
 
 test "when changes of limit race a departure, the record has the order in which they ran" {
   with_server(() => {
-    for request in ["LIMIT tow 1/2", "ARRIVE A options=tow", "DEPART", "ARRIVE B options=tow"] {
-      expect send("paint", request).starts_with("OK")
-    }
+    prepare(["LIMIT tow 1/2", "ARRIVE A options=tow", "DEPART", "ARRIVE B options=tow"])
 
-    requests = ["DEPART", "LIMIT tow 2/2", "LIMIT tow 2/2"]
-    replies = simulate(only: [], () => tasks.map_index(3, i => send("client-{i}", requests[i])))
+    replies = race(["DEPART", "LIMIT tow 2/2", "LIMIT tow 2/2"])
 
     was_loosened_first = replies[0] == "OK cycle=2 sent=B"
     expect was_loosened_first or replies[0] == "OK cycle=2 stall=spacing"
@@ -165,7 +188,7 @@ test "when changes of limit race a departure, the record has the order in which 
 test "a scrapped body is gone for good, even after a restart" {
   outage = each(Outage.all)
   with_server(() => {
-    for request in [
+    prepare([
       "LAYOUT 1 3 1 2",
       "ARRIVE A",
       "ARRIVE B",
@@ -176,9 +199,7 @@ test "a scrapped body is gone for good, even after a restart" {
       "TICK 2",
       "ARRIVE E",
       "SCRAP B ann dented roof",
-    ] {
-      expect send("client", request).starts_with("OK")
-    }
+    ])
 
     restart_after(outage)
     for request in [
@@ -204,7 +225,7 @@ test "a scrapped body is gone for good, even after a restart" {
 test "the marks and the bay govern each command after a restart" {
   outage = each(Outage.all)
   with_server(() => {
-    for (request, reply) in [
+    expect_through_restarts(outage, [
       ("LAYOUT 2 2 2 2 1", "OK"),
       ("ARRIVE A", "OK lane=1"),
       ("ARRIVE B", "OK lane=2"),
@@ -220,20 +241,11 @@ test "the marks and the bay govern each command after a restart" {
       ("LAYOUT 1 1 1 1", "ERR occupied the layout can change only while the repair bay is empty"),
       ("SCRAP B ann dented", "OK"),
       ("LAYOUT 1 1 1 1", "OK"),
-    ] {
-      expect send("client", request) == reply
-      before = poll_everything()
-      restart_after(outage)
-      expect poll_everything() == before
-    }
+    ])
   })
 }
 
-fn put_in_bay(id: Str) {
-  for request in ["ARRIVE {id}", "PULL {id}", "DEPART", "TICK 8"] {
-    expect send("paint", request).starts_with("OK")
-  }
-}
+fn put_in_bay(id: Str) { prepare(["ARRIVE {id}", "PULL {id}", "DEPART", "TICK 8"]) }
 
 test "whatever fails, a body is either still in the bay or where it was told to go" {
   (request, poll, entry) =
@@ -252,27 +264,20 @@ test "whatever fails, a body is either still in the bay or where it was told to 
 test "when two scrappings and a rejoining race for a body, just the winner's is kept" {
   with_server(() => {
     put_in_bay("A")
-    requests = ["SCRAP A ann dented", "SCRAP A bo bent", "REJOIN A"]
-    replies = simulate(only: [], () => tasks.map_index(3, i => send("client-{i}", requests[i])))
-
-    winner = replies.find_where(reply => reply.starts_with("OK")) else panic("one was accepted")
-    (refusal, ending) = [
-      ("ERR scrapped", "by=ann reason=dented"),
-      ("ERR scrapped", "by=bo reason=bent"),
-      ("ERR place", "held=yes"),
-    ][winner]
-    expect replies.count(reply => reply.starts_with(refusal)) == 2
-    expect send("viewer", "WHERE A").ends_with(ending)
+    expect_one_winner([
+      ("SCRAP A ann dented", "ERR scrapped", "by=ann reason=dented"),
+      ("SCRAP A bo bent", "ERR scrapped", "by=bo reason=bent"),
+      ("REJOIN A", "ERR place", "held=yes"),
+    ])
     expect send("viewer", "BAY") == "OK 0"
   })
 }
 
 test "when a rejoining races an arrival for the last place, one of them gets it" {
   with_server(() => {
-    expect send("paint", "LAYOUT 1 1 1 8") == "OK"
+    prepare(["LAYOUT 1 1 1 8"])
     put_in_bay("A")
-    requests = ["REJOIN A", "ARRIVE B"]
-    replies = simulate(only: [], () => tasks.map_index(2, i => send("client-{i}", requests[i])))
+    replies = race(["REJOIN A", "ARRIVE B"])
     expect replies.sorted() == ["ERR full there is no room for another body", "OK lane=1"]
   })
 }
@@ -280,7 +285,7 @@ test "when a rejoining races an arrival for the last place, one of them gets it"
 test "a new trip time and the trips under way outlive a restart" {
   outage = each(Outage.all)
   with_server(() => {
-    for request in [
+    prepare([
       "LAYOUT 1 4 2 2",
       "ARRIVE A held",
       "ARRIVE B held due=1",
@@ -288,9 +293,7 @@ test "a new trip time and the trips under way outlive a restart" {
       "DEPART",
       "TRIP 5",
       "DEPART",
-    ] {
-      expect send("client", request).starts_with("OK")
-    }
+    ])
 
     restart_after(outage)
     expect send("client", "STATUS")
@@ -320,8 +323,7 @@ test "whatever fails, a trip time that was confirmed governs the next dig" {
 test "when a new trip time races a dig, the trip ends in the cycle that it shows" {
   with_server(() => {
     expect send("paint", "ARRIVE A\nPULL A") == "OK lane=1\nOK"
-    requests = ["TRIP 5", "DEPART"]
-    replies = simulate(only: [], () => tasks.map_index(2, i => send("client-{i}", requests[i])))
+    replies = race(["TRIP 5", "DEPART"])
     expect replies == ["OK", "OK cycle=1 stall=held dug=A"]
     expect send("viewer", "STATUS").contains(" return_cycles=5 ")
 
@@ -333,21 +335,11 @@ test "when a new trip time races a dig, the trip ends in the cycle that it shows
   })
 }
 
-// Z has used up the limit, and A, which may go, is in front of B, which may not.
-fn put_behind_a_plain_body() {
-  for request in [
-    "LAYOUT 1 2 1 1", "LIMIT x 1/2", "ARRIVE Z options=x", "DEPART", "ARRIVE A",
-    "ARRIVE B options=x",
-  ] {
-    expect send("paint", request).starts_with("OK")
-  }
-}
-
 test "a standing order governs each command after a restart" {
   outage = each(Outage.all)
   with_server(() => {
-    put_behind_a_plain_body()
-    for (request, reply) in [
+    prepare(behind_a_plain_body)
+    expect_through_restarts(outage, [
       ("FORCE B ann now", "OK cycle=2 stall=blocked dug=A"),
       ("WHERE B", "OK place=lane lane=1 position=1 body=B options=x due=5 held=no ordered=yes"),
       ("FORCE A bob now", "ERR pending an order for another body is standing"),
@@ -355,16 +347,13 @@ test "a standing order governs each command after a restart" {
       ("FORCE B ann now", "ERR left that body has already gone to assembly"),
       ("DEPART", "OK cycle=4 sent=A"),
       ("ORDERS", "OK 1\ncar=2 cycle=3 body=B options=x due=5 broke=x:1/2 by=ann reason=now"),
-    ] {
-      expect send("client", request) == reply
-      restart_after(outage)
-    }
+    ])
   })
 }
 
 test "whatever fails, an order stands just if its cycle has run" {
   with_server(() => {
-    put_behind_a_plain_body()
+    prepare(behind_a_plain_body)
     reply = simulate(() => send("supervisor", "FORCE B ann now"))
 
     departure = send("assembly", "DEPART")
@@ -376,9 +365,9 @@ test "whatever fails, an order stands just if its cycle has run" {
 test "whatever fails, an order stands until its body is on record or on hold" {
   (request, ending) = each(("DEPART", " broke=x:1/2 by=ann reason=now"), ("HOLD B", " held=yes"))
   with_server(() => {
-    put_behind_a_plain_body()
+    prepare(behind_a_plain_body)
     expect send("supervisor", "FORCE B ann now") == "OK cycle=2 stall=blocked dug=A"
-    reply = simulate(() => send("client", request))
+    reply = simulate(() => send("other", request))
 
     place = send("viewer", "WHERE B")
     expect place.ends_with(ending)
@@ -388,15 +377,11 @@ test "whatever fails, an order stands until its body is on record or on hold" {
 
 test "when orders for two buried bodies race, just the winner's stands" {
   with_server(() => {
-    _ = send("paint", "LAYOUT 1 4 1 9\nARRIVE A\nARRIVE B\nARRIVE C\nARRIVE D")
-    ids = ["C", "D"]
-    replies = simulate(only: [], () => {
-      tasks.map_index(2, i => send("client-{i}", "FORCE {ids[i]} ann now"))
-    })
-
+    prepare(["LAYOUT 1 4 1 9", "ARRIVE A", "ARRIVE B", "ARRIVE C", "ARRIVE D"])
+    replies = race(["FORCE C ann now", "FORCE D ann now"])
     expect replies.sorted()
       == ["ERR pending an order for another body is standing", "OK cycle=1 stall=blocked dug=A"]
-    for i, id in ids {
+    for i, id in ["C", "D"] {
       expect send("viewer", "WHERE {id}").ends_with("ordered=yes") == replies[i].starts_with("OK")
     }
   })
@@ -404,7 +389,7 @@ test "when orders for two buried bodies race, just the winner's stands" {
 
 test "when a hold races the line for an ordered body, it's confirmed only if the body stays" {
   with_server(() => {
-    put_behind_a_plain_body()
+    prepare(behind_a_plain_body)
     expect send("supervisor", "FORCE B ann now") == "OK cycle=2 stall=blocked dug=A"
     (hold, departure) = simulate(only: [], () => {
       tasks.all(() => send("quality", "HOLD B"), () => send("assembly", "DEPART"))
@@ -484,7 +469,7 @@ test "a script is cut off if its client reads nothing for a minute, and not befo
 
 test "when clients announce the same body at once, it enters once" {
   with_server(() => {
-    replies = simulate(only: [], () => tasks.map_index(3, i => send("client-{i}", "ARRIVE A")))
+    replies = race(["ARRIVE A", "ARRIVE A", "ARRIVE A"])
     expect replies.count(reply => reply == "OK lane=1") == 1
     expect replies.count(reply => reply.starts_with("ERR duplicate")) == 2
   })
@@ -502,8 +487,8 @@ test "whatever fails, a body that was refused as a duplicate has entered" {
 
 test "when clients ask for a body at once, each body goes to one of them" {
   with_server(() => {
-    for id in ["A", "B"] { _ = send("paint", "ARRIVE {id}") }
-    replies = simulate(only: [], () => tasks.map_index(3, i => send("client-{i}", "DEPART")))
+    prepare(["ARRIVE A", "ARRIVE B"])
+    replies = race(["DEPART", "DEPART", "DEPART"])
     expect replies.sorted() == ["OK cycle=1 sent=A", "OK cycle=2 sent=B", "OK cycle=3 stall=empty"]
   })
 }
@@ -523,9 +508,7 @@ test "whatever fails, a body is either in the bank or sent, and a confirmed depa
 
 test "whatever fails, a body that's sent on an order has that order on record" {
   with_server(() => {
-    for request in ["LIMIT tow 1/2", "ARRIVE A options=tow", "DEPART", "ARRIVE B options=tow"] {
-      expect send("paint", request).starts_with("OK")
-    }
+    prepare(["LIMIT tow 1/2", "ARRIVE A options=tow", "DEPART", "ARRIVE B options=tow"])
 
     reply = simulate(() => send("assembly", "FORCE B ann urgent"))
 
@@ -551,7 +534,7 @@ test "a command that can't be saved has no effect, and nor have those sent behin
 
 test "when a hold races a departure, it's confirmed only if the body stays" {
   with_server(() => {
-    _ = send("paint", "ARRIVE A")
+    prepare(["ARRIVE A"])
     (hold, departure) = simulate(only: [], () => {
       tasks.all(() => send("quality", "HOLD A"), () => send("assembly", "DEPART"))
     })
@@ -566,19 +549,12 @@ test "when a hold races a departure, it's confirmed only if the body stays" {
 
 test "when two orders and a hold race for a body, just the winner's is kept" {
   with_server(() => {
-    _ = send("paint", "ARRIVE A")
-    requests = ["FORCE A ann urgent", "FORCE A bo overdue", "HOLD A"]
-    replies = simulate(only: [], () => tasks.map_index(3, i => send("client-{i}", requests[i])))
-
-    expect replies.count(reply => reply.starts_with("OK")) == 1
-    winner = replies.find_where(reply => reply.starts_with("OK")) else panic("one was accepted")
-    (refusal, ending) = [
-      ("ERR left", "by=ann reason=urgent"),
-      ("ERR left", "by=bo reason=overdue"),
-      ("ERR held", "held=yes"),
-    ][winner]
-    expect replies.count(reply => reply.starts_with(refusal)) == 2
-    expect send("viewer", "WHERE A").ends_with(ending)
+    prepare(["ARRIVE A"])
+    expect_one_winner([
+      ("FORCE A ann urgent", "ERR left", "by=ann reason=urgent"),
+      ("FORCE A bo overdue", "ERR left", "by=bo reason=overdue"),
+      ("HOLD A", "ERR held", "held=yes"),
+    ])
   })
 }
 

@@ -1,4 +1,4 @@
-// Lets a test speak the protocol to a State, with no server.
+// Lets a test speak the protocol to a State, with no server. main.tests shares some of this.
 import ./commands
 import ./polls
 import ./protocol
@@ -31,6 +31,11 @@ pub fn expect_accepted(command: Str, reply: Str) {
 
   if not is_accepted { panic("{command} gave {reply}") }
 }
+
+// Z has used up the limit, and A, which may go, is in front of B, which may not.
+pub const behind_a_plain_body: [Str] = [
+  "LAYOUT 1 2 1 1", "LIMIT x 1/2", "ARRIVE Z options=x", "DEPART", "ARRIVE A", "ARRIVE B options=x",
+]
 
 fn respond(edit state: State, line: Str) -> Text {
   match protocol.parse(line) {

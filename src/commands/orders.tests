@@ -1,18 +1,6 @@
 // Orders: what FORCE does, how its order stands and ends, and what's recorded.
-import ../session { after, ask, prepare }
+import ../session { after, ask, behind_a_plain_body, prepare }
 import ../state { State }
-
-// Z has used up the limit, and A, which may go, is in front of B, which may not.
-fn behind_a_plain_body() -> State {
-  after([
-    "LAYOUT 1 2 1 1",
-    "LIMIT x 1/2",
-    "ARRIVE Z options=x",
-    "DEPART",
-    "ARRIVE A",
-    "ARRIVE B options=x",
-  ])
-}
 
 // The bodies have x and y in turn, so the limits never let go T, which has both.
 fn behind_a_running_line() -> State {
@@ -108,7 +96,7 @@ test "the orders come in pages, which leave none out" {
 // ## A standing order
 
 test "an order stands, and the line's next request sends its body" {
-  var state = behind_a_plain_body()
+  var state = after(behind_a_plain_body)
   expect ask(edit state, "FORCE B ann now") == "OK cycle=2 stall=blocked dug=A"
   expect ask(edit state, "WHERE B")
     == "OK place=lane lane=1 position=1 body=B options=x due=5 held=no ordered=yes"
@@ -196,7 +184,7 @@ test "a body that would only reach a front in this cycle has to wait for the sta
 // ## A hold ends an order
 
 test "a hold ends the order, and a release doesn't bring it back" {
-  var state = behind_a_plain_body()
+  var state = after(behind_a_plain_body)
   prepare(edit state, ["FORCE B ann now", each("HOLD B", "PULL B"), "RELEASE B"])
 
   expect ask(edit state, "WHERE B")
@@ -230,7 +218,7 @@ fn take_turns(edit state: State, requests: [Str]) {
 }
 
 test "an order and the line, taking turns, get both bodies out" {
-  var state = behind_a_plain_body()
+  var state = after(behind_a_plain_body)
   take_turns(edit state, ["FORCE B ann now", "DEPART"])
   expect ask(edit state, "STATUS").contains(" waiting=0 sent=3 ")
 }
