@@ -25,7 +25,7 @@ fn prepare(lines: [Str]) {
 
 fn put_in_bay(id: Str) { prepare(["ARRIVE {id}", "PULL {id}", "DEPART", "TICK 8"]) }
 
-// ## Connections
+// ## Connections and refusals
 
 test "a last line without its newline isn't run" {
   with_server(() => {
@@ -49,12 +49,45 @@ test "a line that isn't a command closes the connection, and the lines after it 
   })
 }
 
+test "a malformed request leaves the connection open, and takes no time" {
+  with_server(() => {
+    prepare(["ARRIVE A"])
+    for request in [
+      "DEPART now",
+      "HOLD",
+      "RELEASE A B",
+      "UNLIMIT",
+      "STATUS 1",
+      "OVERDUE 1",
+      "LIMITS 1",
+      "WHERE",
+      "ORDERS x",
+      "FORCE A ann \u{200f}now",
+    ] {
+      expect send("client", request).starts_with("ERR syntax ")
+    }
+
+    expect send("client", "DEPART") == "OK cycle=1 sent=A"
+  })
+}
+
 test "an order whose reason isn't UTF-8 is malformed, and the connection stays open" {
   with_server(() => {
     expect send("client", "ARRIVE A") == "OK lane=1"
     reply = write_bytes("client", concat(["FORCE A ann f", [u8(0xfc)], "r den Kunden\n"]), 1s)
     expect reply.bytes() == "ERR syntax an argument is missing, malformed or out of range\n"
     expect send("client", "ORDERS") == "OK 0"
+  })
+}
+
+test "with bodies in both, a refused layout speaks of the bank before the bay" {
+  with_server(() => {
+    prepare(["LAYOUT 1 2 1 1", "ARRIVE A", "PULL A", "DEPART", "TICK", "ARRIVE B"])
+    expect send("client", "LAYOUT 2 2 1 1")
+      == "ERR occupied the layout can change only while the bank is empty"
+    expect send("client", "DEPART") == "OK cycle=3 sent=B"
+    expect send("client", "LAYOUT 2 2 1 1")
+      == "ERR occupied the layout can change only while the repair bay is empty"
   })
 }
 

@@ -120,7 +120,8 @@ test "a body that wasn't in the bay can't be scrapped, and a scrapping's record 
   })
 }
 
-// So there's a record for any body that entered.
+// The quota of bodies. Either table has room for the record of every body that can enter.
+expect State().departures.max_rows == 1_000_000
 expect State().scraps.max_rows == State().departures.max_rows
 
 test "a scrapped body counts toward the quota, which stops no body from leaving the bay" {

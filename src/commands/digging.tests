@@ -187,6 +187,26 @@ test "a stall for spacing digs for the nearest pulled body, though the cycle bef
   expect ask(edit state, "DEPART") == "OK cycle=4 stall=spacing"
 }
 
+test "an order for a body on the return lane decides the kind of stall, and so what's dug" {
+  var state = after([
+    "LAYOUT 1 4 2 5",
+    "LIMIT x 1/2",
+    "ARRIVE A options=x",
+    "ARRIVE B options=x",
+    "ARRIVE C options=x",
+    "ARRIVE D",
+    "FORCE B ann now",
+    "DEPART",
+    "PULL D",
+  ])
+  expect ask(edit state, "FORCE A bob now") == "OK cycle=3 stall=blocked"
+  expect ask(edit state, "DEPART") == "OK cycle=4 stall=blocked"
+
+  // These two only end the order.
+  prepare(edit state, ["HOLD A", "RELEASE A"])
+  expect ask(edit state, "DEPART") == "OK cycle=5 stall=spacing dug=C"
+}
+
 // ## For a body behind a hold
 
 test "a body on hold is moved out of the way without stopping the line" {
@@ -196,6 +216,18 @@ test "a body on hold is moved out of the way without stopping the line" {
 }
 
 // ## Which kind comes first
+
+// The lanes are C,E,G,A and B,D,F, so F is stuck once B has gone.
+test "digging for the ordered body comes before digging for a stuck one" {
+  var state = after([
+    "LAYOUT 2 4 2 5", "ARRIVE A", "ARRIVE B", "ARRIVE C", "ARRIVE D", "ARRIVE E", "ARRIVE F due=1",
+    "ARRIVE G", "HOLD C", "HOLD D", "FORCE G ann now", "TICK 20",
+  ])
+  expect ask(edit state, "DEPART") == "OK cycle=22 sent=B dug=C"
+  expect ask(edit state, "DEPART") == "OK cycle=23 sent=E dug=D"
+  expect ask(edit state, "DEPART") == "OK cycle=24 sent=G"
+  expect ask(edit state, "DEPART") == "OK cycle=25 sent=F"
+}
 
 test "digging for a stuck body comes before digging for a pulled one" {
   var state = pulled_behind_others("due=2")

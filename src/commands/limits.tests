@@ -40,6 +40,26 @@ test "limits are listed, replaced and removed" {
   expect ask(edit state, "LIMIT sunroof 1/2") == "OK"
 }
 
+test "a limit keeps its place until it's lifted, and a reason's spaces shrink to one" {
+  var state = after([
+    "LIMIT a 1/2",
+    "LIMIT b 1/2",
+    "LIMIT c 1/2",
+    "UNLIMIT a",
+    "LIMIT a 1/2",
+    "LIMIT b 1/3",
+    "ARRIVE A options=a,b,c",
+    "DEPART",
+    "ARRIVE B options=c,a,b",
+  ])
+  expect ask(edit state, "LIMITS").lines()
+    == ["OK 3", "option=b limit=1/3", "option=c limit=1/2", "option=a limit=1/2"]
+  expect ask(edit state, "FORCE B ann the   dealer  said by=bob")
+    == "OK cycle=2 sent=B broke=b:1/3,c:1/2,a:1/2"
+  expect ask(edit state, "ORDERS")
+    == "OK 1\ncar=2 cycle=2 body=B options=a,b,c due=241 broke=b:1/3,c:1/2,a:1/2 by=ann reason=the dealer said by=bob"
+}
+
 // ## The record of changes
 
 test "a new bank has no changes on record" {

@@ -181,6 +181,28 @@ test "a body that would only reach a front in this cycle has to wait for the sta
   expect ask(edit state, "FORCE A bob now") == "OK cycle=4 sent=A"
 }
 
+test "other orders delay the ordered body until they pause" {
+  var state = after([
+    "LAYOUT 3 3 1 99",
+    "ARRIVE A",
+    "ARRIVE X1 options=x",
+    "ARRIVE P1",
+    "ARRIVE B options=x",
+    "ARRIVE X2 options=x",
+    "ARRIVE P2",
+    "ARRIVE T",
+    "LIMIT x 1/2",
+  ])
+  expect ask(edit state, "LANES").contains("lane=1 bodies=A,B,T ")
+  expect ask(edit state, "FORCE T ann now") == "OK cycle=1 stall=blocked dug=A"
+  expect ask(edit state, "FORCE X1 bob now") == "OK cycle=2 sent=X1"
+  expect ask(edit state, "DEPART") == "OK cycle=3 sent=P1"
+  expect ask(edit state, "FORCE X2 bob now") == "OK cycle=4 sent=X2"
+  expect ask(edit state, "DEPART") == "OK cycle=5 sent=P2"
+  expect ask(edit state, "DEPART") == "OK cycle=6 sent=B"
+  expect ask(edit state, "DEPART") == "OK cycle=7 sent=T"
+}
+
 // ## A hold ends an order
 
 test "a hold ends the order, and a release doesn't bring it back" {
@@ -202,6 +224,21 @@ test "an order that a hold has ended doesn't let its body break a limit later" {
   prepare(edit state, ["HOLD B", "RELEASE B"])
   expect ask(edit state, "DEPART") == "OK cycle=3 stall=spacing"
   expect ask(edit state, "ORDERS") == "OK 0"
+}
+
+test "an ordered body that's pulled on the return lane enters the bay, and leaves on no order" {
+  var state = after([
+    "LAYOUT 1 2 1 4", "ARRIVE A", "ARRIVE B", "FORCE B ann now", "DEPART", "FORCE A bob now",
+    "PULL A",
+  ])
+  expect ask(edit state, "WHERE A")
+    == "OK place=return position=1 back=5 body=A options= due=4 held=yes pulled=yes"
+  expect ask(edit state, "TICK 2") == "OK cycle=5"
+  expect ask(edit state, "BAY") == "OK 1\nplace=bay body=A options= due=4 held=yes"
+  expect ask(edit state, "RELEASE A") == "OK"
+  expect ask(edit state, "REJOIN A") == "OK lane=1"
+  expect ask(edit state, "DEPART") == "OK cycle=6 sent=A"
+  expect ask(edit state, "ORDERS 1") == "OK 0"
 }
 
 // ## Callers that take turns
