@@ -11,6 +11,25 @@ start() {
   exec 3<> "/dev/tcp/127.0.0.1/$PORT"
 }
 
+# Sends SIGTERM, and fails unless the server exits with 0.
+stop() {
+  kill "$server"
+  wait "$server"
+}
+
+crash_and_restart() {
+  kill -9 "$server"
+  wait "$server" 2> /dev/null || true
+  start
+}
+
+# Starts on the folder in data/$1.tar.gz, in place of the one that was in use.
+start_on_old_folder() {
+  rm -r bank
+  tar -xzf "$(dirname "$0")/data/$1.tar.gz"
+  start
+}
+
 # Sends the request $1, and fails unless the reply begins with $2.
 check() {
   echo "$1" >&3
@@ -35,46 +54,35 @@ check 'ARRIVE B held' 'OK lane=1'
 check 'ARRIVE C' 'OK lane=2'
 check 'ARRIVE D options=sunroof' 'OK lane=2'
 check 'FORCE D ann urgent' 'OK cycle=2 stall=blocked dug=C'
+
+# These two only end the order, which would otherwise let D break the limit.
 check 'HOLD D' 'OK'
 check 'RELEASE D' 'OK'
 
-kill -9 "$server"
-wait "$server" 2> /dev/null || true
-start
+crash_and_restart
 for id in A B C D; do check "ARRIVE $id" 'ERR duplicate'; done
 check 'DEPART' 'OK cycle=3 stall=blocked'
 check 'DEPART' 'OK cycle=4 stall=blocked dug=D'
 
-kill "$server"
-wait "$server"
+stop
 start
 check 'DEPART' 'OK cycle=5 sent=C'
 check 'DEPART' 'OK cycle=6 sent=D'
 check 'DEPART' 'OK cycle=7 stall=held'
-
-kill "$server"
-wait "$server"
+stop
 
 # The last build that didn't record changes wrote this folder, when it was sent LIMIT sunroof 1/3.
-rm -r bank
-tar -xzf "$(dirname "$0")/data/before-changes.tar.gz"
-start
+start_on_old_folder before-changes
 check_listing 'LIMITS' 'option=sunroof limit=1/3'
 check 'CHANGES' 'OK 0'
 check 'LIMIT sunroof 1/2' 'OK'
 
-kill -9 "$server"
-wait "$server" 2> /dev/null || true
-start
+crash_and_restart
 check_listing 'CHANGES' 'change=1 cycle=0 cars=0 option=sunroof from=1/3 to=1/2'
-
-kill "$server"
-wait "$server"
+stop
 
 # The last build without a repair bay wrote this folder, when it was sent ARRIVE A held.
-rm -r bank
-tar -xzf "$(dirname "$0")/data/before-bay.tar.gz"
-start
+start_on_old_folder before-bay
 check 'BAY' 'OK 0'
 check 'SCRAPS' 'OK 0'
 check 'STATUS' 'OK cycle=0 entered=1 waiting=1 sent=0 held=1 '
@@ -85,28 +93,18 @@ check 'TICK 8' 'OK cycle=9'
 check 'WHERE A' 'OK place=bay body=A options= due=240 held=yes'
 check 'SCRAP A ann dented roof' 'OK'
 
-kill -9 "$server"
-wait "$server" 2> /dev/null || true
-start
+crash_and_restart
 check 'REJOIN A' 'ERR scrapped'
 check_listing 'SCRAPS' 'scrap=1 cycle=9 body=A options= due=240 by=ann reason=dented roof'
-
-kill "$server"
-wait "$server"
+stop
 
 # The last build whose orders didn't stand wrote this folder, when it was sent LAYOUT 1 2 1 1,
 # LIMIT x 1/2, ARRIVE Z options=x, DEPART, ARRIVE A, ARRIVE B options=x and FORCE B ann now.
-rm -r bank
-tar -xzf "$(dirname "$0")/data/before-standing-orders.tar.gz"
-start
+start_on_old_folder before-standing-orders
 check 'DEPART' 'OK cycle=3 stall=blocked dug=B'
 check 'FORCE B bob again' 'OK cycle=4 stall=blocked dug=A'
 
-kill -9 "$server"
-wait "$server" 2> /dev/null || true
-start
+crash_and_restart
 check 'DEPART' 'OK cycle=5 sent=B broke=x:1/2'
 check_listing 'ORDERS' 'car=2 cycle=5 body=B options=x due=5 broke=x:1/2 by=bob reason=again'
-
-kill "$server"
-wait "$server"
+stop
