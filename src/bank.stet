@@ -284,7 +284,7 @@ pub fn Bank.set_layout(edit self, layout: Layout) {
   claim succeeds == (old @size() == 0 and old @bay.size == 0)
   claim if succeeds { @layout == layout } else { identical(self, old self) }
 
-  if @size() > 0 { fail Rejection.occupied }
+  if @size() > 0 { fail Rejection.bank_occupied }
   if not @bay.is_empty() { fail Rejection.bay_occupied }
   @layout = layout
   @lanes = List.filled(layout.lanes, List<Body>())

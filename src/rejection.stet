@@ -1,6 +1,7 @@
-// Why a request was refused. The client gets "ERR", the case's word and its explanation.
+// Why a request was refused. The client gets "ERR", the word and the explanation. README.md lists
+// the words, with the three that src/talk.stet sends when it closes a connection.
 
-pub table Rejection | explanation: Str {
+pub table Rejection | explanation: Str                                     | word: Str = name {
   unknown           | "there is no such command"
   syntax            | "an argument is missing, malformed or out of range"
   duplicate         | "a body with that id has already entered"
@@ -11,14 +12,12 @@ pub table Rejection | explanation: Str {
   place             | "that body is in the wrong place for this command"
   held              | "that body is on quality hold"
   pending           | "an order for another body is standing"
-  spacing           | "that body would break a spacing limit"
   unlimited         | "that option has no limit"
   many              | "there is no room for another limit"
-  occupied          | "the layout can change only while the bank is empty"
-  bay_occupied      | "the layout can change only while the repair bay is empty"
+  bank_occupied     | "the layout can change only while the bank is empty" | "occupied"
+  bay_occupied      | "the layout can change only while the repair bay is empty" | "occupied"
   spent             | "there is no room for another record, so start with a new data folder"
-}
 
-pub fn Rejection.word(self) -> Str {
-  if self is :bay_occupied { "occupied" } else { @name }
+  // The Bank's check on the planner. No client sees it, since DEPART picks only a body that may go.
+  spacing           | "that body would break a spacing limit"
 }

@@ -7,7 +7,7 @@ import ./state { State }
 // Returns the reply, without a refusal's explanation. The server discards a refused command's
 // edits. This doesn't, so a test would see them.
 pub fn ask(edit state: State, line: Str) -> Text {
-  respond(edit state, line) catch reason { "ERR {reason.word()}" }
+  respond(edit state, line) catch reason { "ERR {reason.word}" }
 }
 
 // Sends commands that only set the scene for a test. All of them have to be accepted.

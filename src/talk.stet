@@ -53,7 +53,7 @@ pub fn send_goodbye(socket: net.Conn, reason: listener.EndReason) {
   }
 }
 
-pub fn refusal(reason: Rejection) -> Text { "ERR {reason.word()} {reason.explanation}" }
+pub fn refusal(reason: Rejection) -> Text { "ERR {reason.word} {reason.explanation}" }
 
 fn respond(line: [u8]) -> Text {
   // A line runs the command that it spells, and no other.
