@@ -34,12 +34,6 @@ pub type Poll =
   | changes(after: Int)
   | scraps(after: Int)
 
-const verbs: List<Text> = [
-  "ARRIVE", "DEPART", "FORCE", "TICK", "HOLD", "RELEASE", "LIMIT", "UNLIMIT", "LAYOUT", "STATUS",
-  "LANES", "OVERDUE", "LIMITS", "WHERE", "SENT", "ORDERS", "CHANGES", "BAY", "PULL", "REJOIN",
-  "SCRAP", "SCRAPS", "TRIP",
-]
-
 pub fn parse(line: [u8]) -> Request {
   // No line gives an order, scraps a body or lifts a hold, unless it says so and names the body.
   spec said = line.word_list()
@@ -55,58 +49,75 @@ pub fn parse(line: [u8]) -> Request {
     said.size == 2 and said[0] == "RELEASE" and said[1] == id
   }
 
-  text = line.utf8() else fail why_unreadable(line)
-  words = text.words().list()
-  match words[..] {
-    ["ARRIVE", id, ..] => :command(:arrive(parse_arrival(id, words[2..])))
-    ["DEPART"] => :command(:depart)
-    ["FORCE", id, by, ..] => :command(:force(parse_name(id), parse_order(by, words[3..])))
-    ["TICK"] => :command(:tick(1))
-    ["TICK", cycles] => :command(:tick(parse_cycles(cycles)))
-    ["HOLD", id] => :command(:hold(parse_name(id)))
-    ["RELEASE", id] => :command(:release(parse_name(id)))
-    ["PULL", id] => :command(:pull(parse_name(id)))
-    ["REJOIN", id] => :command(:rejoin(parse_name(id)))
-    ["SCRAP", id, by, ..] => :command(:scrap(parse_name(id), parse_order(by, words[3..])))
-    ["LIMIT", option, ratio] => :command(:set_limit(parse_limit(option, ratio)))
-    ["UNLIMIT", option] => :command(:remove_limit(parse_name(option)))
-    ["LAYOUT", lanes, depth, places, cycles] =>
-      :command(:set_layout(parse_layout(lanes, depth, places, cycles)))
-    ["LAYOUT", lanes, depth, places, cycles, bay] => {
-      layout = parse_layout(lanes, depth, places, cycles)
-      :command(:set_layout(Layout { ..layout, bay_places: parse_places(bay) }))
+  text = line.utf8() else fail why_not_text(line)
+  parse_words(text.words().list())
+}
+
+// The first word alone decides whether a line is unknown, which closes the connection. Whatever is
+// wrong after a known one is a matter of syntax.
+fn parse_words(words: [Str]) -> Request {
+  verb = words.first() else fail Rejection.unknown
+  rest = words[1..]
+  match verb {
+    "ARRIVE" => :command(:arrive(parse_arrival(rest)))
+    "DEPART" => with_no_arguments(rest, :command(:depart))
+    "FORCE" => {
+      [id, by, ..] = rest else fail Rejection.syntax
+      :command(:force(parse_name(id), parse_order(by, rest[2..])))
     }
-    ["TRIP", cycles] => :command(:set_trip_time(parse_cycles(cycles)))
-    ["STATUS"] => :poll(:status)
-    ["LANES"] => :poll(:lanes)
-    ["OVERDUE"] => :poll(:overdue)
-    ["LIMITS"] => :poll(:limits)
-    ["BAY"] => :poll(:bay)
-    ["WHERE", id] => :poll(:locate(parse_name(id)))
-    ["SENT"] => :poll(:sent(0))
-    ["SENT", after] => :poll(:sent(parse_number(after)))
-    ["ORDERS"] => :poll(:orders(0))
-    ["ORDERS", after] => :poll(:orders(parse_number(after)))
-    ["CHANGES"] => :poll(:changes(0))
-    ["CHANGES", after] => :poll(:changes(parse_number(after)))
-    ["SCRAPS"] => :poll(:scraps(0))
-    ["SCRAPS", after] => :poll(:scraps(parse_number(after)))
-    else => fail why_unreadable(line)
+    "TICK" => :command(:tick(if rest.is_empty() { 1 } else { parse_cycles(only(rest)) }))
+    "HOLD" => :command(:hold(parse_name(only(rest))))
+    "RELEASE" => :command(:release(parse_name(only(rest))))
+    "PULL" => :command(:pull(parse_name(only(rest))))
+    "REJOIN" => :command(:rejoin(parse_name(only(rest))))
+    "SCRAP" => {
+      [id, by, ..] = rest else fail Rejection.syntax
+      :command(:scrap(parse_name(id), parse_order(by, rest[2..])))
+    }
+    "LIMIT" => :command(:set_limit(parse_limit(rest)))
+    "UNLIMIT" => :command(:remove_limit(parse_name(only(rest))))
+    "LAYOUT" => :command(:set_layout(parse_layout(rest)))
+    "TRIP" => :command(:set_trip_time(parse_cycles(only(rest))))
+    "STATUS" => with_no_arguments(rest, :poll(:status))
+    "LANES" => with_no_arguments(rest, :poll(:lanes))
+    "OVERDUE" => with_no_arguments(rest, :poll(:overdue))
+    "LIMITS" => with_no_arguments(rest, :poll(:limits))
+    "BAY" => with_no_arguments(rest, :poll(:bay))
+    "WHERE" => :poll(:locate(parse_name(only(rest))))
+    "SENT" => :poll(:sent(parse_page(rest)))
+    "ORDERS" => :poll(:orders(parse_page(rest)))
+    "CHANGES" => :poll(:changes(parse_page(rest)))
+    "SCRAPS" => :poll(:scraps(parse_page(rest)))
+    else => fail Rejection.unknown
   }
 }
 
-fn why_unreadable(line: [u8]) -> Rejection {
-  if line.utf8_lossy().words().first() is some(verb) and verbs.has(verb) {
-    :syntax
-  } else {
-    :unknown
-  }
+// A line that isn't UTF-8 is always refused, but it's unknown only if its first word is.
+fn why_not_text(line: [u8]) -> Rejection {
+  _ = parse_words(line.utf8_lossy().words().list()) catch reason { return reason }
+  :syntax
 }
 
-// The details may come in any order, but each only once.
-fn parse_arrival(id: Str, details: [Str]) -> Arrival {
+fn with_no_arguments(arguments: [Str], take request: Request) -> Request {
+  if not arguments.is_empty() { fail Rejection.syntax }
+  request
+}
+
+fn only(arguments: [Str]) -> Str {
+  [argument] = arguments else fail Rejection.syntax
+  argument
+}
+
+// Returns the number that a page of records starts after.
+fn parse_page(arguments: [Str]) -> Int {
+  if arguments.is_empty() { 0 } else { parse_number(only(arguments)) }
+}
+
+// The details after the id may come in any order, but each only once.
+fn parse_arrival(arguments: [Str]) -> Arrival {
+  [id, ..] = arguments else fail Rejection.syntax
   var options: OptionList? = none, due_in: Cycles? = none, is_held = false
-  for detail in details {
+  for detail in arguments[1..] {
     match detail.cut('=') {
       ("options", some(names)) if options is none => options = parse_options(names)
       ("due", some(cycles)) if due_in is none => due_in = parse_cycles(cycles)
@@ -127,7 +138,8 @@ fn parse_options(names: Str) -> OptionList {
 }
 
 // A ratio such as "1/3" means one in any three cars.
-fn parse_limit(option: Str, ratio: Str) -> Limit {
+fn parse_limit(arguments: [Str]) -> Limit {
+  [option, ratio] = arguments else fail Rejection.syntax
   (left, some(right)) = ratio.cut('/') else fail Rejection.syntax
   most = CarCount.of(parse_number(left)) else fail Rejection.syntax
   window = CarCount.of(parse_number(right)) else fail Rejection.syntax
@@ -141,13 +153,17 @@ fn parse_order(by: Str, reason: [Str]) -> Order {
   Order { by: parse_name(by), reason: Reason.of(reason.join(" ")) else fail Rejection.syntax }
 }
 
-fn parse_layout(lanes: Str, depth: Str, return_places: Str, return_cycles: Str) -> Layout {
-  Layout {
+fn parse_layout(arguments: [Str]) -> Layout {
+  [lanes, depth, return_places, return_cycles, ..] = arguments else fail Rejection.syntax
+  var layout = Layout {
     lanes: LaneCount.of(parse_number(lanes)) else fail Rejection.syntax,
     depth: parse_places(depth),
     return_places: parse_places(return_places),
     return_cycles: parse_cycles(return_cycles),
   }
+
+  if arguments.size > 4 { layout.bay_places = parse_places(only(arguments[4..])) }
+  layout
 }
 
 fn parse_name(word: Str) -> Name { Name.of(word) else fail Rejection.syntax }

@@ -16,11 +16,14 @@ test "malformed arguments are refused" {
     "ARRIVE A options=a options=b",
     "ARRIVE A options={List.filled_by(17, n => "o{n}").join(",")}",
     "LANES 1",
+    "FORCE A",
     "FORCE A ann",
     "FORCE A ann {"x".repeat(201)}",
     "FORCE A ann clear {Char(27)}[2J",
     "TICK 0",
+    "TICK 1 2",
     "TICK 1000001",
+    "LAYOUT 6 8 3",
     "LAYOUT 0 8 3 5",
     "LAYOUT 6 33 3 5",
     "LAYOUT 6 8 0 5",
@@ -44,6 +47,8 @@ test "malformed arguments are refused" {
     "SCRAP A ann clear {Char(27)}[2J",
     "SCRAPS x",
     "SCRAPS -1",
+    "LIMIT sunroof",
+    "LIMIT sunroof 1/3 1/4",
     "LIMIT sunroof 3",
     "LIMIT sunroof 0/3",
     "LIMIT sunroof 3/1",
@@ -57,6 +62,13 @@ test "malformed arguments are refused" {
   )
   expect parse(line) fails :syntax
 }
+
+// The commands and the polls, as README.md's tables list them.
+const verbs: List<Text> = [
+  "ARRIVE", "DEPART", "FORCE", "TICK", "HOLD", "RELEASE", "PULL", "REJOIN", "SCRAP", "LIMIT",
+  "UNLIMIT", "LAYOUT", "TRIP", "STATUS", "WHERE", "LANES", "BAY", "OVERDUE", "LIMITS", "SENT",
+  "ORDERS", "CHANGES", "SCRAPS",
+]
 
 test "no line makes the parser panic" (line: List<u8>, words: List<Text>) {
   _ = parse(line) catch _ {}
