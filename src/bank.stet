@@ -1,6 +1,9 @@
 // The lanes and the repair bay, and the moves that are possible in them. Other modules can't write
 // a Bank's fields, and each move makes its own checks, so the rules hold whichever moves the
 // planner picks.
+//
+// A body is *in the bank* if it's in a lane or on the return lane. The bay is outside the bank,
+// though a Bank keeps track of it too. A body is *present* if it's in the bank or the bay.
 import bytes { Bytes }
 import json { Json }
 import ./body { Body, BodyId, Name, OptionName }
@@ -187,14 +190,15 @@ pub fn Bank.new(layout: Layout = Layout {}) -> Bank {
   Bank { layout, lanes: List.filled(layout.lanes, List<Body>()) }
 }
 
-// This and `bodies` leave out the bay.
+// How many bodies are in the bank.
 pub fn Bank.size(self) -> Int { @lanes.sum(lane => lane.size) + @return_lane.size }
 
 pub fn Bank.returning(self) -> List<Body> { @return_lane.map(trip => trip.body) }
 
+// The bodies in the bank.
 pub fn Bank.bodies(self) -> List<Body> { @lanes.flat_map(lane => lane) + @returning() }
 
-// A position counts from the front, which is 0.
+// Where a present body is. A position counts from the front, which is 0.
 pub type Place =
   | in_lane(lane: Size, position: Size)
   | returning(position: Size)
@@ -242,7 +246,7 @@ proof fn is_in_one_lane(bank: Bank, id: BodyId, lane: Size) {
   prove bank.copies(id) <= 1
 }
 
-pub fn Bank.has(self, id: BodyId) -> Bool {
+pub fn Bank.is_present(self, id: BodyId) -> Bool {
   claim result == (@copies(id) > 0)
 
   @place_of(id) is not none
@@ -254,7 +258,7 @@ pub fn Bank.is_in_bay(self, id: BodyId) -> Bool { @bay.any(body => body.id == id
 
 // Returns the position of a body that has to be in the bay.
 pub fn Bank.find_in_bay(self, id: BodyId) -> Size {
-  if not @has(id) { fail Rejection.missing }
+  if not @is_present(id) { fail Rejection.missing }
   @bay.find_where(body => body.id == id) else fail Rejection.place
 }
 
@@ -274,7 +278,7 @@ pub fn Bank.admit(edit self, take body: Body, lane: Size) {
     @copies(id) == old @copies(id) + Int(succeeds and id == body.id)
   }
 
-  if @has(body.id) { fail Rejection.duplicate }
+  if @is_present(body.id) { fail Rejection.duplicate }
   if not @can_take_in(lane) { fail Rejection.full }
   @lanes[lane].push(body)
 }
@@ -373,7 +377,7 @@ pub fn Bank.set_hold(edit self, id: BodyId, is_held: Bool) {
   claim @standing
     == if succeeds and is_held and old @standing?.id == id { none } else { old @standing }
 
-  if not @has(id) { fail Rejection.missing }
+  if not @is_present(id) { fail Rejection.missing }
   if is_held {
     if @is_ordered(id) { @standing = none }
     @holds.add(id)

@@ -24,9 +24,9 @@ spec fn State.counts_add_up(self) -> Bool {
     and @bank.size() <= @bank.layout.capacity()
 }
 
-// No id is in two places, in two records, or both in the bank and on record.
+// No id is in two places, in two records, or both present and on record.
 spec fn State.has_no_doubles(self) -> Bool {
-  has_left_the_bank = every car: Int {
+  none_is_still_present = every car: Int {
     if @departures.row(car) is some(record) { @bank.copies(record.body.id) == 0 }
   }
 
@@ -38,10 +38,10 @@ spec fn State.has_no_doubles(self) -> Bool {
     }
   }
 
-  @bank.has_no_doubles() and has_left_the_bank and has_left_once
+  @bank.has_no_doubles() and none_is_still_present and has_left_once
 }
 
-// A scrapped body's id isn't in the bank or the bay, on a car, or in another record of scrapping.
+// A scrapped body's id isn't present, on a car, or in another record of scrapping.
 spec fn State.scrapped_stay_out(self) -> Bool {
   every number: Int {
     if @scraps.row(number) is some(scrap) {

@@ -11,7 +11,7 @@ const page_size = 500
 pub fn answer(state: State, poll: Poll) -> Text {
   match poll {
     :status => "OK {status(state)}"
-    :overdue => listing(overdue(state.bank).map(body => place_in_bank(state.bank, body.id)))
+    :overdue => listing(overdue(state.bank).map(body => present_line(state.bank, body.id)))
     :lanes => listing(lane_lines(state.bank))
     :limits =>
       listing(state.bank.limits.map(limit => "option={limit.option} limit={limit.ratio().text()}"))
@@ -57,8 +57,8 @@ fn status(state: State) -> Text {
 
 // The body that's furthest overdue comes first. In a tie, those in the bay come last.
 fn overdue(bank: Bank) -> List<Body> {
-  bodies = bank.bodies() + bank.bay
-  bodies.filter(body => body.is_overdue_at(bank.cycle)).sorted_by(body => body.due)
+  present = bank.bodies() + bank.bay
+  present.filter(body => body.is_overdue_at(bank.cycle)).sorted_by(body => body.due)
 }
 
 fn lane_lines(bank: Bank) -> List<Text> {
@@ -84,24 +84,25 @@ fn locate(state: State, id: BodyId) -> Text {
     return "place=scrap {scrap_line(number, scrap)}"
   }
 
-  place_in_bank(state.bank, id)
+  present_line(state.bank, id)
 }
 
-fn place_in_bank(bank: Bank, id: BodyId) -> Text {
+// Where a body in the bank or the bay is, and its fields.
+fn present_line(bank: Bank, id: BodyId) -> Text {
   match (bank.place_of(id) else fail Rejection.missing) {
     :in_lane(lane, position) => {
       body = bank.lanes[lane][position]
-      "place=lane lane={lane + 1} position={position + 1} {waiting_fields(bank, body)}"
+      "place=lane lane={lane + 1} position={position + 1} {present_fields(bank, body)}"
     }
     :returning(position) => {
       trip = bank.return_lane[position]
-      "place=return position={position + 1} back={trip.ends_at} {waiting_fields(bank, trip.body)}"
+      "place=return position={position + 1} back={trip.ends_at} {present_fields(bank, trip.body)}"
     }
     :in_bay(position) => bay_line(bank, bank.bay[position])
   }
 }
 
-fn bay_line(bank: Bank, body: Body) -> Text { "place=bay {waiting_fields(bank, body)}" }
+fn bay_line(bank: Bank, body: Body) -> Text { "place=bay {present_fields(bank, body)}" }
 
 fn departure_line(car: Int, departure: Departure) -> Text {
   line = "car={car} cycle={departure.cycle} {body_fields(departure.body)}"
@@ -123,7 +124,7 @@ fn change_line(number: Int, change: LimitChange) -> Text {
 
 fn ratio_or_none(ratio: Ratio?) -> Text { ratio?.text() else "none" }
 
-fn waiting_fields(bank: Bank, body: Body) -> Text {
+fn present_fields(bank: Bank, body: Body) -> Text {
   fields = "{body_fields(body)} held={if bank.is_held(body) { "yes" } else { "no" }}"
   if bank.is_pulled(body) { return "{fields} pulled=yes" }
   if bank.is_ordered(body.id) { "{fields} ordered=yes" } else { fields }

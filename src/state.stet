@@ -216,7 +216,7 @@ pub fn State.arrive(edit self, arrival: Arrival) -> Size {
   due_in: Int = arrival.due_in else (2 * @bank.layout.capacity())
   body = Body { id: arrival.id, options: arrival.options, due: @bank.cycle + due_in }
   is_gone = @departure_of(body.id) is not none or @scrap_of(body.id) is not none
-  if @bank.has(body.id) or is_gone { fail Rejection.duplicate }
+  if @bank.is_present(body.id) or is_gone { fail Rejection.duplicate }
 
   // The quota applies here and not at a departure, so that a body that's in can always leave.
   if @entered >= @departures.max_rows { fail Rejection.spent }
@@ -619,7 +619,7 @@ pub fn State.force(edit self, id: BodyId, take order: Order) -> Report {
   }
 
   @refuse_if_gone(id)
-  if not @bank.has(id) { fail Rejection.missing }
+  if not @bank.is_present(id) { fail Rejection.missing }
   if @bank.is_in_bay(id) { fail Rejection.place }
   if @bank.holds.has(id) { fail Rejection.held }
   is_another_ordered = @bank.standing is not none and not @bank.is_ordered(id)
