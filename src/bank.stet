@@ -330,12 +330,12 @@ pub fn Bank.readmit(edit self, lane: Size) {
   @lanes[lane].push(trip.body)
 }
 
-pub fn Bank.is_pulled(self, body: Body) -> Bool { @pulled.has(body.id) }
+pub fn Bank.is_pulled(self, id: BodyId) -> Bool { @pulled.has(id) }
 
 pub fn Bank.free_bay_places(self) -> Int { @layout.bay_places - @bay.size }
 
 pub fn Bank.can_enter_bay(self) -> Bool {
-  @has_body_back() and @is_pulled(@return_lane[0].body) and @free_bay_places() > 0
+  @has_body_back() and @is_pulled(@return_lane[0].body.id) and @free_bay_places() > 0
 }
 
 // Moves the front body of the return lane into the bay. It stays on hold.
@@ -365,7 +365,7 @@ pub fn Bank.scrap(edit self, position: Size, take order: Order) -> Scrap {
   Scrap { body, cycle: @cycle, order }
 }
 
-pub fn Bank.is_held(self, body: Body) -> Bool { @holds.has(body.id) }
+pub fn Bank.is_held(self, id: BodyId) -> Bool { @holds.has(id) }
 
 pub fn Bank.set_hold(edit self, id: BodyId, is_held: Bool) {
   claim succeeds == (old @copies(id) > 0)
@@ -464,7 +464,7 @@ pub fn Bank.send(edit self, lane: Size, take given: Order?) -> Departure {
   claim @standing == if succeeds and old @standing?.id == front.id { none } else { old @standing }
 
   body = @lanes[lane][0]
-  if @is_held(body) { fail Rejection.held }
+  if @is_held(body.id) { fail Rejection.held }
   order = if given is none and @is_ordered(body.id) { @standing?.order } else { given }
   broken = @limits.filter(limit => limit.is_broken_by(body, @recent))
   if not broken.is_empty() and order is none { fail Rejection.spacing }

@@ -26,7 +26,7 @@ pub fn lane_for(bank: Bank, body: Body, is_held: Bool) -> Size? {
   try open.min_by(lane => {
     bodies = bank.lanes[lane]
     last = bodies.last()
-    mixes_holds = last is some(other) and bank.is_held(other) != is_held
+    mixes_holds = last is some(other) and bank.is_held(other.id) != is_held
     mismatch = last.map(other => difference(bank, other, body)) else 0
 
     // An empty lane is the next best thing to a perfect match. With no limits, every lane matches,
@@ -107,7 +107,7 @@ fn best_lane_to_send(bank: Bank) -> Size? {
   barred = barred_options(bank)
   demand = demand_by_option(bank)
   unheld =
-    lane_numbers(bank).filter(lane => front(bank, lane) is some(body) and not bank.is_held(body))
+    lane_numbers(bank).filter(lane => front(bank, lane) is some(body) and not bank.is_held(body.id))
   ready = unheld.filter(lane => may_go(bank, barred, bank.lanes[lane][0]))
   prove every body: Body { may_go(bank, barred, body) == bank.allows(body) }
   prove every lane in ready { is_ready(bank, lane) }
@@ -149,7 +149,7 @@ fn is_clogging(bank: Bank, demand: Map<OptionName, Int>) -> Bool {
 fn slack(bank: Bank, lane: Size) -> Int {
   var least = Int.max_value()
   for position, body in bank.lanes[lane] {
-    if not bank.is_held(body) { least = min(least, body.due - bank.cycle - position) }
+    if not bank.is_held(body.id) { least = min(least, body.due - bank.cycle - position) }
   }
 
   least
@@ -157,7 +157,7 @@ fn slack(bank: Bank, lane: Size) -> Int {
 
 // For each limited option, how many cars it would take to send the bodies that have it.
 fn demand_by_option(bank: Bank) -> Map<OptionName, Int> {
-  bodies = bank.bodies().filter(body => not bank.is_held(body))
+  bodies = bank.bodies().filter(body => not bank.is_held(body.id))
   Map.of(bank.limits, limit => {
     (limit.option, bodies.count(body => body.options.has(limit.option)) * limit.window / limit.most)
   })
@@ -252,22 +252,22 @@ fn lane_to_pull(bank: Bank, is_spacing_stall: Bool) -> Size? {
     }
   }
 
-  on_their_way = bank.return_lane.count(trip => bank.is_pulled(trip.body))
+  on_their_way = bank.return_lane.count(trip => bank.is_pulled(trip.body.id))
   if bank.pulled.is_empty() or bank.free_bay_places() <= on_their_way { return none }
   lanes = if is_spacing_stall { lane_numbers(bank) } else { held_lanes(bank) }
-  shallowest(bank, lanes, body => bank.is_pulled(body))
+  shallowest(bank, lanes, body => bank.is_pulled(body.id))
 }
 
 // Picks a lane whose front body is on hold and in the way of one that isn't.
 fn lane_to_clear(bank: Bank) -> Size? {
   claim if result is some(lane) { is_blocked(bank, lane) }
 
-  shallowest(bank, held_lanes(bank), body => not bank.is_held(body))
+  shallowest(bank, held_lanes(bank), body => not bank.is_held(body.id))
 }
 
 // The lanes whose front body is on hold.
 fn held_lanes(bank: Bank) -> List<Size> {
-  lane_numbers(bank).filter(lane => front(bank, lane) is some(body) and bank.is_held(body))
+  lane_numbers(bank).filter(lane => front(bank, lane) is some(body) and bank.is_held(body.id))
 }
 
 // Of these lanes, returns the one that has a wanted body nearest its front.
@@ -283,7 +283,7 @@ pub fn stall(bank: Bank) -> Stall {
 
   bodies = bank.bodies()
   if bodies.is_empty() { return :empty }
-  if bodies.all(body => bank.is_held(body)) { return :held }
+  if bodies.all(body => bank.is_held(body.id)) { return :held }
   barred = barred_options(bank)
   if bodies.any(body => may_go(bank, barred, body)) { :blocked } else { :spacing }
 }
@@ -312,7 +312,7 @@ fn barred_options(bank: Bank) -> Set<OptionName> {
 }
 
 fn may_go(bank: Bank, barred: Set<OptionName>, body: Body) -> Bool {
-  not bank.is_held(body)
+  not bank.is_held(body.id)
     and (bank.is_ordered(body.id) or not body.options.any(option => barred.has(option)))
 }
 

@@ -38,7 +38,7 @@ fn run_shift(seed: u64, cycles: Int = 2_000, bodies: Int = 101) -> Shift {
     var command = "DEPART"
     if stall(state.bank) is :spacing {
       oldest =
-        state.bank.bodies().filter(body => not state.bank.is_held(body)).min_by(body => body.due)
+        state.bank.bodies().filter(body => not state.bank.is_held(body.id)).min_by(body => body.due)
       command = "FORCE {oldest?.id else panic("some body isn't held")} ann stuck"
     }
 

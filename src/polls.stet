@@ -70,7 +70,7 @@ fn lane_lines(bank: Bank) -> List<Text> {
 }
 
 fn contents(bank: Bank, bodies: [Body]) -> Text {
-  "bodies={ids(bodies)} held={ids(bodies.filter(body => bank.is_held(body)))}"
+  "bodies={ids(bodies)} held={ids(bodies.filter(body => bank.is_held(body.id)))}"
 }
 
 fn ids(bodies: [Body]) -> Text { bodies.map(body => body.id).join(",") }
@@ -125,8 +125,8 @@ fn change_line(number: Int, change: LimitChange) -> Text {
 fn ratio_or_none(ratio: Ratio?) -> Text { ratio?.text() else "none" }
 
 fn present_fields(bank: Bank, body: Body) -> Text {
-  fields = "{body_fields(body)} held={if bank.is_held(body) { "yes" } else { "no" }}"
-  if bank.is_pulled(body) { return "{fields} pulled=yes" }
+  fields = "{body_fields(body)} held={if bank.is_held(body.id) { "yes" } else { "no" }}"
+  if bank.is_pulled(body.id) { return "{fields} pulled=yes" }
   if bank.is_ordered(body.id) { "{fields} ordered=yes" } else { fields }
 }
 

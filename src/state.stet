@@ -129,7 +129,7 @@ pub State is saved_state.Stored {
     )
 
     were_pulled =
-      after.bank.bay.all(body => before.bank.bay.has(body) or before.bank.is_pulled(body))
+      after.bank.bay.all(body => before.bank.bay.has(body) or before.bank.is_pulled(body.id))
     tx.guard_rule("only a pulled body enters the bay", were_pulled)
 
     were_in_bay = after.scraps.all_new_values(
@@ -258,7 +258,7 @@ pub fn State.rejoin(edit self, id: BodyId) -> Size {
   @refuse_if_gone(id)
   position = @bank.find_in_bay(id)
   body = @bank.bay[position]
-  lane = planner.lane_for(@bank, body, @bank.is_held(body)) else fail Rejection.full
+  lane = planner.lane_for(@bank, body, @bank.is_held(body.id)) else fail Rejection.full
   prove if old @is_consistent() {
     @bank.copies(id) <= 1 and @bank.bay.count(other => other.id == id) == 1
   }
@@ -449,7 +449,7 @@ pub fn State.tick(edit self, cycles: Cycles) {
     }
 
     body = @bank.return_lane[0].body
-    lane = planner.lane_for(@bank, body, @bank.is_held(body))
+    lane = planner.lane_for(@bank, body, @bank.is_held(body.id))
       else panic("a place is kept for each body on the return lane")
     @bank.readmit(lane)
   }
@@ -621,7 +621,7 @@ pub fn State.force(edit self, id: BodyId, take order: Order) -> Report {
   @refuse_if_gone(id)
   if not @bank.is_present(id) { fail Rejection.missing }
   if @bank.is_in_bay(id) { fail Rejection.place }
-  if @bank.holds.has(id) { fail Rejection.held }
+  if @bank.is_held(id) { fail Rejection.held }
   is_another_ordered = @bank.standing is not none and not @bank.is_ordered(id)
   if is_another_ordered and not @bank.is_at_front(id) { fail Rejection.pending }
 
