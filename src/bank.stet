@@ -32,7 +32,7 @@ pub data Trip { body: Body, ends_at: Int }
 pub type Reason = Text
   where 1 <= it.size <= 200 and not it.char_list().any(c => c.is_unsafe_to_print())
 
-// An explicit order to scrap a body, or to send one whatever the spacing limits say.
+// An explicit order to send a body, whatever the spacing limits say.
 pub data Order { by: Name, reason: Reason }
 
 // An order to send a body that couldn't go at once.
@@ -46,8 +46,13 @@ pub data Departure {
   broken: List<Limit>,  // The limits that it broke, as they stood then.
 }
 
+// Who scrapped a body, and why.
+pub data ScrapNote { by: Name, reason: Reason }
+
 // The record of a body that was scrapped.
-pub data Scrap { body: Body, cycle: Int, order: Order }
+pub data Scrap { body: Body, cycle: Int, note: ScrapNote }
+
+pub Scrap is Bytes { note as "order" }  // Saved records have the field's first name.
 
 pub type Bank {
   pub readonly cycle: Int = 0,  // The time, in cycles of the assembly line.
@@ -357,12 +362,12 @@ pub fn Bank.rejoin(edit self, position: Size, lane: Size) {
 }
 
 // Takes a body in the bay out for good.
-pub fn Bank.scrap(edit self, position: Size, take order: Order) -> Scrap {
+pub fn Bank.scrap(edit self, position: Size, take note: ScrapNote) -> Scrap {
   require position < @bay.size
 
   body = @bay.remove(position)
   @holds.swap_remove(body.id)
-  Scrap { body, cycle: @cycle, order }
+  Scrap { body, cycle: @cycle, note }
 }
 
 pub fn Bank.is_held(self, id: BodyId) -> Bool { @holds.has(id) }

@@ -162,9 +162,9 @@ pub fn run(edit state: State, command: Command) -> Text {
       number == old state.scraps.size() + 1
         and old state.scraps.row(number) is none
         and state.scraps.row(number) is some(scrap)
-        and command is :scrap(id, order)
+        and command is :scrap(id, note)
         and scrap.body.id == id
-        and scrap.order == order
+        and scrap.note == note
         and scrap.cycle == state.bank.cycle
         and old state.bank.bay.has(scrap.body)
     }
@@ -288,8 +288,8 @@ pub fn run(edit state: State, command: Command) -> Text {
       "OK"
     }
     :rejoin(id) => "OK lane={state.rejoin(id) + 1}"
-    :scrap(id, order) => {
-      state.scrap(id, order)
+    :scrap(id, note) => {
+      state.scrap(id, note)
       "OK"
     }
     :set_limit(limit) => {

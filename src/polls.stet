@@ -1,5 +1,5 @@
 // Answers the requests that change nothing. Clients number the lanes from 1.
-import ./bank { Bank, Departure, Order, Scrap }
+import ./bank { Bank, Departure, Scrap }
 import ./body { Body, BodyId }
 import ./rejection { Rejection }
 import ./protocol { Poll }
@@ -107,15 +107,16 @@ fn bay_line(bank: Bank, body: Body) -> Text { "place=bay {present_fields(bank, b
 fn departure_line(car: Int, departure: Departure) -> Text {
   line = "car={car} cycle={departure.cycle} {body_fields(departure.body)}"
   order = departure.order else return line
-  "{line} broke={spacing.describe(departure.broken)} {order_fields(order)}"
+  "{line} broke={spacing.describe(departure.broken)} {who_and_why(order.by, order.reason)}"
 }
 
 fn scrap_line(number: Int, scrap: Scrap) -> Text {
-  "scrap={number} cycle={scrap.cycle} {body_fields(scrap.body)} {order_fields(scrap.order)}"
+  line = "scrap={number} cycle={scrap.cycle} {body_fields(scrap.body)}"
+  "{line} {who_and_why(scrap.note.by, scrap.note.reason)}"
 }
 
 // The reason may have spaces, so these have to come last in a line.
-fn order_fields(order: Order) -> Text { "by={order.by} reason={order.reason}" }
+fn who_and_why(by: Str, reason: Str) -> Text { "by={by} reason={reason}" }
 
 fn change_line(number: Int, change: LimitChange) -> Text {
   limits = "from={ratio_or_none(change.from)} to={ratio_or_none(change.to)}"

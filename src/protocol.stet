@@ -1,5 +1,5 @@
 // Parses a line into a request. README.md describes the protocol.
-import ./bank { Cycles, LaneCount, Layout, Order, Places, Reason }
+import ./bank { Cycles, LaneCount, Layout, Order, Places, Reason, ScrapNote }
 import ./body { BodyId, Name, OptionList, OptionName }
 import ./rejection { Rejection }
 import ./spacing { CarCount, Limit }
@@ -16,7 +16,7 @@ pub type Command =
   | release(id: BodyId)
   | pull(id: BodyId)
   | rejoin(id: BodyId)
-  | scrap(id: BodyId, order: Order)
+  | scrap(id: BodyId, note: ScrapNote)
   | set_limit(limit: Limit)
   | remove_limit(option: OptionName)
   | set_layout(layout: Layout)
@@ -41,8 +41,8 @@ pub fn parse(line: [u8]) -> Request {
     said.size >= 3 and said[0] == "FORCE" and said[1] == id and said[2] == order.by
   }
 
-  claim if succeeds and result is :command(:scrap(id, order)) {
-    said.size >= 3 and said[0] == "SCRAP" and said[1] == id and said[2] == order.by
+  claim if succeeds and result is :command(:scrap(id, note)) {
+    said.size >= 3 and said[0] == "SCRAP" and said[1] == id and said[2] == note.by
   }
 
   claim if succeeds and result is :command(:release(id)) {
@@ -63,7 +63,8 @@ fn parse_words(words: [Str]) -> Request {
     "DEPART" => with_no_arguments(rest, :command(:depart))
     "FORCE" => {
       [id, by, ..] = rest else fail Rejection.syntax
-      :command(:force(parse_name(id), parse_order(by, rest[2..])))
+      order = Order { by: parse_name(by), reason: parse_reason(rest[2..]) }
+      :command(:force(parse_name(id), order))
     }
     "TICK" => :command(:tick(if rest.is_empty() { 1 } else { parse_cycles(only(rest)) }))
     "HOLD" => :command(:hold(parse_name(only(rest))))
@@ -72,7 +73,8 @@ fn parse_words(words: [Str]) -> Request {
     "REJOIN" => :command(:rejoin(parse_name(only(rest))))
     "SCRAP" => {
       [id, by, ..] = rest else fail Rejection.syntax
-      :command(:scrap(parse_name(id), parse_order(by, rest[2..])))
+      note = ScrapNote { by: parse_name(by), reason: parse_reason(rest[2..]) }
+      :command(:scrap(parse_name(id), note))
     }
     "LIMIT" => :command(:set_limit(parse_limit(rest)))
     "UNLIMIT" => :command(:remove_limit(parse_name(only(rest))))
@@ -149,9 +151,7 @@ fn parse_limit(arguments: [Str]) -> Limit {
   Limit { option: parse_name(option), most, window }
 }
 
-fn parse_order(by: Str, reason: [Str]) -> Order {
-  Order { by: parse_name(by), reason: Reason.of(reason.join(" ")) else fail Rejection.syntax }
-}
+fn parse_reason(words: [Str]) -> Reason { Reason.of(words.join(" ")) else fail Rejection.syntax }
 
 fn parse_layout(arguments: [Str]) -> Layout {
   [lanes, depth, return_places, return_cycles, ..] = arguments else fail Rejection.syntax

@@ -3,7 +3,7 @@ part consistency
 
 import server/saved_state
 import server/store
-import ./bank { Bank, Cycles, Departure, Layout, Order, Scrap }
+import ./bank { Bank, Cycles, Departure, Layout, Order, Scrap, ScrapNote }
 import ./body { Body, BodyId, OptionList, OptionName }
 import ./planner { Stall }
 import ./rejection { Rejection }
@@ -268,14 +268,14 @@ pub fn State.rejoin(edit self, id: BodyId) -> Size {
   lane
 }
 
-pub fn State.scrap(edit self, id: BodyId, take order: Order) {
+pub fn State.scrap(edit self, id: BodyId, take note: ScrapNote) {
   claim if fails { identical(self, old self) }
   claim if old @is_consistent() { @is_consistent() and succeeds == old @bank.is_in_bay(id) }
   claim if succeeds and old @is_consistent() { has_left_bay(id, old @bank, @bank) }
 
   @refuse_if_gone(id)
   position = @bank.find_in_bay(id)
-  @scraps.insert(@scraps.size() + 1, @bank.scrap(position, order))
+  @scraps.insert(@scraps.size() + 1, @bank.scrap(position, note))
 }
 
 pub fn State.set_limit(edit self, take limit: Limit) {

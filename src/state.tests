@@ -79,7 +79,7 @@ test "the record of a change can't be altered or removed" {
   expect not is_allowed(state => { state.changes.remove(1) })
 }
 
-const dented: Order = Order { by: "ann", reason: "dented" }
+const dented: ScrapNote = ScrapNote { by: "ann", reason: "dented" }
 
 // Takes a new body through an empty bank and into the bay.
 fn State.put_in_bay(edit self, id: BodyId) {

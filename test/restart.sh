@@ -108,3 +108,10 @@ crash_and_restart
 check 'DEPART' 'OK cycle=5 sent=B broke=x:1/2'
 check_listing 'ORDERS' 'car=2 cycle=5 body=B options=x due=5 broke=x:1/2 by=bob reason=again'
 stop
+
+# The last build that saved a scrapping's name and reason as an Order wrote this folder, when it was
+# sent ARRIVE A, PULL A, DEPART, TICK 8 and SCRAP A ann dented roof.
+start_on_old_folder before-scrap-notes
+check_listing 'SCRAPS' 'scrap=1 cycle=9 body=A options= due=240 by=ann reason=dented roof'
+check 'REJOIN A' 'ERR scrapped'
+stop
