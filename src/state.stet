@@ -1,5 +1,5 @@
 // The saved data, and what each command does to it.
-part consistency
+part state/checks, state/consistency
 
 import server/saved_state
 import server/store
@@ -88,72 +88,6 @@ pub State is store.Tables
 pub const database = saved_state.Database<State>.new()
 
 pub fn State.new() -> State { State {} }
-
-pub State is saved_state.Stored {
-  // This runs after every change, and nothing is saved if a rule is broken.
-  fn rules(before: State, after: State, edit tx: saved_state.Tx) {
-    gone = after.departures.size() + after.scraps.size()
-    adds_up = after.entered == after.bank.size() + after.bank.bay.size + gone
-    tx.guard_rule("as many bodies have entered as are in the bank or the bay, or are gone", adds_up)
-
-    is_fixed = after.departures.all_old_rows(before.departures, _ => false)
-    tx.guard_rule("a departure's record is never changed or removed", is_fixed)
-
-    none_was_held = after.departures.all_new_values(
-      before.departures,
-      departure => departure.body.id,
-      id => not before.bank.holds.has(id),
-    )
-    tx.guard_rule("a body on hold never goes to assembly", none_was_held)
-
-    is_spaced = after.departures.all_changes(before.departures, (car, _, row) => {
-      row?.order is not none or before.bank.limits.all(limit => after.keeps_limit_at(car, limit))
-    })
-
-    tx.guard_rule("a limit is broken only by a car whose record has an order", is_spaced)
-
-    is_order_kept = before.bank.standing is not some(standing)
-      or after.bank.is_ordered(standing.id)
-      or after.bank.holds.has(standing.id)
-      or after.departure_of(standing.id) is not none
-    tx.guard_rule("a standing order ends only when its body is sent or put on hold", is_order_kept)
-
-    are_changes_fixed = after.changes.all_old_rows(before.changes, _ => false)
-    tx.guard_rule("the record of a change of limit is never altered or removed", are_changes_fixed)
-
-    has_new_record = after.changes.size() > before.changes.size()
-    has_new_limits = after.bank.limits != before.bank.limits
-    tx.guard_rule(
-      "a change is recorded just if the limits change",
-      has_new_record == has_new_limits,
-    )
-
-    were_pulled =
-      after.bank.bay.all(body => before.bank.bay.has(body) or before.bank.is_pulled(body.id))
-    tx.guard_rule("only a pulled body enters the bay", were_pulled)
-
-    were_in_bay = after.scraps.all_new_values(
-      before.scraps,
-      scrap => scrap.body,
-      body => before.bank.bay.has(body),
-    )
-    tx.guard_rule("a body is scrapped only from the bay", were_in_bay)
-
-    are_scraps_fixed = after.scraps.all_old_rows(before.scraps, _ => false)
-    tx.guard_rule("the record of a scrapping is never altered or removed", are_scraps_fixed)
-
-    if not tx.skips_proof {
-      proved require if before.is_consistent() { after.is_consistent() }
-    }
-  }
-}
-
-// This counts from the records, so it doesn't depend on the Bank's own list of recent cars.
-fn State.keeps_limit_at(self, car: Int, limit: Limit) -> Bool {
-  if @departures.get(car)?.body.options.has(limit.option) != true { return true }
-  window = @departures.all().after(car - limit.window).through(car).values()
-  window.count(departure => departure.body.options.has(limit.option)) <= limit.most
-}
 
 // Returns the departures that were made on an order, with their car numbers.
 pub fn State.orders_after(self, car: Int, most: Size) -> List<(Int, Departure)> {
