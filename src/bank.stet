@@ -4,6 +4,8 @@
 //
 // A body is *in the bank* if it's in a lane or on the return lane. The bay is outside the bank,
 // though a Bank keeps track of it too. A body is *present* if it's in the bank or the bay.
+part bank/terms
+
 import bytes { Bytes }
 import json { Json }
 import ./body { Body, BodyId, Name, OptionName }
@@ -127,65 +129,6 @@ pub type Bank {
   // Nor does one move the clock or change the layout.
   claim every method except [pass_time] { @cycle == (old self).cycle }
   claim every method except [set_layout, set_trip_time] { @layout == (old self).layout }
-
-// How many places, in the bank or the bay, hold a body with this id.
-pub spec fn Bank.copies(self, id: Text) -> Int {
-  @lanes.sum(lane => lane.count(body => body.id == id))
-    + @return_lane.count(trip => trip.body.id == id)
-    + @bay.count(body => body.id == id)
-}
-
-// How many places hold a body that's the same as this one in every way.
-pub spec fn Bank.instances(self, body: Body) -> Int {
-  @lanes.sum(lane => lane.count(other => other == body))
-    + @return_lane.count(trip => trip.body == body)
-    + @bay.count(other => other == body)
-}
-
-pub spec fn Bank.has_no_doubles(self) -> Bool {
-  every id: Text { @copies(id) <= 1 }
-}
-
-pub spec fn Bank.has_one_limit_each(self) -> Bool {
-  every later in 0..@limits.size {
-    every earlier in 0..later { @limits[earlier].option != @limits[later].option }
-  }
-}
-
-pub spec fn Bank.has_trips_in_order(self) -> Bool {
-  every behind in 0..@return_lane.size {
-    every ahead in 0..behind { @return_lane[ahead].ends_at <= @return_lane[behind].ends_at }
-  }
-}
-
-// Nothing differs but the trip time.
-pub spec fn Bank.is_retimed_from(self, before: Bank) -> Bool {
-  layout = Layout { ..before.layout, return_cycles: @layout.return_cycles }
-  identical(self, Bank { ..before, layout })
-}
-
-// The body is on no hold, and either its order stands or it would break no limit if it went next.
-pub spec fn Bank.allows(self, body: Body) -> Bool {
-  not @holds.has(body.id)
-    and (@standing?.id == body.id
-      or every limit in @limits { not spacing.breaks(limit, body, @recent) })
-}
-
-pub spec fn Bank.standing_order_for(self, id: Text) -> Order? {
-  if @standing?.id == id { @standing?.order } else { none }
-}
-
-// The order stands for one of these bodies.
-pub spec fn Bank.has_ordered_one_of(self, bodies: [Body]) -> Bool {
-  any body in bodies { @standing?.id == body.id }
-}
-
-// The queue is as it was, or its front has left, or one has joined at its back.
-spec fn is_queue_step<T: Exact + Equal>(before: [T], after: [T]) -> Bool {
-  after == before
-    or (before.size > 0 and after == before[1..])
-    or (after.size > 0 and after[..after.size - 1] == before)
-}
 
 pub Bank is Json, Bytes
 

@@ -1,13 +1,13 @@
 // Carries out a command, and words its reply. The State is a draft, which is discarded if the
 // command is refused.
-import ./bank { Bank, Departure, Layout }
+import ./bank {
+  Bank, Departure, Layout, has_dug_if_possible, has_ended_trips_on_time, has_timed_new_trip,
+  is_neglecting_bay, is_stuck, may_send_for_order,
+}
 import ./body { Body, BodyId }
 import ./protocol { Command }
 import ./spacing { Limit, Ratio }
-import ./state {
-  Report, State, has_dug_if_possible, has_ended_trips_on_time, has_timed_new_trip,
-  is_neglecting_bay, is_stuck, may_send_for_order,
-}
+import ./state { Report, State }
 
 pub fn run(edit state: State, command: Command) -> Text {
   claim if old state.is_consistent() { state.is_consistent() }

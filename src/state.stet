@@ -1,9 +1,13 @@
 // The saved data, and what each command does to it.
-part state/checks, state/consistency
+part state/checks, state/consistency, state/terms
 
 import server/saved_state
 import server/store
-import ./bank { Bank, Cycles, Departure, Layout, Order, Scrap, ScrapNote }
+import ./bank {
+  Bank, Cycles, Departure, Layout, Order, Scrap, ScrapNote, has_dug_if_possible,
+  has_ended_trips_on_time, has_left_bay, has_only_filled_bay, has_only_joined, has_only_taken_back,
+  has_timed_new_trip, is_neglecting_bay, is_stuck, may_send_for_order,
+}
 import ./body { Body, BodyId, OptionList, OptionName }
 import ./planner { Stall }
 import ./rejection { Rejection }
@@ -55,34 +59,6 @@ pub type State {
   pub readonly scraps: Scraps = store.Table(max_rows: max_bodies),
 }
 
-// How many places in the bank or the bay, and records of departure or scrapping, have a body with
-// this id.
-spec fn State.whereabouts(self, id: Text) -> Int {
-  @bank.copies(id)
-    + @departures.sum(departure => Int(departure.body.id == id))
-    + @scraps.sum(scrap => Int(scrap.body.id == id))
-}
-
-// How many of them have a body that's the same as this one in every way.
-pub spec fn State.instances(self, body: Body) -> Int {
-  @bank.instances(body)
-    + @departures.sum(departure => Int(departure.body == body))
-    + @scraps.sum(scrap => Int(scrap.body == body))
-}
-
-// No body with this id is in the bank, in the bay or on record.
-pub spec fn State.is_unused(self, id: Text) -> Bool {
-  @bank.copies(id) == 0
-    and (every car: Int { @departures.row(car)?.body.id != id })
-    and every number: Int { @scraps.row(number)?.body.id != id }
-}
-
-// No body has been lost, doubled or altered, and none has appeared.
-spec fn has_same_bodies(before: State, after: State) -> Bool {
-  (every id: Text { after.whereabouts(id) == before.whereabouts(id) })
-    and every body: Body { after.instances(body) == before.instances(body) }
-}
-
 pub State is store.Tables
 
 pub const database = saved_state.Database<State>.new()
@@ -113,11 +89,6 @@ pub data Arrival {
   options: OptionList = [],
   due_in: Cycles? = none,
   is_held: Bool = false,
-}
-
-pub spec fn Arrival.announces(self, body: Body, bank: Bank) -> Bool {
-  due_in: Int = @due_in else (2 * bank.layout.lanes * bank.layout.depth)
-  body.id == @id and body.options == @options and body.due == bank.cycle + due_in
 }
 
 // Returns the lane that the body went into.
@@ -250,104 +221,10 @@ pub fn State.set_layout(edit self, layout: Layout) { @bank.set_layout(layout) }
 
 pub fn State.set_trip_time(edit self, cycles: Cycles) { @bank.set_trip_time(cycles) }
 
-// Nothing differs but the trip time.
-pub spec fn State.is_retimed_from(self, before: State) -> Bool {
-  identical(self, State { ..before, bank: @bank }) and @bank.is_retimed_from(before.bank)
-}
-
 pub type Outcome = sent(Departure) | stalled(Stall)
 
 // What happened in one cycle. `dug` is the body that went onto the return lane.
 pub data Report { outcome: Outcome, dug: BodyId? = none }
-
-// The records have gained the departure that the report gives, if it gives one, and nothing else.
-spec fn is_recorded(report: Report, before: Departures, after: Departures) -> Bool {
-  match report.outcome {
-    :sent(departure) => {
-      car = before.size() + 1
-      before.row(car) is none and after.row(car) == departure and after.differs_only_at(before, car)
-    }
-    :stalled(_) => identical(after, before)
-  }
-}
-
-// Each lane still has the bodies that it had, in front of any new ones.
-spec fn has_only_joined(before: Bank, after: Bank) -> Bool {
-  after.lanes.size == before.lanes.size
-    and every lane in 0..before.lanes.size { before.lanes[lane].is_prefix_of(after.lanes[lane]) }
-}
-
-// The bay has kept its bodies, any new ones in it were pulled, and just those have lost their mark.
-spec fn has_only_filled_bay(before: Bank, after: Bank) -> Bool {
-  (every body in before.bay { after.bay.has(body) })
-    and (every body in after.bay { before.bay.has(body) or before.pulled.has(body.id) })
-    and every id: Text {
-      after.pulled.has(id) == (before.pulled.has(id) and not after.bay.any(body => body.id == id))
-    }
-}
-
-// The body with this id has left the bay, and the others are still there.
-spec fn has_left_bay(id: Text, before: Bank, after: Bank) -> Bool {
-  every body: Body {
-    after.bay.has(body) == (before.bay.has(body) and body.id != id)
-  }
-}
-
-// Of the trips that were under way, just those whose cycle hasn't come are left, as they were.
-pub spec fn has_ended_trips_on_time(before: Bank, after: Bank) -> Bool {
-  every trip in before.return_lane { after.return_lane.has(trip) == (trip.ends_at > after.cycle) }
-}
-
-// Any new trip is the last. It takes the trip time, or ends with the one ahead if that's later.
-pub spec fn has_timed_new_trip(before: Bank, after: Bank) -> Bool {
-  trips = after.return_lane
-  unhindered = after.cycle + before.layout.return_cycles
-  every position in 0..trips.size {
-    before.return_lane.has(trips[position])
-      or (position == trips.size - 1
-        and trips[position].ends_at
-          == if position == 0 { unhindered } else { max(unhindered, trips[position - 1].ends_at) })
-  }
-}
-
-// Any new body in a lane has come from the return lane, at the end of its trip.
-spec fn has_only_taken_back(before: Bank, after: Bank) -> Bool {
-  every lane in 0..min(before.lanes.size, after.lanes.size) {
-    every body in after.lanes[lane] {
-      before.lanes[lane].has(body)
-        or any trip in before.return_lane { trip.body == body and trip.ends_at <= after.cycle }
-    }
-  }
-}
-
-// The ordered body is in a lane whose front body may go, or it comes back in the next cycle.
-pub spec fn may_send_for_order(bank: Bank) -> Bool {
-  (any lane in bank.lanes { bank.has_ordered_one_of(lane) and bank.allows(lane[0]) })
-    or any trip in bank.return_lane {
-      bank.standing?.id == trip.body.id and trip.ends_at <= bank.cycle + 1
-    }
-}
-
-// This body has just been dug, unless the return lane had no room for it.
-pub spec fn has_dug_if_possible(body: Body, bank: Bank) -> Bool {
-  bank.return_lane.last()?.body == body or bank.return_lane.size == bank.layout.return_places
-}
-
-// The body is long overdue and may go, but the front body of its lane may not.
-pub spec fn is_stuck(body: Body, front: Body, bank: Bank) -> Bool {
-  bank.cycle - body.due > 2 * bank.layout.lanes * bank.layout.depth
-    and bank.allows(body)
-    and not bank.allows(front)
-}
-
-// A pulled body is in a lane, though the return lane is empty and the bay has room.
-pub spec fn is_neglecting_bay(bank: Bank) -> Bool {
-  bank.return_lane.is_empty()
-    and bank.bay.size < bank.layout.bay_places
-    and any lane in bank.lanes {
-      any body in lane { bank.pulled.has(body.id) }
-    }
-}
 
 // Lets time pass. The bodies that reach the end of the return lane enter the bay or come back.
 pub fn State.tick(edit self, cycles: Cycles) {
