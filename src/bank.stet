@@ -409,7 +409,7 @@ pub fn Bank.send(edit self, lane: Size, take given: Order?) -> Departure {
   }
 
   claim if succeeds { @recent == spacing.remembered(old @recent + [front]) }
-  claim @standing == if succeeds and old @standing?.id == front.id { none } else { old @standing }
+  claim @standing == if succeeds { old @standing_after_sending(front.id) } else { old @standing }
 
   body = @lanes[lane][0]
   if @is_held(body.id) { fail Rejection.held }

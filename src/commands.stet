@@ -1,8 +1,9 @@
 // Carries out a command, and words its reply. The State is a draft, which is discarded if the
 // command is refused.
 import ./bank {
-  Bank, Departure, Layout, has_dug_if_possible, has_ended_trips_on_time, has_timed_new_trip,
-  is_neglecting_bay, is_stuck, may_send_for_order,
+  Bank, Departure, Layout, has_dug_if_possible, has_ended_trips_on_time, has_not_dug_ordered_body,
+  has_timed_new_trip, is_neglecting_bay, is_neglecting_bay_behind_hold, is_neglecting_stuck_body,
+  may_send_for_order,
 }
 import ./body { Body, BodyId }
 import ./protocol { Command }
@@ -56,18 +57,14 @@ pub fn run(edit state: State, command: Command) -> Text {
         and not may_send_for_order(old state.bank)
         and lane.first() is some(front)
         and old state.bank.allows(front)
-        and state.bank.cycle - front.due > 2 * state.bank.layout.lanes * state.bank.layout.depth {
+        and state.bank.finds_long_overdue(front) {
       state.departures.row(old state.departures.size() + 1) is some(departure)
         and departure.body.due <= front.due
     }
   }
 
   // DEPART never leaves the return lane idle while a body is stuck.
-  claim every lane in state.bank.lanes {
-    if command is :depart and state.bank.return_lane.is_empty() {
-      every body in lane { not is_stuck(body, lane[0], state.bank) }
-    }
-  }
+  claim if command is :depart { not is_neglecting_stuck_body(state.bank) }
 
   // An order stands only as a FORCE gave it.
   claim if state.bank.standing is some(standing) {
@@ -87,9 +84,7 @@ pub fn run(edit state: State, command: Command) -> Text {
   }
 
   // No caller undoes another's work: the ordered body is never dug.
-  claim every trip in state.bank.return_lane {
-    old state.bank.return_lane.has(trip) or state.bank.standing?.id != trip.body.id
-  }
+  claim has_not_dug_ordered_body(old state.bank, state.bank)
 
   // DEPART sends the front body of the ordered body's lane if it may go. If not, it digs it, unless
   // the car just sent has made room for it.
@@ -176,15 +171,7 @@ pub fn run(edit state: State, command: Command) -> Text {
 
   // DEPART never leaves the return lane idle while the bay has room, and a pulled body is in a lane
   // whose front is on hold.
-  claim every lane in state.bank.lanes {
-    if command is :depart
-        and state.bank.return_lane.is_empty()
-        and state.bank.bay.size < state.bank.layout.bay_places {
-      every body in lane {
-        not (state.bank.pulled.has(body.id) and state.bank.holds.has(lane[0].id))
-      }
-    }
-  }
+  claim if command is :depart { not is_neglecting_bay_behind_hold(state.bank) }
 
   // The line and the return lane never both stand idle while a pulled body takes up a place in the
   // bank, and the bay has room for it.

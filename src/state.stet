@@ -7,8 +7,9 @@ import server/saved_state
 import server/store
 import ./bank {
   Bank, Cycles, Departure, Layout, Order, Scrap, ScrapNote, has_dug_if_possible,
-  has_ended_trips_on_time, has_left_bay, has_only_filled_bay, has_only_joined, has_only_taken_back,
-  has_timed_new_trip, is_neglecting_bay, is_stuck, may_send_for_order,
+  has_ended_trips_on_time, has_left_bay, has_not_dug_ordered_body, has_only_filled_bay,
+  has_only_joined, has_only_taken_back, has_timed_new_trip, is_neglecting_bay,
+  is_neglecting_bay_behind_hold, is_neglecting_stuck_body, may_send_for_order,
 }
 import ./body { Body, BodyId, OptionList, OptionName }
 import ./planner { Stall }

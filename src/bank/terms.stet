@@ -64,6 +64,11 @@ pub spec fn Bank.standing_order_for(self, id: Text) -> Order? {
   if @standing?.id == id { @standing?.order } else { none }
 }
 
+// What's left standing once this body has been sent: its own order ends, and any other stays.
+pub spec fn Bank.standing_after_sending(self, id: Text) -> StandingOrder? {
+  if @standing?.id == id { none } else { @standing }
+}
+
 // The order stands for one of these bodies.
 pub spec fn Bank.has_ordered_one_of(self, bodies: [Body]) -> Bool {
   any body in bodies { @standing?.id == body.id }
@@ -79,16 +84,33 @@ pub spec fn may_send_for_order(bank: Bank) -> Bool {
 
 // ## Digging
 
+// No new trip is the ordered body's.
+pub spec fn has_not_dug_ordered_body(before: Bank, after: Bank) -> Bool {
+  every trip in after.return_lane {
+    before.return_lane.has(trip) or after.standing?.id != trip.body.id
+  }
+}
+
 // This body has just been dug, unless the return lane had no room for it.
 pub spec fn has_dug_if_possible(body: Body, bank: Bank) -> Bool {
   bank.return_lane.last()?.body == body or bank.return_lane.size == bank.layout.return_places
 }
 
+// The body is late by more than twice as many cycles as the bank has places.
+pub spec fn Bank.finds_long_overdue(self, body: Body) -> Bool {
+  @cycle - body.due > 2 * @layout.lanes * @layout.depth
+}
+
 // The body is long overdue and may go, but the front body of its lane may not.
-pub spec fn is_stuck(body: Body, front: Body, bank: Bank) -> Bool {
-  bank.cycle - body.due > 2 * bank.layout.lanes * bank.layout.depth
-    and bank.allows(body)
-    and not bank.allows(front)
+spec fn is_stuck(body: Body, front: Body, bank: Bank) -> Bool {
+  bank.finds_long_overdue(body) and bank.allows(body) and not bank.allows(front)
+}
+
+// A body is stuck, though the return lane is empty.
+pub spec fn is_neglecting_stuck_body(bank: Bank) -> Bool {
+  bank.return_lane.is_empty() and any lane in bank.lanes {
+    any body in lane { is_stuck(body, lane[0], bank) }
+  }
 }
 
 // A pulled body is in a lane, though the return lane is empty and the bay has room.
@@ -97,6 +119,15 @@ pub spec fn is_neglecting_bay(bank: Bank) -> Bool {
     and bank.bay.size < bank.layout.bay_places
     and any lane in bank.lanes {
       any body in lane { bank.pulled.has(body.id) }
+    }
+}
+
+// The same, of a pulled body in a lane whose front is on hold.
+pub spec fn is_neglecting_bay_behind_hold(bank: Bank) -> Bool {
+  bank.return_lane.is_empty()
+    and bank.bay.size < bank.layout.bay_places
+    and any lane in bank.lanes {
+      any body in lane { bank.pulled.has(body.id) and bank.holds.has(lane[0].id) }
     }
 }
 

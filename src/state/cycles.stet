@@ -70,7 +70,7 @@ pub fn State.depart(edit self) -> Report {
     if lane.first() is some(front)
         and not may_send_for_order(old @bank)
         and old @bank.allows(front)
-        and @bank.cycle - front.due > 2 * @bank.layout.capacity() {
+        and @bank.finds_long_overdue(front) {
       succeeds and result.outcome is :sent(departure) and departure.body.due <= front.due
     }
   }
@@ -83,8 +83,8 @@ pub fn State.depart(edit self) -> Report {
 
   claim succeeds
     and @bank.standing
-      == if result.outcome is :sent(departure) and old @bank.standing?.id == departure.body.id {
-        none
+      == if result.outcome is :sent(departure) {
+        old @bank.standing_after_sending(departure.body.id)
       } else {
         old @bank.standing
       }
@@ -106,25 +106,13 @@ pub fn State.depart(edit self) -> Report {
     }
   }
 
-  claim every trip in @bank.return_lane {
-    old @bank.return_lane.has(trip) or @bank.standing?.id != trip.body.id
-  }
+  claim has_not_dug_ordered_body(old @bank, @bank)
 
   // The return lane isn't left idle while a body is stuck.
-  claim every lane in @bank.lanes {
-    if @bank.return_lane.is_empty() {
-      every body in lane { not is_stuck(body, lane[0], @bank) }
-    }
-  }
+  claim not is_neglecting_stuck_body(@bank)
 
   // Nor while the bay has room, and a pulled body is in a lane whose front is on hold.
-  claim every lane in @bank.lanes {
-    if @bank.return_lane.is_empty() and @bank.bay.size < @bank.layout.bay_places {
-      every body in lane {
-        not (@bank.pulled.has(body.id) and @bank.holds.has(lane[0].id))
-      }
-    }
-  }
+  claim not is_neglecting_bay_behind_hold(@bank)
 
   // Nor in a stall, whatever is in front of the pulled body.
   claim if succeeds and result.outcome is :stalled(_) { not is_neglecting_bay(@bank) }
@@ -189,7 +177,7 @@ pub fn State.force(edit self, id: BodyId, take order: Order) -> Report {
   // If it doesn't send the body, the order stands. If it does, only that body's order ends.
   claim if succeeds {
     if result.outcome is :sent(_) {
-      @bank.standing == if old @bank.standing?.id == id { none } else { old @bank.standing }
+      @bank.standing == old @bank.standing_after_sending(id)
     } else {
       @bank.standing_order_for(id) == order
     }
@@ -205,9 +193,7 @@ pub fn State.force(edit self, id: BodyId, take order: Order) -> Report {
     }
   }
 
-  claim every trip in @bank.return_lane {
-    old @bank.return_lane.has(trip) or @bank.standing?.id != trip.body.id
-  }
+  claim has_not_dug_ordered_body(old @bank, @bank)
 
   @refuse_if_gone(id)
   if not @bank.is_present(id) { fail Rejection.missing }
@@ -247,9 +233,7 @@ fn State.dig(edit self, lane: Size?) -> BodyId? {
     identical(self, old self)
   }
 
-  claim every trip in @bank.return_lane {
-    old @bank.return_lane.has(trip) or @bank.standing?.id != trip.body.id
-  }
+  claim has_not_dug_ordered_body(old @bank, @bank)
 
   if @bank.can_divert() { @bank.divert(try lane) } else { none }
 }
@@ -271,7 +255,7 @@ fn State.send(edit self, lane: Size, take order: Order?) -> Departure {
   }
 
   claim @bank.standing
-    == if succeeds and old @bank.standing?.id == front.id { none } else { old @bank.standing }
+    == if succeeds { old @bank.standing_after_sending(front.id) } else { old @bank.standing }
 
   // An order for a body in another lane goes on standing.
   claim every other in 0..@bank.lanes.size {
