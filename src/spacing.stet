@@ -54,6 +54,8 @@ spec fn is_spaced(limit: Limit, line: [Body]) -> Bool {
 }
 
 // Judging one car at a time, by the remembered cars alone, keeps the whole line within the limit.
+// No other proof uses this, but it's what shows that `breaks` means what it should. It counts every
+// car, where `state.limit_stays_kept` leaves out those that were sent on an order.
 pub proof fn line_stays_spaced(limit: Limit, line: [Body], body: Body) {
   require is_spaced(limit, line), not breaks(limit, body, remembered(line))
   claim is_spaced(limit, line + [body])

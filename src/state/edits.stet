@@ -19,21 +19,12 @@ pub fn State.arrive(edit self, arrival: Arrival) -> Size {
   }
 
   claim if old @is_consistent() { @is_consistent() }
+
+  // An id enters only once, and a new one is refused only for want of room.
   claim succeeds
     == (old @is_unused(arrival.id)
       and old @bank.size() < old @bank.layout.capacity()
       and old @entered < @departures.max_rows)
-
-  // An id enters only once.
-  claim if succeeds { old @bank.copies(arrival.id) == 0 }
-
-  claim every car: Int {
-    if succeeds and old @departures.row(car) is some(departure) { departure.body.id != arrival.id }
-  }
-
-  claim every number: Int {
-    if succeeds and old @scraps.row(number) is some(scrap) { scrap.body.id != arrival.id }
-  }
 
   claim if succeeds and arrival.is_held { @bank.holds.has(arrival.id) }
 
