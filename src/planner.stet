@@ -1,5 +1,5 @@
 // The machine's choices. The planner only proposes moves, and the Bank checks each one.
-import ./bank { Bank }
+import ./bank { Bank, is_neglecting_bay, is_neglecting_bay_behind_hold, is_neglecting_stuck_body }
 import ./body { Body, OptionName }
 
 // A lane counts as running late when it has fewer than this many cycles to spare.
@@ -11,6 +11,8 @@ pub type Stall =
   | held     // Every body is on hold.
   | spacing  // Every body that isn't on hold would break a limit, and no order stands.
   | blocked  // A body may go, but it isn't at the front of a lane.
+
+// ## Taking a body in
 
 // Picks the lane for a body that's coming in, or none if they're all full. Bodies with the same
 // limited options share a lane, so that the fronts offer a choice, and bodies on hold are kept from
@@ -40,6 +42,8 @@ pub fn lane_for(bank: Bank, body: Body, is_held: Bool) -> Size? {
 fn difference(bank: Bank, a: Body, b: Body) -> Int {
   bank.limits.count(limit => a.options.has(limit.option) != b.options.has(limit.option))
 }
+
+// ## Sending
 
 // Picks the lane whose front body goes to assembly, or none if no front body may go. The ordered
 // body's lane comes first.
@@ -163,44 +167,64 @@ fn demand_by_option(bank: Bank) -> Map<OptionName, Int> {
   })
 }
 
-// Picks the lane to dig in at the end of a DEPART. `stall` is none if a body was sent.
-pub fn lane_to_dig(bank: Bank, stall: Stall?) -> Size? {
-  proved require if stall is not none {
-    every lane in 0..bank.lanes.size { not is_ready(bank, lane) }
+// ## Digging
+// A DEPART ends by digging at most one front body, for the sake of some body in that lane. The next
+// two functions give the order of the kinds of digging, and each kind has a function below them.
+
+pub fn lane_to_dig_after_sending(bank: Bank) -> Size? {
+  claim if result is some(lane) { is_front_stopped(bank, lane) }
+  claim puts_ordered_body_first(bank, result)
+  claim if result is none {
+    not is_neglecting_stuck_body(bank) and not is_neglecting_bay_behind_hold(bank)
   }
 
-  proved require if stall is some(cause) { agrees_with_lanes(cause, bank) }
-  claim if result is some(lane) { is_blocked(bank, lane) }
-  claim every lane in 0..bank.lanes.size {
-    if bank.has_no_doubles()
-        and bank.has_ordered_one_of(bank.lanes[lane])
-        and is_blocked(bank, lane) {
-      result == lane
-    }
-  }
-
-  claim every lane in 0..bank.lanes.size {
-    if result is none and bank.return_lane.is_empty() and is_blocked(bank, lane) {
-      every body in bank.lanes[lane] { not (is_long_overdue(bank, body) and bank.allows(body)) }
-    }
-  }
-
-  claim every lane in bank.lanes {
-    if result is none and bank.return_lane.is_empty() and bank.bay.size < bank.layout.bay_places {
-      every body in lane {
-        not (bank.pulled.has(body.id) and (stall is not none or bank.holds.has(lane[0].id)))
-      }
-    }
-  }
-
-  if ordered_lane(bank) is some(lane) and not front_may_go(bank, lane) { return lane }
-  for_the_line = if stall is none { lane_to_unstick(bank) } else { lane_to_unblock(bank) }
-  for_the_line else lane_to_pull(bank, stall is some(:spacing)) else lane_to_clear(bank)
+  held = held_lanes(bank)
+  dig_for_ordered_body(bank)
+    else dig_for_stuck_body(bank)
+    else dig_for_pulled_body(bank, held)
+    else dig_for_body_behind_hold(bank, held)
 }
 
-// Picks the lane to dig in when no front body may go: the one where a body that may go is nearest
-// the front. Others only ever join behind that body, so each dig brings a departure closer.
-fn lane_to_unblock(bank: Bank) -> Size? {
+// When the limits have stopped the line, any front body may be dug for a pulled one.
+pub fn lane_to_dig_in_stall(bank: Bank, stall: Stall) -> Size? {
+  proved require every lane in 0..bank.lanes.size { not is_ready(bank, lane) }
+  proved require agrees_with_lanes(stall, bank)
+  claim if result is some(lane) { is_front_stopped(bank, lane) }
+  claim puts_ordered_body_first(bank, result)
+  claim if result is none {
+    not is_neglecting_stuck_body(bank) and not is_neglecting_bay(bank)
+  }
+
+  held = held_lanes(bank)
+  dig_for_ordered_body(bank)
+    else dig_for_body_that_may_go(bank)
+    else dig_for_pulled_body(bank, if stall is :spacing { lane_numbers(bank) } else { held })
+    else dig_for_body_behind_hold(bank, held)
+}
+
+// If the ordered body is in a lane whose front may not go, that's the lane that was chosen.
+spec fn puts_ordered_body_first(bank: Bank, chosen: Size?) -> Bool {
+  every lane in 0..bank.lanes.size {
+    if bank.has_no_doubles()
+        and bank.has_ordered_one_of(bank.lanes[lane])
+        and is_front_stopped(bank, lane) {
+      chosen == lane
+    }
+  }
+}
+
+// Picks the ordered body's lane, if its front body may not go.
+fn dig_for_ordered_body(bank: Bank) -> Size? {
+  claim if result is some(lane) { is_front_stopped(bank, lane) }
+  claim puts_ordered_body_first(bank, result)
+
+  lane = try ordered_lane(bank)
+  if front_may_go(bank, lane) { none } else { lane }
+}
+
+// Picks the lane where a body that may go is nearest the front, for when no front body may. Others
+// only ever join behind that body, so each dig brings a departure closer.
+fn dig_for_body_that_may_go(bank: Bank) -> Size? {
   claim if result is some(lane) { lane < bank.lanes.size and bank.lanes[lane].size > 0 }
   claim every lane in bank.lanes {
     if result is none {
@@ -214,13 +238,9 @@ fn lane_to_unblock(bank: Bank) -> Size? {
 
 // Picks the lane whose stuck body is due first, if the return lane is idle. A body is stuck if it's
 // long overdue and may go, but the front body of its lane may not.
-fn lane_to_unstick(bank: Bank) -> Size? {
-  claim if result is some(lane) { is_blocked(bank, lane) }
-  claim every lane in 0..bank.lanes.size {
-    if result is none and bank.return_lane.is_empty() and is_blocked(bank, lane) {
-      every body in bank.lanes[lane] { not (is_long_overdue(bank, body) and bank.allows(body)) }
-    }
-  }
+fn dig_for_stuck_body(bank: Bank) -> Size? {
+  claim if result is some(lane) { is_front_stopped(bank, lane) }
+  claim if result is none { not is_neglecting_stuck_body(bank) }
 
   if not bank.return_lane.is_empty() { return none }
 
@@ -236,33 +256,29 @@ fn lane_to_unstick(bank: Bank) -> Size? {
   (try found.min()).1
 }
 
-// Picks the lane with a pulled body nearest the front, if the bay has a place to spare for it. The
-// lane's front body has to be on hold, unless the limits have stopped the line.
-fn lane_to_pull(bank: Bank, is_spacing_stall: Bool) -> Size? {
-  claim if result is some(lane) {
-    is_blocked(bank, lane)
-      or (is_spacing_stall and lane < bank.lanes.size and bank.lanes[lane].size > 0)
-  }
-
-  claim every lane in bank.lanes {
-    if result is none and bank.return_lane.is_empty() and bank.bay.size < bank.layout.bay_places {
-      every body in lane {
-        not (bank.pulled.has(body.id) and (is_spacing_stall or bank.holds.has(lane[0].id)))
-      }
+// Of these lanes, picks the one with a pulled body nearest the front, if the bay has a place to
+// spare for it.
+fn dig_for_pulled_body(bank: Bank, lanes: [Size]) -> Size? {
+  proved require every lane in lanes { lane < bank.lanes.size }
+  claim if result is some(lane) { lanes.has(lane) and bank.lanes[lane].size > 0 }
+  claim if result is none
+      and bank.return_lane.is_empty()
+      and bank.bay.size < bank.layout.bay_places {
+    every lane in lanes {
+      every body in bank.lanes[lane] { not bank.pulled.has(body.id) }
     }
   }
 
   on_their_way = bank.return_lane.count(trip => bank.is_pulled(trip.body.id))
   if bank.pulled.is_empty() or bank.free_bay_places() <= on_their_way { return none }
-  lanes = if is_spacing_stall { lane_numbers(bank) } else { held_lanes(bank) }
   shallowest(bank, lanes, body => bank.is_pulled(body.id))
 }
 
-// Picks a lane whose front body is on hold and in the way of one that isn't.
-fn lane_to_clear(bank: Bank) -> Size? {
-  claim if result is some(lane) { is_blocked(bank, lane) }
+// Of the lanes whose front is on hold, picks the one where a body that isn't is nearest the front.
+fn dig_for_body_behind_hold(bank: Bank, held: [Size]) -> Size? {
+  claim if result is some(lane) { held.has(lane) }
 
-  shallowest(bank, held_lanes(bank), body => not bank.is_held(body.id))
+  shallowest(bank, held, body => not bank.is_held(body.id))
 }
 
 // The lanes whose front body is on hold.
@@ -276,6 +292,8 @@ fn shallowest(bank: Bank, lanes: [Size], is_wanted: fn(Body) -> Bool) -> Size? {
     lanes.filter_map(lane => bank.lanes[lane].find_where(is_wanted).map(depth => (depth, lane)))
   (try found.min()).1
 }
+
+// ## Stalls, and which bodies may go
 
 // Says why no front body may go.
 pub fn stall(bank: Bank) -> Stall {
@@ -316,11 +334,13 @@ fn may_go(bank: Bank, barred: Set<OptionName>, body: Body) -> Bool {
     and (bank.is_ordered(body.id) or not body.options.any(option => barred.has(option)))
 }
 
+// The lane has a front body, which may go.
 spec fn is_ready(bank: Bank, lane: Int) -> Bool {
   0 <= lane < bank.lanes.size and bank.lanes[lane].size > 0 and bank.allows(bank.lanes[lane][0])
 }
 
-spec fn is_blocked(bank: Bank, lane: Int) -> Bool {
+// The lane has a front body, which may not go.
+spec fn is_front_stopped(bank: Bank, lane: Int) -> Bool {
   0 <= lane < bank.lanes.size and bank.lanes[lane].size > 0 and not bank.allows(bank.lanes[lane][0])
 }
 

@@ -133,11 +133,11 @@ pub fn State.depart(edit self) -> Report {
 
   if planner.lane_to_send(@bank) is some(lane) {
     outcome = Outcome.sent(@send(lane, none))
-    return Report { outcome, dug: @dig(planner.lane_to_dig(@bank, none)) }
+    return Report { outcome, dug: @dig(planner.lane_to_dig_after_sending(@bank)) }
   }
 
   stall = planner.stall(@bank)
-  Report { outcome: :stalled(stall), dug: @dig(planner.lane_to_dig(@bank, stall)) }
+  Report { outcome: :stalled(stall), dug: @dig(planner.lane_to_dig_in_stall(@bank, stall)) }
 }
 
 // Runs one cycle in which the assembly line asks for this body, whatever the spacing limits say. If
