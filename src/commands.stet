@@ -10,12 +10,17 @@ import ./protocol { Command }
 import ./spacing { Limit, Ratio }
 import ./state { Report, State }
 
+// The claims are grouped by rule, under the same headings as in README.md.
 pub fn run(edit state: State, command: Command) -> Text {
+  // ## Every command
+
   claim if old state.is_consistent() { state.is_consistent() }
 
   // A command is refused only for cause, and then it changes nothing.
   claim if old state.is_consistent() { succeeds == is_acceptable(command, old state) }
   claim if fails { identical(state, old state) }
+
+  // ## Bodies and cars
 
   // Only ARRIVE adds a body, which is just as it was announced. None is lost, doubled or altered.
   claim every body: Body {
@@ -24,21 +29,14 @@ pub fn run(edit state: State, command: Command) -> Text {
         + Int(succeeds and command is :arrive(arrival) and arrival.announces(body, old state.bank))
   }
 
-  // No record changes. The only new one is the next car's, if the command asked for it, and its
-  // body wasn't on hold.
+  // No car's record is altered or lost. The only new one is the next car's.
   claim every car: Int {
     if state.departures.row(car) != old state.departures.row(car) {
       car == old state.departures.size() + 1
         and old state.departures.row(car) is none
-        and state.departures.row(car) is some(departure)
-        and asks_for(command, departure, old state.bank)
-        and not old state.bank.holds.has(departure.body.id)
+        and state.departures.row(car) is not none
     }
   }
-
-  // A new record lists the limits that its body broke on the line that SENT shows, and has an order
-  // if there are any.
-  claim if old state.is_consistent() { state.is_spaced_step_from(old state) }
 
   // DEPART sends a body if one that may go is at a front, and FORCE if the one that it names is.
   claim every lane in old state.bank.lanes {
@@ -63,8 +61,79 @@ pub fn run(edit state: State, command: Command) -> Text {
     }
   }
 
-  // DEPART never leaves the return lane idle while a body is stuck.
-  claim if command is :depart { not is_neglecting_stuck_body(state.bank) }
+  // ## Holds
+
+  // A body on hold is never sent.
+  claim every car: Int {
+    if new_record(car, old state, state) is some(departure) {
+      not old state.bank.holds.has(departure.body.id)
+    }
+  }
+
+  // Only RELEASE lifts a hold, and only from the body that it names. A scrapped body has none.
+  claim every id: BodyId {
+    if succeeds {
+      state.bank.holds.has(id) == match command {
+        :hold(named) | :pull(named) if named == id => true
+        :arrive(arrival) if arrival.id == id and arrival.is_held => true
+        :release(named) | :scrap(named, _) if named == id => false
+        else => old state.bank.holds.has(id)
+      }
+    }
+  }
+
+  // ## Limits
+
+  // A new record lists the limits that its body broke on the line that SENT shows, and has an order
+  // if there are any.
+  claim if old state.is_consistent() { state.is_spaced_step_from(old state) }
+
+  // A limit stays until LIMIT replaces it or UNLIMIT lifts it.
+  claim every limit: Limit {
+    if succeeds and old state.bank.has_one_limit_each() {
+      state.bank.limits.has(limit) == match command {
+        :set_limit(given) if given.option == limit.option => limit == given
+        :remove_limit(option) if option == limit.option => false
+        else => old state.bank.limits.has(limit)
+      }
+    }
+  }
+
+  // A limit comes or goes only with a new record, which has its option's limit before and after.
+  claim every limit: Limit {
+    if old state.bank.has_one_limit_each() {
+      if old state.changes.row(old state.changes.size() + 1) is none
+          and state.changes.row(old state.changes.size() + 1) is some(change)
+          and change.option == limit.option {
+        old state.bank.limits.has(limit) == is_ratio_of(limit, change.from)
+          and state.bank.limits.has(limit) == is_ratio_of(limit, change.to)
+      } else {
+        state.bank.limits.has(limit) == old state.bank.limits.has(limit)
+      }
+    }
+  }
+
+  // No record of a change is altered or lost. The only new one has the next number, says when it
+  // was made, and is of a real change.
+  claim every number: Int {
+    if state.changes.row(number) != old state.changes.row(number) {
+      number == old state.changes.size() + 1
+        and old state.changes.row(number) is none
+        and state.changes.row(number) is some(change)
+        and change.cycle == state.bank.cycle
+        and change.cars == state.departures.size()
+        and change.from != change.to
+    }
+  }
+
+  // ## Orders
+
+  // A body is sent only if the command asked for it, and its record has just the order that it got.
+  claim every car: Int {
+    if new_record(car, old state, state) is some(departure) {
+      asks_for(command, departure, old state.bank)
+    }
+  }
 
   // An order stands only as a FORCE gave it.
   claim if state.bank.standing is some(standing) {
@@ -82,6 +151,8 @@ pub fn run(edit state: State, command: Command) -> Text {
     (state.bank.standing?.id != standing.id)
       == (has_sent(standing.id, old state, state) or state.bank.holds.has(standing.id))
   }
+
+  // ## Digging
 
   // No caller undoes another's work: the ordered body is never dug.
   claim has_not_dug_ordered_body(old state.bank, state.bank)
@@ -111,17 +182,35 @@ pub fn run(edit state: State, command: Command) -> Text {
     }
   }
 
-  // Only RELEASE lifts a hold, and only from the body that it names. A scrapped body has none.
-  claim every id: BodyId {
-    if succeeds {
-      state.bank.holds.has(id) == match command {
-        :hold(named) | :pull(named) if named == id => true
-        :arrive(arrival) if arrival.id == id and arrival.is_held => true
-        :release(named) | :scrap(named, _) if named == id => false
-        else => old state.bank.holds.has(id)
-      }
-    }
+  // DEPART never leaves the return lane idle while a body is stuck.
+  claim if command is :depart { not is_neglecting_stuck_body(state.bank) }
+
+  // DEPART never leaves the return lane idle while the bay has room, and a pulled body is in a lane
+  // whose front is on hold.
+  claim if command is :depart { not is_neglecting_bay_behind_hold(state.bank) }
+
+  // The line and the return lane never both stand idle while a pulled body takes up a place in the
+  // bank, and the bay has room for it.
+  claim if command is :depart and state.departures.size() == old state.departures.size() {
+    not is_neglecting_bay(state.bank)
   }
+
+  // ## Trips
+
+  // A new trip takes the standing time, unless it would pass the body ahead. Only DEPART and FORCE
+  // begin one.
+  claim has_timed_new_trip(old state.bank, state.bank)
+  claim every trip in state.bank.return_lane {
+    old state.bank.return_lane.has(trip) or command is :depart | :force(_, _)
+  }
+
+  // A trip ends in the very cycle that was set when it began, and never changes on the way.
+  claim if old state.is_consistent() { has_ended_trips_on_time(old state.bank, state.bank) }
+
+  // TRIP changes nothing but the trip time.
+  claim if command is :set_trip_time(_) { state.is_retimed_from(old state) }
+
+  // ## The bay and scrapping
 
   // Only PULL marks a body, and the mark lasts until the body is released or enters the bay.
   claim every id: BodyId {
@@ -165,57 +254,12 @@ pub fn run(edit state: State, command: Command) -> Text {
     }
   }
 
+  // Each accepted SCRAP adds one.
   claim if succeeds and command is :scrap(_, _) {
     state.scraps.size() == old state.scraps.size() + 1
   }
 
-  // DEPART never leaves the return lane idle while the bay has room, and a pulled body is in a lane
-  // whose front is on hold.
-  claim if command is :depart { not is_neglecting_bay_behind_hold(state.bank) }
-
-  // The line and the return lane never both stand idle while a pulled body takes up a place in the
-  // bank, and the bay has room for it.
-  claim if command is :depart and state.departures.size() == old state.departures.size() {
-    not is_neglecting_bay(state.bank)
-  }
-
-  // A limit stays until LIMIT replaces it or UNLIMIT lifts it.
-  claim every limit: Limit {
-    if succeeds and old state.bank.has_one_limit_each() {
-      state.bank.limits.has(limit) == match command {
-        :set_limit(given) if given.option == limit.option => limit == given
-        :remove_limit(option) if option == limit.option => false
-        else => old state.bank.limits.has(limit)
-      }
-    }
-  }
-
-  // No record of a change is altered or lost. The only new one has the next number, says when it
-  // was made, and is of a real change.
-  claim every number: Int {
-    if state.changes.row(number) != old state.changes.row(number) {
-      number == old state.changes.size() + 1
-        and old state.changes.row(number) is none
-        and state.changes.row(number) is some(change)
-        and change.cycle == state.bank.cycle
-        and change.cars == state.departures.size()
-        and change.from != change.to
-    }
-  }
-
-  // A limit comes or goes only with a new record, which has its option's limit before and after.
-  claim every limit: Limit {
-    if old state.bank.has_one_limit_each() {
-      if old state.changes.row(old state.changes.size() + 1) is none
-          and state.changes.row(old state.changes.size() + 1) is some(change)
-          and change.option == limit.option {
-        old state.bank.limits.has(limit) == is_ratio_of(limit, change.from)
-          and state.bank.limits.has(limit) == is_ratio_of(limit, change.to)
-      } else {
-        state.bank.limits.has(limit) == old state.bank.limits.has(limit)
-      }
-    }
-  }
+  // ## The clock and the layout
 
   // Only DEPART, FORCE and TICK move the clock.
   claim if succeeds {
@@ -233,19 +277,6 @@ pub fn run(edit state: State, command: Command) -> Text {
       :set_trip_time(cycles) => Layout { ..old state.bank.layout, return_cycles: cycles }
       else => old state.bank.layout
     }
-  }
-
-  // TRIP changes nothing but the trip time.
-  claim if command is :set_trip_time(_) { state.is_retimed_from(old state) }
-
-  // A trip ends in the very cycle that was set when it began, and never changes on the way.
-  claim if old state.is_consistent() { has_ended_trips_on_time(old state.bank, state.bank) }
-
-  // A new trip takes the standing time, unless it would pass the body ahead. Only DEPART and FORCE
-  // begin one.
-  claim has_timed_new_trip(old state.bank, state.bank)
-  claim every trip in state.bank.return_lane {
-    old state.bank.return_lane.has(trip) or command is :depart | :force(_, _)
   }
 
   match command {
@@ -298,6 +329,18 @@ pub fn run(edit state: State, command: Command) -> Text {
   }
 }
 
+fn describe(report: Report) -> Text {
+  outcome = match report.outcome {
+    :sent(departure) if departure.broken.is_empty() => "sent={departure.body.id}"
+    :sent(departure) => "sent={departure.body.id} broke={spacing.describe(departure.broken)}"
+    :stalled(stall) => "stall={stall.name}"
+  }
+
+  if report.dug is some(id) { "{outcome} dug={id}" } else { outcome }
+}
+
+// ## The terms that only these claims use
+
 spec fn is_acceptable(command: Command, state: State) -> Bool {
   bank = state.bank
   can_record_change = state.changes.size() < state.changes.max_rows
@@ -336,6 +379,15 @@ spec fn calls_for(command: Command, body: Body, bank: Bank) -> Bool {
   }
 }
 
+// The car's record, unless it's as it was.
+spec fn new_record(car: Int, before: State, after: State) -> Departure? {
+  if after.departures.row(car) == before.departures.row(car) {
+    none
+  } else {
+    after.departures.row(car)
+  }
+}
+
 spec fn has_sent(id: Text, before: State, after: State) -> Bool {
   after.departures.row(before.departures.size() + 1)?.body.id == id
 }
@@ -352,14 +404,4 @@ spec fn asks_for(command: Command, departure: Departure, bank: Bank) -> Bool {
 
 spec fn is_ratio_of(limit: Limit, ratio: Ratio?) -> Bool {
   ratio is some(given) and given.most == limit.most and given.window == limit.window
-}
-
-fn describe(report: Report) -> Text {
-  outcome = match report.outcome {
-    :sent(departure) if departure.broken.is_empty() => "sent={departure.body.id}"
-    :sent(departure) => "sent={departure.body.id} broke={spacing.describe(departure.broken)}"
-    :stalled(stall) => "stall={stall.name}"
-  }
-
-  if report.dug is some(id) { "{outcome} dug={id}" } else { outcome }
 }
