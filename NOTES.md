@@ -25,25 +25,19 @@ These are the ones that neither SPEC.md nor README.md gives.
 
 ### Cycles and lanes
 - The same commands always give the same replies.
-- In a cycle, bodies first come back from the return lane or enter the bay, then at most one is
-  sent, and then at most one is dug. A returning body may join any lane.
-- The bank holds lanes × depth bodies. Those on the return lane count, so each has a place to come
-  back to, and an arrival can be refused while a lane has a gap.
-- Without `due=`, a body is due in twice as many cycles as the bank has places. A body on hold can be
-  overdue too.
+- A body that comes back from the return lane may join any lane. A place is kept for it, so an
+  arrival can be refused while a lane has a gap.
+- A body on hold can be overdue too.
 - While the bank is filling up with a demanding option, keeping the line running comes before due
   cycles, until a front body is long overdue.
-- `DEPART` digs first for the ordered body. Next it digs for a body that may go, which has to be a
-  stuck one if a body was sent, then for a pulled body, and last to move a hold out of other bodies'
-  way. It digs even in a cycle in which it sends the ordered body, as rule 8 needs.
 - With bodies in both the bank and the bay, a refused `LAYOUT` speaks of the bank.
 
 ### Limits
 - A limit counts cars, even those that left before it was set. A cycle with no car isn't a space, so
   only other cars make room for a sunroof, and waiting never does.
 - A body without an option never breaks that option's limit, even if the line is already over it.
-- An option has one limit. `LIMITS` and `broke=` list the limits in the order in which they were set.
-  One that's replaced keeps its place, and one that's lifted and set again comes last.
+- `LIMITS` and `broke=` list the limits in the order in which they were set. One that's replaced
+  keeps its place, and one that's lifted and set again comes last.
 - A command gets `ERR spent` for a change of limit only if there's no other cause to refuse it.
 
 ### Orders
