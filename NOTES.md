@@ -18,7 +18,8 @@
 10. Only a pulled body enters the bay, which never has more bodies than places.
 11. A body is scrapped only from the bay, by a `SCRAP` that names it. It never comes back, and its
     record is never altered or lost.
-12. What the machine has confirmed is still true after a crash, and a refused command changes nothing.
+12. What the machine has confirmed is still true after a crash, and a refused command changes
+    nothing.
 
 ## Other rules
 These are the ones that neither SPEC.md nor README.md gives.
